@@ -1,0 +1,62 @@
+// Files as the nodes know them, by exact names, and the disks that hold their records.
+import fnv
+import splitmix
+
+pub type File =
+  | plain(name: Text)
+  | generation(group: Text, number: Int)
+  | temporary(name: Text)  // It's kept on the disk of the server that runs its job.
+
+pub File is Shown {
+  fn text(self) -> Text {
+    match self {
+      :plain(name) => name
+      :generation(group, number) => "{group}.G{number.zero_pad(4)}"
+      :temporary(name) => "&&{name}"
+    }
+  }
+}
+
+// A record is a number that stands for its contents.
+pub type Record = u64
+
+pub data Summary { length: Size, checksum: u64 }
+
+pub type Disk { pub readonly files: Map<File, List<Record>> }
+
+// Makes a disk whose files have these lengths, and each its own made-up records.
+pub fn Disk.new(lengths: Map<File, Size>) -> Disk {
+  var files = Map<File, List<Record>>()
+  for file, length in lengths {
+    files[file] = make_records(file, seed: 0, from: 0, to: length)
+  }
+
+  Disk { files }
+}
+
+pub fn mix(checksum: u64, value: u64) -> u64 {
+  splitmix.mix((checksum +% splitmix.increment) ^ value)
+}
+
+// Returns part of the endless run of records that a seed gives for a file.
+pub fn make_records(file: File, seed: u64, from: Size, to: Size) -> List<Record> {
+  require from <= to
+
+  file_seed = mix(seed, fnv.hash_64("{file}"))
+  List.filled_by(to - from, index => mix(file_seed, u64(from + index)))
+}
+
+pub fn summarize(records: [Record]) -> Summary {
+  var checksum: u64 = 0
+  for record in records { checksum = mix(checksum, record) }
+  Summary { length: records.size, checksum }
+}
+
+expect "{File.generation("MASTER", 12)}" == "MASTER.G0012"
+expect summarize([1, 2]).checksum != summarize([2, 1]).checksum
+
+test "records are the same whether they're made at once or in parts" (seed: u64, split: u8) {
+  file = File.plain("A")
+  parts = make_records(file, seed, 0, split) + make_records(file, seed, split, 300)
+  expect parts == make_records(file, seed, 0, 300)
+}

@@ -1,0 +1,33 @@
+// The command: it reads a batch file, and prints the file catalog.
+import cli
+import io
+import system
+import ./batch
+import ./files { Disk }
+import ./report
+
+// Simulates a night of batch jobs on servers that fail.
+data Options {
+  batch_file: cli.File,  // the servers, files and jobs
+}
+
+Options is cli.Cli { batch_file as "BATCH" }
+
+fn report_error(exit_code: u8, message: Str) -> u8 {
+  io.report(exit_code, "overnight: {system.unquoted_line(message)}")
+}
+
+fn main() -> u8 {
+  options = cli.read<Options>("overnight") catch e { return cli.report(e) }
+  text = io.read_text(options.batch_file.path()) catch e { return report_error(2, "{e}") }
+  work = batch.parse(text) catch e {
+    place = if e.line is some(line) { "line {line}: " } else { "" }
+    return report_error(2, "{place}{e.message}")
+  }
+
+  io.with_stdout(print => print(report.catalog(Disk(work.lengths)))) catch e {
+    return report_error(3, "the output is incomplete: {e}")
+  }
+
+  0
+}
