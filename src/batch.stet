@@ -1,10 +1,14 @@
-// Reads a batch file, which describes the servers, the files and the night's work.
+// Reads a batch file, which describes the servers, the files and the night's work. A batch that it
+// accepts never uses a file that won't exist by then, or creates one that will.
+import time
 import ./files { File }
+import ./generations { Generations }
+import ./jobs { Access, Job, Mode, Reference, Step }
 
 pub data Batch {
   servers: List<Text> = [],
-  groups: Set<Text> = Set(),
   lengths: Map<File, Size> = Map(),  // These are the files that exist when the night begins.
+  jobs: List<Job<Reference>> = [],
 }
 
 pub data Mistake { line: Int?, message: Text }
@@ -12,25 +16,42 @@ pub data Mistake { line: Int?, message: Text }
 // A Mistake whose line isn't known yet.
 type Refusal { message: Text }
 
+type Reader {
+  batch: Batch = Batch {},
+  groups: Set<Text> = Set(),
+  job_names: Set<Text> = Set(),
+  generations: Generations = Generations(),  // This is as the current job will find it.
+  earlier_files: Set<File> = Set(),          // These will exist when the current job starts.
+  created_files: Set<File> = Set(),          // The current job has created these so far.
+}
+
 pub fn parse(text: Str) -> Batch {
-  var batch = Batch {}
+  var reader = Reader {}
   for index, line in text.lines() {
     (statement, _) = line.cut('#')
-    batch.add_statement(statement.words().list()) catch e {
+    reader.add_statement(statement.words().list()) catch e {
       fail Mistake { line: index + 1, message: e.message }
     }
   }
 
-  if batch.servers.is_empty() { fail Mistake { line: none, message: "there are no servers" } }
-  batch
+  if reader.batch.servers.is_empty() {
+    fail Mistake { line: none, message: "there are no servers" }
+  }
+
+  reader.batch
 }
 
-fn Batch.add_statement(edit self, words: [Str]) {
+fn Reader.add_statement(edit self, words: [Str]) {
   match words {
     [] => {}
     ["servers", _, ..] => for word in words[1..] { @add_server(word) }
-    ["file", name, length] => @lengths[:plain(@new_file_name(name))] = parse_length(length)
+    ["file", name, length] => @add_file(:plain(@new_file_name(name)), parse_length(length))
     ["group", name, ..] => @add_group(name, words[2..])
+    ["job", name] => @add_job(parse_name(name))
+    ["step", name, takes] => @add_step(parse_name(name), parse_duration(takes))
+    ["read", file] => @add_access(file, :read)
+    ["create", file, records] => @add_access(file, :create(parse_length(records)))
+    ["append", file, records] => @add_access(file, :append(parse_length(records)))
     [keyword, ..] => fail Refusal { message: usage(keyword) }
   }
 }
@@ -39,34 +60,140 @@ table usage(keyword: Str) -> Str {
   "servers" => "expected `servers NAME...`"
   "file"    => "expected `file NAME RECORDS`"
   "group"   => "expected `group NAME [RECORDS...]`"
-  else      => "expected servers, file or group"
+  "job"     => "expected `job NAME`"
+  "step"    => "expected `step NAME DURATION`"
+  "read"    => "expected `read FILE`"
+  "create"  => "expected `create FILE RECORDS`"
+  "append"  => "expected `append FILE RECORDS`"
+  else      => "expected servers, file, group, job, step, read, create or append"
 }
 
-fn Batch.add_server(edit self, word: Str) {
+fn Reader.add_server(edit self, word: Str) {
   name = parse_name(word)
-  if @servers.has(name) {
+  if @batch.servers.has(name) {
     fail Refusal { message: "there's already a server named {name}" }
   }
 
-  @servers.push(name)
+  @batch.servers.push(name)
 }
 
-fn Batch.add_group(edit self, word: Str, lengths: [Str]) {
+fn Reader.add_group(edit self, word: Str, lengths: [Str]) {
   group = @new_file_name(word)
   for index, length in lengths {
-    @lengths[:generation(group, index + 1)] = parse_length(length)
+    @add_file(:generation(group, index + 1), parse_length(length))
   }
 
   @groups.add(group)
 }
 
-fn Batch.new_file_name(self, word: Str) -> Text {
+fn Reader.add_file(edit self, file: File, length: Size) {
+  @batch.lengths[file] = length
+  @keep(file)
+}
+
+fn Reader.keep(edit self, file: File) {
+  @earlier_files.add(file)
+  @generations.add(file)
+}
+
+fn Reader.new_file_name(self, word: Str) -> Text {
   name = parse_file_name(word)
-  if @groups.has(name) or @lengths.has(:plain(name)) {
+  if not @batch.jobs.is_empty() {
+    fail Refusal { message: "files and groups have to come before the first job" }
+  }
+
+  if @groups.has(name) or @earlier_files.has(:plain(name)) {
     fail Refusal { message: "there's already a file or group named {name}" }
   }
 
   name
+}
+
+fn Reader.add_job(edit self, name: Str) {
+  if @job_names.has(name) {
+    fail Refusal { message: "there's already a job named {name}" }
+  }
+
+  @job_names.add(name)
+  @batch.jobs.push(Job { name })
+  for file in replace(edit @created_files, Set()) {
+    if file is not :temporary(_) { @keep(file) }
+  }
+}
+
+fn Reader.add_step(edit self, name: Str, takes: Duration) {
+  edit job = @batch.jobs.last() else fail Refusal { message: "a step has to be in a job" }
+  if job.steps.any(step => step.name == name) {
+    fail Refusal { message: "{job.name} already has a step named {name}" }
+  }
+
+  job.steps.push(Step { name, takes })
+}
+
+fn Reader.add_access(edit self, word: Str, mode: Mode) {
+  reference = @parse_reference(word)
+  file = @generations.resolve(reference)
+  misplaced = Refusal { message: "a file can only be used in a step" }
+  edit job = @batch.jobs.last() else fail misplaced
+  edit step = job.steps.last() else fail misplaced
+
+  // A step may read a file and append to it. It reads first, whichever is listed first.
+  if step.accesses.any(other => other.file == reference and not can_combine(other.mode, mode)) {
+    fail Refusal { message: "{step.name} already uses {reference}" }
+  }
+
+  step.accesses.push(Access { file: reference, mode })
+  if mode is :create(_) {
+    @check_can_create(reference, file)
+    @created_files.add(file)
+  } else if not @exists(file) {
+    fail Refusal { message: "{reference} won't exist when this step runs" }
+  }
+}
+
+fn can_combine(first: Mode, second: Mode) -> Bool {
+  (first, second) is (:read, :append(_)) | (:append(_), :read)
+}
+
+fn Reader.exists(self, file: File) -> Bool { @earlier_files.has(file) or @created_files.has(file) }
+
+fn Reader.check_can_create(self, reference: Reference, file: File) {
+  if @exists(file) { fail Refusal { message: "{reference} will already exist" } }
+  :relative(group, offset) = reference else return
+  if offset < 1 {
+    fail Refusal { message: "a new generation is named {group}(+1)" }
+  }
+
+  // With no gaps in the numbers, (-1) is always the generation before (0).
+  previous = Reference.relative(group, offset - 1)
+  if offset > 1 and not @exists(@generations.resolve(previous)) {
+    fail Refusal { message: "{previous} has to be created before {reference}" }
+  }
+}
+
+fn Reader.parse_reference(self, word: Str) -> Reference {
+  if word.strip_prefix("&&") is some(name) { return :exact(:temporary(parse_name(name))) }
+  (head, tail) = word.cut('(')
+  name = parse_file_name(head)
+  if tail is some(rest) {
+    if not @groups.has(name) { fail Refusal { message: "there's no group named {name}" } }
+    return :relative(name, parse_offset(rest) else fail Refusal { message: offset_usage(name) })
+  }
+
+  if @groups.has(name) { fail Refusal { message: offset_usage(name) } }
+  :exact(:plain(name))
+}
+
+fn offset_usage(group: Str) -> Text {
+  "expected a generation, such as {group}(-1), {group}(0) or {group}(+1)"
+}
+
+// Reads what follows the opening parenthesis. (1) is refused, since it looks like G0001.
+fn parse_offset(text: Str) -> i32? {
+  digits = try text.strip_suffix(")")
+  offset = try digits.to_int()
+  if offset > 0 and not digits.starts_with("+") { return none }
+  i32.of(offset)
 }
 
 fn is_name(word: Str) -> Bool {
@@ -92,4 +219,11 @@ fn parse_length(word: Str) -> Size {
   refusal = Refusal { message: "`{word}` isn't a number of records" }
   number = word.parse_digits(10) else fail refusal
   Size.of(number) else fail refusal
+}
+
+fn parse_duration(word: Str) -> Duration {
+  refusal = Refusal { message: "expected a duration of at least 1s, such as 90s or 1h30m" }
+  duration = time.parse_duration(word) else fail refusal
+  if duration < 1s { fail refusal }
+  duration
 }

@@ -6,7 +6,6 @@ fn mistake_in(text: Str) -> Text {
 test "generations are numbered from 1, oldest first" {
   batch = parse("servers a b  # a comment\n\nfile BANK.LOG 3\ngroup DAY 5 7\ngroup NEW")
   expect batch.servers == ["a", "b"]
-  expect batch.groups == Set.of(["DAY", "NEW"])
   expect batch.lengths == Map.of_pairs([
     (:plain("BANK.LOG"), 3),
     (:generation("DAY", 1), 5),
@@ -24,4 +23,52 @@ test "a mistake in a declaration is reported with its line" {
   expect mistake_in("file A.G0001 1") == "1: `A.G0001` is the exact name of a generation"
   expect mistake_in("file A 1\ngroup A") == "2: there's already a file or group named A"
   expect mistake_in("group A\nfile A 1") == "2: there's already a file or group named A"
+}
+
+test "a job's steps and their files are read in order" {
+  batch = parse("servers a\ngroup DAY 1\njob J\n step S 1h30m\n  read DAY(0)\n  create &&T 4")
+  accesses: List<Access<Reference>> = [
+    Access { file: :relative("DAY", 0), mode: :read },
+    Access { file: :exact(:temporary("T")), mode: :create(4) },
+  ]
+  expect batch.jobs == [Job { name: "J", steps: [Step { name: "S", takes: 90m, accesses }] }]
+}
+
+test "a job or a step that's out of place is refused" {
+  expect mistake_in("step S 1m") == "1: a step has to be in a job"
+  expect mistake_in("job J\nread A") == "2: a file can only be used in a step"
+  expect mistake_in("job J\njob J") == "2: there's already a job named J"
+  expect mistake_in("job J\nstep S 1m\nstep S 1m") == "3: J already has a step named S"
+  expect mistake_in("job J\nfile A 1") == "2: files and groups have to come before the first job"
+  expect mistake_in("job J\nstep S {each("0s", "-1m", "soon")}")
+    .starts_with("2: expected a duration")
+}
+
+// The lines are separated by semicolons, and the first is line 6.
+fn mistake_in_step(lines: Str) -> Text {
+  mistake_in("servers a\nfile A 1\ngroup DAY 1 1\njob J\nstep S 1m\n" + lines.replace(";", "\n"))
+}
+
+test "a step can only use files that will exist, and only create ones that won't" {
+  expect mistake_in_step("read B") == "6: B won't exist when this step runs"
+  expect mistake_in_step("append DAY(-2) 1") == "6: DAY(-2) won't exist when this step runs"
+  expect mistake_in_step("read DAY(+1)") == "6: DAY(+1) won't exist when this step runs"
+  expect mistake_in_step("create A 1") == "6: A will already exist"
+  expect mistake_in_step("create DAY(-2) 1") == "6: a new generation is named DAY(+1)"
+  expect mistake_in_step("create DAY(+2) 1") == "6: DAY(+1) has to be created before DAY(+2)"
+  expect mistake_in_step("create B 1; read B") == "7: S already uses B"
+  expect mistake_in_step("append A 1; append A 1") == "7: S already uses A"
+  expect mistake_in_step("append A 1; read A") == "no mistake"
+}
+
+test "the next job sees a new generation as (0), and doesn't see a temporary file" {
+  expect mistake_in_step("create DAY(+1) 1; job K; step S 1m; read DAY(-2)") == "no mistake"
+  expect mistake_in_step("create &&T 1; job K; step S 1m; read &&T")
+    == "9: &&T won't exist when this step runs"
+}
+
+test "a generation needs a group and an offset" {
+  expect mistake_in_step("read A(0)") == "6: there's no group named A"
+  name = each("DAY", "DAY(1)", "DAY(0", "DAY()", "DAY(-9999999999)")
+  expect mistake_in_step("read {name}") == "6: {offset_usage("DAY")}"
 }

@@ -1,0 +1,59 @@
+// Turns relative names, such as MASTER(-1), into exact ones.
+import ./files { File }
+import ./jobs { Access, Job, Reference, Step }
+
+// The number of each group's newest generation.
+pub type Generations { newest: Map<Text, Int> = Map() }
+
+pub fn Generations.new() -> Generations { Generations {} }
+
+pub fn Generations.add(edit self, file: File) {
+  if file is :generation(group, number) { @newest[group] = max(@newest_of(group), number) }
+}
+
+// A group's generations are numbered from 1, so it's 0 if there are none yet.
+fn Generations.newest_of(self, group: Str) -> Int { @newest.get(group) else 0 }
+
+pub fn Generations.resolve(self, reference: Reference) -> File {
+  match reference {
+    :exact(file) => file
+    :relative(group, offset) => :generation(group, @newest_of(group) + offset)
+  }
+}
+
+// Resolves all of a job's names at once. So a generation that the job creates doesn't change what
+// its later steps, or its later attempts, mean by (0).
+pub fn Generations.pin(self, job: Job<Reference>) -> Job<File> {
+  Job { name: job.name, steps: job.steps.map(step => @pin_step(step)) }
+}
+
+fn Generations.pin_step(self, step: Step<Reference>) -> Step<File> {
+  accesses = step.accesses.map(access => Access { file: @resolve(access.file), mode: access.mode })
+  Step { name: step.name, takes: step.takes, accesses }
+}
+
+test "offsets count from the newest generation, in whatever order they were added" {
+  var generations = Generations()
+  for number in [1, 3, 2] { generations.add(:generation("DAY", number)) }
+  expect generations.resolve(:relative("DAY", -1)) == :generation("DAY", 2)
+  expect generations.resolve(:relative("DAY", 0)) == :generation("DAY", 3)
+  expect generations.resolve(:relative("EMPTY", 1)) == :generation("EMPTY", 1)
+}
+
+test "a step after one that creates a generation still counts from the job's start" {
+  var generations = Generations()
+  generations.add(:generation("DAY", 1))
+  pinned = generations.pin(Job {
+    name: "J",
+    steps: [
+      Step {
+        name: "A",
+        takes: 1m,
+        accesses: [Access { file: :relative("DAY", 1), mode: :create(1) }],
+      },
+      Step { name: "B", takes: 1m, accesses: [Access { file: :relative("DAY", 0), mode: :read }] },
+    ],
+  })
+
+  expect pinned.steps.map(step => "{step.accesses[0].file}") == ["DAY.G0002", "DAY.G0001"]
+}

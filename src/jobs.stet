@@ -1,0 +1,23 @@
+// Jobs and their steps. F is how they name files: by a Reference as written, or by an exact File
+// once the job's generations are pinned.
+import ./files { File }
+
+pub data Job<F> { name: Text, steps: List<Step<F>> = [] }
+pub data Step<F> { name: Text, takes: Duration, accesses: List<Access<F>> = [] }
+pub data Access<F> { file: F, mode: Mode }
+
+pub type Mode = read | create(records: Size) | append(records: Size)
+
+pub type Reference =
+  | exact(File)
+  | relative(group: Text, offset: i32)  // 0 is the newest, -1 the one before, and +1 the next.
+
+pub Reference is Shown {
+  fn text(self) -> Text {
+    match self {
+      :exact(file) => "{file}"
+      :relative(group, offset) if offset > 0 => "{group}(+{offset})"
+      :relative(group, offset) => "{group}({offset})"
+    }
+  }
+}
