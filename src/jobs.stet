@@ -8,6 +8,8 @@ pub data Access<F> { file: F, mode: Mode }
 
 pub type Mode = read | create(records: Size) | append(records: Size)
 
+pub fn Mode.changes_file(self) -> Bool { self is not :read }
+
 pub type Reference =
   | exact(File)
   | relative(group: Text, offset: i32)  // 0 is the newest, -1 the one before, and +1 the next.
