@@ -12,8 +12,38 @@ pub type Reason =
 // - A later step can't be kept if the two share a file that either changes. Its input is about to
 //   be removed, or its output is in the way of what the earlier step has to read or append to.
 // - An earlier step can't be kept if it wrote a temporary file that's needed and was lost.
+spec fn forces(steps: [Step<File>], running: Int, other: Int, temporaries_lost: Bool) -> Bool {
+  require 0 <= running < steps.size, 0 <= other < steps.size
+
+  any needed in steps[running].accesses {
+    any done in steps[other].accesses {
+      needed.file == done.file
+        and if running < other {
+          needed.mode is not :read or done.mode is not :read
+        } else {
+          temporaries_lost and done.file is :temporary(_) and done.mode is not :read
+        }
+    }
+  }
+}
+
+// Whether it's safe to run just the chosen steps, and keep the rest.
+spec fn is_safe(
+  steps: [Step<File>],
+  finished: [Bool],
+  temporaries_lost: Bool,
+  chosen: [Bool],
+) -> Bool {
+  chosen.size == steps.size and finished.size == steps.size and every running in 0..steps.size {
+    (finished[running] or chosen[running]) and every other in 0..steps.size {
+      if chosen[running] and forces(steps, running, other, temporaries_lost) { chosen[other] }
+    }
+  }
+}
+
 fn forced_by(steps: [Step<File>], running: Size, other: Size, temporaries_lost: Bool) -> Reason? {
   require running < steps.size, other < steps.size
+  claim (result is not none) == forces(steps, running, other, temporaries_lost)
 
   for needed in steps[running].accesses {
     for done in steps[other].accesses {
@@ -34,9 +64,34 @@ fn forced_by(steps: [Step<File>], running: Size, other: Size, temporaries_lost: 
 // Returns a reason for each step that has to run, and none for each that can be kept.
 pub fn plan(steps: [Step<File>], finished: [Bool], temporaries_lost: Bool) -> List<Reason?> {
   require finished.size == steps.size
+  claim result.size == steps.size
+  claim every index in 0..steps.size { finished[index] or result[index] is not none }
+
+  // No step is kept if one that runs forces it to repeat.
+  claim every running in 0..steps.size {
+    every other in 0..steps.size {
+      if result[running] is not none and forces(steps, running, other, temporaries_lost) {
+        result[other] is not none
+      }
+    }
+  }
+
+  // No safe choice of steps leaves out any of these.
+  claim is_needed(steps, finished, temporaries_lost, result)
 
   var reasons = List<Reason?>.filled(steps.size, none), to_visit = List<Size>()
   for index in reverse 0..steps.size {
+    invariant reasons.size == steps.size
+    invariant every at in 0..steps.size {
+      (reasons[at] is not none) == (at >= index and not finished[at])
+    }
+
+    invariant every at in 0..steps.size {
+      if reasons[at] is not none { to_visit.has(at) }
+    }
+
+    invariant every at in to_visit { at < steps.size and reasons[at] is not none }
+
     if not finished[index] {
       reasons[index] = :unfinished
       to_visit.push(index)
@@ -44,7 +99,29 @@ pub fn plan(steps: [Step<File>], finished: [Bool], temporaries_lost: Bool) -> Li
   }
 
   while to_visit.pop() is some(running) {
+    invariant reasons.size == steps.size
+    invariant every at in to_visit { at < steps.size and reasons[at] is not none }
+    invariant every at in 0..steps.size { finished[at] or reasons[at] is not none }
+    invariant is_needed(steps, finished, temporaries_lost, reasons)
+    invariant every at in 0..steps.size {
+      reasons[at] is none
+        or to_visit.has(at)
+        or is_followed(steps, temporaries_lost, reasons, at, steps.size)
+    }
+
     for other in 0..steps.size {
+      invariant reasons.size == steps.size and reasons[running] is not none
+      invariant every at in to_visit { at < steps.size and reasons[at] is not none }
+      invariant every at in 0..steps.size { finished[at] or reasons[at] is not none }
+      invariant is_needed(steps, finished, temporaries_lost, reasons)
+      invariant is_followed(steps, temporaries_lost, reasons, running, other)
+      invariant every at in 0..steps.size {
+        at == running
+          or reasons[at] is none
+          or to_visit.has(at)
+          or is_followed(steps, temporaries_lost, reasons, at, steps.size)
+      }
+
       if reasons[other] is none
           and forced_by(steps, running, other, temporaries_lost) is some(why) {
         reasons[other] = why
@@ -54,4 +131,37 @@ pub fn plan(steps: [Step<File>], finished: [Bool], temporaries_lost: Bool) -> Li
   }
 
   reasons
+}
+
+// Whether each step before `end` that `running` forces has a reason.
+spec fn is_followed(
+  steps: [Step<File>],
+  temporaries_lost: Bool,
+  reasons: [Reason?],
+  running: Int,
+  end: Int,
+) -> Bool {
+  require 0 <= running < steps.size, end <= steps.size, reasons.size == steps.size
+
+  every other in 0..end {
+    if forces(steps, running, other, temporaries_lost) { reasons[other] is not none }
+  }
+}
+
+// Whether every safe choice includes each step that has a reason.
+spec fn is_needed(
+  steps: [Step<File>],
+  finished: [Bool],
+  temporaries_lost: Bool,
+  reasons: [Reason?],
+) -> Bool {
+  require reasons.size == steps.size
+
+  every chosen: List<Bool> {
+    if is_safe(steps, finished, temporaries_lost, chosen) {
+      every index in 0..steps.size {
+        if reasons[index] is not none { chosen[index] }
+      }
+    }
+  }
 }
