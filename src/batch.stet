@@ -1,13 +1,13 @@
 // Reads a batch file, which describes the servers, the files and the night's work. A batch that it
 // accepts never uses a file that won't exist by then, or creates one that will.
 import time
-import ./files { File }
+import ./files { File, Lengths }
 import ./generations { Generations }
 import ./jobs { Access, Job, Mode, Reference, Step }
 
 pub data Batch {
   servers: List<Text> = [],
-  lengths: Map<File, Size> = Map(),  // These are the files that exist when the night begins.
+  lengths: Lengths = Map(),  // These are the files that exist when the night begins.
   jobs: List<Job<Reference>> = [],
 }
 

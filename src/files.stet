@@ -20,12 +20,17 @@ pub File is Shown {
 // A record is a number that stands for its contents.
 pub type Record = u64
 
+pub type Lengths = Map<File, Size>
+
+// The length to cut each file back to, or none to remove it.
+pub type Restores = Map<File, Size?>
+
 pub data Summary { length: Size, checksum: u64 }
 
 pub type Disk { pub readonly files: Map<File, List<Record>> }
 
 // Makes a disk whose files have these lengths, and each its own made-up records.
-pub fn Disk.new(lengths: Map<File, Size>) -> Disk {
+pub fn Disk.new(lengths: Lengths) -> Disk {
   var files = Map<File, List<Record>>()
   for file, length in lengths {
     files[file] = make_records(file, seed: 0, from: 0, to: length)
