@@ -39,6 +39,44 @@ pub fn Disk.new(lengths: Lengths) -> Disk {
   Disk { files }
 }
 
+pub type Operation =
+  | read(File)
+  | create(File)  // It starts empty.
+  | append(File, Frozen<List<Record>>)
+  | restore(Restores)
+
+pub type Outcome = checksum(u64) | length(File, Size) | restored
+
+pub fn Disk.apply(edit self, operation: Operation) -> Outcome {
+  match operation {
+    :read(file) => :checksum(summarize(@files[file]).checksum)
+    :create(file) => {
+      @files[file] = []
+      :length(file, 0)
+    }
+    :append(file, records) => {
+      @files[file].extend(records.value)
+      :length(file, @files[file].size)
+    }
+    :restore(restores) => {
+      @restore(restores)
+      :restored
+    }
+  }
+}
+
+pub fn Disk.restore(edit self, restores: Restores) {
+  for file, length in restores {
+    if length is some(kept) { @cut_back(file, kept) } else { @files.swap_remove(file) }
+  }
+}
+
+pub fn Disk.cut_back(edit self, file: File, length: Size) {
+  require @files.has(file) and length <= @files[file].size
+
+  @files[file].truncate(length)
+}
+
 pub fn mix(checksum: u64, value: u64) -> u64 {
   splitmix.mix((checksum +% splitmix.increment) ^ value)
 }
