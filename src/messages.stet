@@ -1,5 +1,6 @@
 // All that the nodes can say to each other. Any message may be lost, repeated or late.
-import ./files { Operation, Outcome }
+import ./files { File, Lengths, Operation, Outcome }
+import ./jobs { Step }
 
 pub type Node = controller | store | server(Size)
 
@@ -10,9 +11,34 @@ pub type Ticket = Int
 // ticket's requests. Each sender waits for an answer before it moves on to its next stamp.
 pub data Stamp { ticket: Ticket, sequence: Int }
 
+// One life of a server, from a start to a crash. Its temporary files last no longer.
+pub data Life { server: Size, boot: Int }
+
+pub data Order {
+  ticket: Ticket,
+  boot: Int,  // It's only for this life of the server.
+  job: Text,
+  step: Step<File>,
+  temporaries: Lengths,  // These are the recorded lengths of those that it reads or appends to.
+}
+
 pub type Message =
+  // Between the controller and a server:
+  | roll_call(Ticket)
+  | present(Ticket, Life)
+  | order(Order)
+  | heartbeat(Ticket)
+  | finished(Ticket, Lengths)  // This is the completion notice, and it's only sent once.
+  // Between the store and the others:
   | request(Stamp, Operation)
   | answer(Stamp, Outcome)
   | refusal(Stamp)  // The store has moved on from this stamp.
 
 pub data Letter { from: Node, to: Node, message: Message }
+
+// What a node sends while it handles one message, or one tick of its clock.
+pub data Outbox { from: Node, letters: List<Letter> = [] }
+
+pub fn Outbox.send(edit self, to: Node, take message: Message) {
+  @letters.push(Letter { from: @from, to, message })
+}

@@ -1,0 +1,65 @@
+import ./files { File, Lengths }
+import ./helpers { job_of }
+
+const scratch = File.temporary("T")
+const log = File.plain("LOG")
+const first_stamp = Stamp { ticket: 1, sequence: 0 }
+
+fn new_server() -> Server { Server(Life { server: 0, boot: 1 }) }
+
+// Orders the last of these steps.
+fn order(ticket: Ticket, steps: Str, temporaries: Lengths = Map(), boot: Int = 1) -> Message {
+  step = job_of(steps).steps.last() else panic("there's no step")
+  :order(Order { ticket, boot, job: "J", step, temporaries })
+}
+
+// Gives the server a message, or else a tick, and returns what it sends.
+fn Server.sends(edit self, now: Duration, message: Message? = none) -> List<Message> {
+  var out = Outbox { from: :server(0) }
+  if message is some(received) { @receive(now, received, edit out) } else { @tick(now, edit out) }
+  out.letters.map(letter => letter.message)
+}
+
+test "a step sends heartbeats, and then one notice with the lengths that it left" {
+  var server = new_server()
+  expect server.sends(0s, order(1, "step A 8s; create &&T 7")) == [:heartbeat(1)]
+  expect server.sends(4s) == []
+  expect server.sends(5s) == [:heartbeat(1)]
+  expect server.sends(8s) == [:finished(1, Map.of_pairs([(scratch, 7)]))]
+  expect server.sends(20s) == []
+}
+
+test "an order is ignored if it's a repeat, out of date or for an earlier life" {
+  var server = new_server()
+  _ = server.sends(0s, order(5, "step A 1s"))
+  _ = server.sends(1s)
+  expect server.sends(2s, order(each(4, 5), "step A 1s")) == []
+  expect server.sends(2s, order(6, "step A 1s", boot: 0)) == []
+}
+
+test "a request is repeated until the store answers" {
+  var server = new_server()
+  request = Message.request(first_stamp, :read(log))
+  expect server.sends(0s, order(1, "step A 1s; read LOG")) == [request, :heartbeat(1)]
+  expect server.sends(1s) == [request]
+  expect server.sends(1s, :answer(first_stamp, :checksum(9))) == [:finished(1, Map())]
+}
+
+test "a step stops when the store refuses it" {
+  var server = new_server()
+  _ = server.sends(0s, order(1, "step A 1s; read LOG"))
+  _ = server.sends(0s, :refusal(first_stamp))
+  expect server.sends(10s) == []
+}
+
+test "a partial append to a temporary file is cut back before the step repeats" {
+  var server = new_server()
+  _ = server.sends(0s, order(1, "step A 4s; create &&T 10"))
+  _ = server.sends(4s)
+  steps = "step A 4s; create &&T 10; step B 4s; append &&T 8"
+  _ = server.sends(4s, order(2, steps, Map.of_pairs([(scratch, 10)])))
+  _ = server.sends(6s)
+  expect server.disk.files[scratch].size == 14
+  _ = server.sends(6s, order(3, steps, Map.of_pairs([(scratch, 10)])))
+  expect server.sends(10s) == [:finished(3, Map.of_pairs([(scratch, 18)]))]
+}
