@@ -27,6 +27,18 @@ pub fn Generations.pin(self, job: Job<Reference>) -> Job<File> {
   Job { name: job.name, steps: job.steps.map(step => @pin_step(step)) }
 }
 
+// Lists what `pin` makes of the job's relative names, for the report.
+pub fn Generations.pins(self, job: Job<Reference>) -> Map<Reference, File> {
+  var pins = Map<Reference, File>()
+  for step in job.steps {
+    for access in step.accesses {
+      if access.file is :relative(_, _) { pins[access.file] = @resolve(access.file) }
+    }
+  }
+
+  pins
+}
+
 fn Generations.pin_step(self, step: Step<Reference>) -> Step<File> {
   accesses = step.accesses.map(access => Access { file: @resolve(access.file), mode: access.mode })
   Step { name: step.name, takes: step.takes, accesses }

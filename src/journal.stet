@@ -44,6 +44,31 @@ pub fn Journal.recorded_length(self, file: File) -> Size? {
   @opening.get(file)
 }
 
+// Returns the recorded length of each temporary file that a step reads or appends to.
+pub fn Journal.temporaries_for(self, step: Step<File>) -> Lengths {
+  var lengths: Lengths = Map()
+  for access in step.accesses {
+    if access.file is :temporary(_) and access.mode is not :create(_) {
+      lengths[access.file] = @recorded_length(access.file) else panic("no step has created it")
+    }
+  }
+
+  lengths
+}
+
+// Returns the last length reported for each file that outlives the job.
+pub fn Journal.permanent_output(self) -> Lengths {
+  var output: Lengths = Map()
+  for report in @reports {
+    lengths = report else continue
+    for file, length in lengths {
+      if file is not :temporary(_) { output[file] = length }
+    }
+  }
+
+  output
+}
+
 // Whether moving to another server would mean repeating a finished step.
 pub fn Journal.needs_its_temporaries(self) -> Bool {
   reasons = @reasons(temporaries_lost: true)

@@ -1,4 +1,5 @@
 // All that the nodes can say to each other. Any message may be lost, repeated or late.
+import ./events { Event }
 import ./files { File, Lengths, Operation, Outcome }
 import ./jobs { Step }
 
@@ -15,7 +16,6 @@ pub data Stamp { ticket: Ticket, sequence: Int }
 pub data Life { server: Size, boot: Int }
 
 pub data Order {
-  ticket: Ticket,
   boot: Int,  // It's only for this life of the server.
   job: Text,
   step: Step<File>,
@@ -26,7 +26,7 @@ pub type Message =
   // Between the controller and a server:
   | roll_call(Ticket)
   | present(Ticket, Life)
-  | order(Order)
+  | order(Ticket, Order)
   | heartbeat(Ticket)
   | finished(Ticket, Lengths)  // This is the completion notice, and it's only sent once.
   // Between the store and the others:
@@ -37,8 +37,10 @@ pub type Message =
 pub data Letter { from: Node, to: Node, message: Message }
 
 // What a node sends while it handles one message, or one tick of its clock.
-pub data Outbox { from: Node, letters: List<Letter> = [] }
+pub data Outbox { from: Node, letters: List<Letter> = [], events: List<Event> = [] }
 
 pub fn Outbox.send(edit self, to: Node, take message: Message) {
   @letters.push(Letter { from: @from, to, message })
 }
+
+pub fn Outbox.note(edit self, take event: Event) { @events.push(event) }

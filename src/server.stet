@@ -27,7 +27,7 @@ pub fn Server.new(life: Life) -> Server { Server { life } }
 pub fn Server.receive(edit self, now: Duration, message: Message, edit out: Outbox) {
   match message {
     :roll_call(ticket) => out.send(:controller, :present(ticket, @life))
-    :order(order) => if @accepts(order) { @begin(now, order) }
+    :order(ticket, order) => if @accepts(ticket, order) { @begin(now, ticket, order) }
     :answer(stamp, outcome) => if edit @run is some(run) and run.stamp == stamp {
       run.answered(outcome)
     }
@@ -47,19 +47,19 @@ pub fn Server.tick(edit self, now: Duration, edit out: Outbox) {
 }
 
 // An order from before a crash may count on temporary files that are gone.
-fn Server.accepts(self, order: Order) -> Bool {
-  order.boot == @life.boot and order.ticket > @latest_ticket
+fn Server.accepts(self, ticket: Ticket, order: Order) -> Bool {
+  order.boot == @life.boot and ticket > @latest_ticket
 }
 
 // Any step that's still running is dropped, since the controller has given up on it.
-fn Server.begin(edit self, now: Duration, order: Order) {
+fn Server.begin(edit self, now: Duration, ticket: Ticket, order: Order) {
   if @job != order.job { @disk = Disk(Map()) }
   for file, length in order.temporaries { @disk.cut_back(file, length) }
   @job = order.job
-  @latest_ticket = order.ticket
+  @latest_ticket = ticket
   @run = Run {
     work: Work(order.job, order.step, now),
-    stamp: Stamp { ticket: order.ticket, sequence: 0 },
+    stamp: Stamp { ticket, sequence: 0 },
     ends: now + order.step.takes,
     next_heartbeat: now,
   }

@@ -10,7 +10,7 @@ fn new_server() -> Server { Server(Life { server: 0, boot: 1 }) }
 // Orders the last of these steps.
 fn order(ticket: Ticket, steps: Str, temporaries: Lengths = Map(), boot: Int = 1) -> Message {
   step = job_of(steps).steps.last() else panic("there's no step")
-  :order(Order { ticket, boot, job: "J", step, temporaries })
+  :order(ticket, Order { boot, job: "J", step, temporaries })
 }
 
 // Gives the server a message, or else a tick, and returns what it sends.

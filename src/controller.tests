@@ -1,0 +1,62 @@
+import ./helpers { batch_of }
+
+// Gives the controller a message, or else a tick, and returns what it sends, in words.
+fn Controller.sends(edit self, now: Duration, message: Message? = none) -> List<Text> {
+  var out = Outbox { from: :controller }
+  if message is some(received) { @receive(now, received, edit out) } else { @tick(now, edit out) }
+  out.letters.map(letter => match (letter.to, letter.message) {
+    (:server(server), :roll_call(_)) => "call {server}"
+    (:server(server), :order(_, order)) => {
+      "{order.step.name} on {server}: {order.step.accesses.map(access => "{access.file}").join(" ")}"
+    }
+    else => "{letter.message}"
+  })
+}
+
+// Answers the roll call from both servers.
+fn Controller.all_present(edit self, now: Duration, first_boot: Int = 0) -> List<Text> {
+  _ = @sends(now, :present(@ticket, Life { server: 0, boot: first_boot }))
+  @sends(now, :present(@ticket, Life { server: 1, boot: 0 }))
+}
+
+fn Controller.notice(edit self, now: Duration, file: files.File, length: Size) -> List<Text> {
+  @sends(now, :finished(@ticket, Map.of_pairs([(file, length)])))
+}
+
+fn two_jobs() -> Controller {
+  Controller(batch_of("""
+    servers a b; group DAY 1
+    job J; step A 1m; create DAY(+1) 1; step B 1m; read DAY(0); append DAY(+1) 1
+    job K; step C 1m; read DAY(0)
+    """))
+}
+
+test "jobs take turns on the servers, and each sees the generations that the last one made" {
+  var controller = two_jobs()
+  expect controller.sends(0s) == ["call 0", "call 1"]
+  expect controller.all_present(0s) == ["A on 0: DAY.G0002"]
+  expect controller.notice(1m, :generation("DAY", 2), 1) == ["B on 0: DAY.G0001 DAY.G0002"]
+  expect controller.notice(2m, :generation("DAY", 2), 2) == ["call 0", "call 1"]
+  expect controller.all_present(2m) == ["C on 1: DAY.G0002"]
+  expect controller.ending() is none
+  expect controller.sends(3m, :finished(controller.ticket, Map())) == []
+  expect controller.ending() == :finished
+}
+
+test "a server that doesn't answer the roll call is passed over" {
+  var controller = two_jobs()
+  expect controller.sends(0s, :present(controller.ticket, Life { server: 1, boot: 0 })) == []
+  expect controller.sends(10s) == ["A on 1: DAY.G0002"]
+}
+
+test "an order is repeated until its first heartbeat, and a repeated notice counts once" {
+  var controller = two_jobs()
+  order = controller.all_present(0s)
+  ticket = controller.ticket
+  expect controller.sends(1s) == order
+  _ = controller.sends(1s, :heartbeat(ticket))
+  expect controller.sends(2s) == []
+  _ = controller.notice(3s, :generation("DAY", 2), 1)
+  expect controller.sends(3s, :finished(ticket, Map())) == []
+  expect controller.assignment().journal.next_step() == 1
+}
