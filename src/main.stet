@@ -1,9 +1,9 @@
-// The command: it reads a batch file, and prints the file catalog.
+// The command: it runs a batch file, and prints what happened and the file catalog.
 import cli
 import io
 import system
 import ./batch
-import ./files { Disk }
+import ./night
 import ./report
 
 // Simulates a night of batch jobs on servers that fail.
@@ -25,7 +25,8 @@ fn main() -> u8 {
     return report_error(2, "{place}{e.message}")
   }
 
-  io.with_stdout(print => print(report.catalog(Disk(work.lengths)))) catch e {
+  outcome = night.run(work)
+  io.with_stdout(print => print(report.text(outcome, work.servers))) catch e {
     return report_error(3, "the output is incomplete: {e}")
   }
 
