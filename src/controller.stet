@@ -1,12 +1,17 @@
 // The node that takes the chain through its jobs, one step at a time.
+//
+// It can't tell a crash from a lost notice or a broken link, so it treats all silence alike: it
+// calls the roll of servers, plans a restart, has the store undo what can't be kept, and only then
+// orders the next step.
 import ./batch { Batch }
-import ./events { Pins }
-import ./files { Lengths }
+import ./events { Fate, Pins, Recovery }
+import ./files { Lengths, Restores }
 import ./generations { Generations }
 import ./jobs { Job, Reference }
 import ./journal { Journal }
-import ./messages { Life, Message, Order, Outbox, Ticket }
+import ./messages { Life, Message, Order, Outbox, Stamp, Ticket }
 
+const silence_limit = 1m
 const roll_call_wait = 10s
 
 pub type Ending = finished
@@ -25,15 +30,16 @@ pub type Controller {
 type Assignment {
   journal: Journal,
   pins: Pins,
+  attempt: Int = 1,
   holder: Life? = none,  // The job runs here, and has its temporary files here.
 }
 
-type Phase = calling_roll(RollCall) | running(Watch) | stopped(Ending)
+type Phase = calling_roll(RollCall) | cleaning_up(Restores) | running(Watch) | stopped(Ending)
 
 // `boots` has the latest life that each server has answered from.
 type RollCall { ends: Duration, boots: Map<Size, Int> = Map() }
 
-type Watch { server: Size, order: Order, is_acknowledged: Bool = false }
+type Watch { server: Size, order: Order, last_heard: Duration, is_acknowledged: Bool = false }
 
 pub fn Controller.new(batch: Batch) -> Controller {
   var generations = Generations(), waiting_jobs = Deque<Job<Reference>>()
@@ -60,9 +66,11 @@ pub fn Controller.receive(edit self, now: Duration, message: Message, edit out: 
     :present(answered, life) => if answered == ticket { @note_present(now, life, edit out) }
     :heartbeat(running) => if running == ticket and edit @phase is :running(watch) {
       watch.is_acknowledged = true
+      watch.last_heard = now
     }
     :finished(ended, lengths) => if ended == ticket { @finish_step(now, lengths, edit out) }
-    :answer(_, _) | :refusal(_) => {}
+    :answer(stamp, _) => if stamp.ticket == ticket { @run_next_step(now, edit out) }
+    :refusal(_) => {}  // That was a late copy of a cleanup that's already done.
     :roll_call(_) | :order(_, _) | :request(_, _) => panic("not for the controller")
   }
 
@@ -70,8 +78,15 @@ pub fn Controller.receive(edit self, now: Duration, message: Message, edit out: 
 }
 
 pub fn Controller.tick(edit self, now: Duration, edit out: Outbox) {
-  if @phase is :calling_roll(roll) and now >= roll.ends and not roll.boots.is_empty() {
-    @assign(now, roll, edit out)
+  match @phase {
+    :calling_roll(roll) => if now >= roll.ends and not roll.boots.is_empty() {
+      @assign(now, roll, edit out)
+    }
+    :running(watch) => if now - watch.last_heard >= silence_limit {
+      out.note(:silence(watch.order.job, watch.order.step.name, watch.server))
+      @call_roll(now)
+    }
+    :cleaning_up(_) | :stopped(_) => {}
   }
 
   @send_unanswered(edit out)
@@ -89,6 +104,9 @@ fn Controller.send_unanswered(self, edit out: Outbox) {
     }
     :running(watch) => if not watch.is_acknowledged {
       out.send(:server(watch.server), :order(@ticket, watch.order))
+    }
+    :cleaning_up(restores) => {
+      out.send(:store, :request(Stamp { ticket: @ticket, sequence: 0 }, :restore(restores)))
     }
     :stopped(_) => {}
   }
@@ -115,12 +133,43 @@ fn Controller.note_present(edit self, now: Duration, life: Life, edit out: Outbo
 }
 
 fn Controller.assign(edit self, now: Duration, roll: RollCall, edit out: Outbox) {
+  if @assignment().holder is some(holder) { return @recover(holder, roll, edit out) }
   chosen = roll.next_after(@last_server)
   @last_server = chosen.server
   edit assignment = @assignment()
   assignment.holder = chosen
   out.note(:job_started(assignment.journal.job.name, chosen.server, assignment.pins))
   @run_next_step(now, edit out)
+}
+
+// The job moves to another server, unless its old one still has temporary files that it needs.
+fn Controller.recover(edit self, holder: Life, roll: RollCall, edit out: Outbox) {
+  edit assignment = @assignment()
+  fate = roll.fate_of(holder)
+  stays = fate is :alive and assignment.journal.needs_its_temporaries()
+  chosen = if stays { holder } else { roll.next_after(holder.server) }
+  plan = assignment.journal.restart(temporaries_lost: chosen != holder)
+  assignment.holder = chosen
+  assignment.attempt += 1
+  out.note(:recovery(Recovery {
+    job: assignment.journal.job.name,
+    attempt: assignment.attempt,
+    old_server: holder.server,
+    fate,
+    new_server: chosen.server,
+    steps: assignment.journal.job.steps.map(step => step.name),
+    plan,
+    pins: assignment.pins,
+  }))
+
+  // This goes to the store even if there's nothing to undo, since it shuts out the old order.
+  @enter(:cleaning_up(plan.restores))
+  @last_server = chosen.server
+}
+
+fn RollCall.fate_of(self, life: Life) -> Fate {
+  boot = @boots.get(life.server) else return :absent
+  if boot == life.boot { :alive } else { :rebooted }
 }
 
 // The servers take turns, so this is only the last one again if no other has answered.
@@ -142,7 +191,7 @@ fn Controller.run_next_step(edit self, now: Duration, edit out: Outbox) {
     temporaries: journal.temporaries_for(step),
   }
 
-  @enter(:running(Watch { server: life.server, order }))
+  @enter(:running(Watch { server: life.server, order, last_heard: now }))
 }
 
 fn Controller.finish_step(edit self, now: Duration, lengths: Lengths, edit out: Outbox) {

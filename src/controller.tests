@@ -9,6 +9,11 @@ fn Controller.sends(edit self, now: Duration, message: Message? = none) -> List<
     (:server(server), :order(_, order)) => {
       "{order.step.name} on {server}: {order.step.accesses.map(access => "{access.file}").join(" ")}"
     }
+    (:store, :request(_, :restore(restores))) => {
+      restores
+        .map((file, length) => if length is some(kept) { "{file} to {kept}" } else { "no {file}" })
+        .join(", ")
+    }
     else => "{letter.message}"
   })
 }
@@ -59,4 +64,53 @@ test "an order is repeated until its first heartbeat, and a repeated notice coun
   _ = controller.notice(3s, :generation("DAY", 2), 1)
   expect controller.sends(3s, :finished(ticket, Map())) == []
   expect controller.assignment().journal.next_step() == 1
+}
+
+fn Controller.cleaned_up(edit self, now: Duration) -> List<Text> {
+  @sends(now, :answer(Stamp { ticket: @ticket, sequence: 0 }, :restored))
+}
+
+test "after a minute's silence, the step is undone and moves, with the same generations" {
+  var controller = two_jobs()
+  _ = controller.all_present(0s)
+  _ = controller.notice(0s, :generation("DAY", 2), 1)
+  ticket = controller.ticket
+  _ = controller.sends(10s, :heartbeat(ticket))
+  expect controller.sends(69s) == []
+  expect controller.sends(70s) == ["call 0", "call 1"]
+  expect controller.all_present(70s) == ["DAY.G0002 to 1"]
+
+  // A late notice changes nothing, and no step is ordered until the store has answered.
+  expect controller.sends(70s, :finished(ticket, Map())) == []
+  expect controller.sends(10m) == ["DAY.G0002 to 1"]
+  expect controller.cleaned_up(10m) == ["B on 1: DAY.G0001 DAY.G0002"]
+}
+
+// B has fallen silent on the first server, and the roll is being called.
+fn silent_with_a_temporary() -> Controller {
+  var controller =
+    Controller(batch_of("servers a b; job J; step A 1m; create &&T 1; step B 1m; read &&T"))
+  _ = controller.all_present(0s)
+  _ = controller.notice(0s, :temporary("T"), 1)
+  _ = controller.sends(1m)
+  controller
+}
+
+test "a job stays with a server that still has the temporary file it needs" {
+  var controller = silent_with_a_temporary()
+  _ = controller.all_present(1m)
+  expect controller.cleaned_up(1m) == ["B on 0: &&T"]
+}
+
+test "a job goes back for a temporary file if its server has rebooted" {
+  var controller = silent_with_a_temporary()
+  _ = controller.all_present(1m, first_boot: 1)
+  expect controller.cleaned_up(1m) == ["A on 1: &&T"]
+}
+
+test "a job goes back even on the same server, if that has rebooted" {
+  var controller = silent_with_a_temporary()
+  _ = controller.sends(1m, :present(controller.ticket, Life { server: 0, boot: 1 }))
+  _ = controller.sends(2m)
+  expect controller.cleaned_up(2m) == ["A on 0: &&T"]
 }

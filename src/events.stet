@@ -1,6 +1,7 @@
 // What happened during the night, for the report. No node's rules depend on these.
 import ./files { File }
 import ./jobs { Reference }
+import ./journal { Plan }
 
 pub data Entry { time: Duration, event: Event }
 
@@ -8,6 +9,22 @@ pub type Event =
   | job_started(job: Text, server: Size, pins: Pins)
   | step_finished(job: Text, step: Text)
   | job_finished(job: Text)
+  | silence(job: Text, step: Text, server: Size)
+  | recovery(Recovery)
 
 // The generation that each of a job's relative names stands for.
 pub type Pins = Map<Reference, File>
+
+pub data Recovery {
+  job: Text,
+  attempt: Int,
+  old_server: Size,
+  fate: Fate,
+  new_server: Size,
+  steps: List<Text>,  // These go with the plan's verdicts.
+  plan: Plan,
+  pins: Pins,
+}
+
+// What the roll call showed of the server that fell silent.
+pub type Fate = absent | rebooted | alive

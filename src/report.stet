@@ -1,7 +1,8 @@
 // Puts the night's results into words.
 import unicode
-import ./events { Event, Pins }
-import ./files { Disk, File }
+import ./events { Event, Fate, Pins, Recovery }
+import ./files { Disk, File, Restores }
+import ./journal { Verdict }
 import ./night { Night }
 
 // This lines up with the text after a time.
@@ -25,15 +26,57 @@ fn clock(time: Duration) -> Text {
 fn describe(event: Event, servers: [Text]) -> Text {
   match event {
     :job_started(job, server, pins) =>
-      "{job} starts on {servers[server]}" + details(pin_lines(pins))
+      "{job} starts on {servers[server]}" + details(pin_lines(pins, "is"))
     :step_finished(job, step) => "{job}.{step} finished"
     :job_finished(job) => "{job} is complete"
+    :silence(job, step, server) => "no word of {job}.{step} from {servers[server]}"
+    :recovery(recovery) => {
+      heading = "Recovery plan for {recovery.job}, attempt {recovery.attempt}"
+      heading + details(plan_lines(recovery, servers))
+    }
   }
+}
+
+fn plan_lines(recovery: Recovery, servers: [Text]) -> List<Text> {
+  Recovery { steps, plan, .. } = recovery
+  first = plan.verdicts.find_where(verdict => verdict is not :keep) else panic("no step is to run")
+  var lines: List<Text> = [
+    "{servers[recovery.old_server]} {fate_text(recovery.fate)}",
+    "restart at {steps[first]} on {servers[recovery.new_server]}",
+  ]
+
+  for index, verdict in plan.verdicts { lines.push(verdict_line(steps[index], verdict, steps)) }
+  lines + restore_lines(plan.restores) + pin_lines(recovery.pins, "is still")
+}
+
+table fate_text(fate: Fate) -> Str {
+  :absent   => "doesn't answer, so its temporary files count as lost"
+  :rebooted => "has rebooted, so its temporary files are lost"
+  :alive    => "is still up"
+}
+
+fn verdict_line(step: Str, verdict: Verdict, steps: [Text]) -> Text {
+  match verdict {
+    :keep => "keep   {step}"
+    :run => "run    {step}"
+    :repeat(:unfinished) => "repeat {step}: no completion notice came"
+    :repeat(:recreates(later, file)) => "repeat {step}: {steps[later]} needs {file}"
+    :repeat(:follows(earlier, file)) => "repeat {step}: it used {file} after {steps[earlier]}"
+  }
+}
+
+fn restore_lines(restores: Restores) -> List<Text> {
+  restores.map((file, length) => match length {
+    some(kept) => "cut    {file} back to {kept.with_noun("record", "records")}"
+    none => "remove {file}"
+  })
 }
 
 fn details(lines: [Text]) -> Text { lines.map(line => "\n{margin}  {line}").join("") }
 
-fn pin_lines(pins: Pins) -> List<Text> { pins.map((reference, file) => "{reference} is {file}") }
+fn pin_lines(pins: Pins, verb: Str) -> List<Text> {
+  pins.map((reference, file) => "{reference} {verb} {file}")
+}
 
 fn catalog(disk: Disk) -> Text {
   var rows: List<List<Text>> = [["FILE", "RECORDS", "CHECKSUM"]]
