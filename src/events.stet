@@ -11,6 +11,12 @@ pub type Event =
   | job_finished(job: Text)
   | silence(job: Text, step: Text, server: Size)
   | recovery(Recovery)
+  | shut_out(server: Size)
+  // The simulation causes these, and no node is told of them.
+  | crashed(server: Size)
+  | rebooted(server: Size)
+  | cut_off(server: Size, until: Duration)
+  | notice_lost(server: Size)
 
 // The generation that each of a job's relative names stands for.
 pub type Pins = Map<Reference, File>

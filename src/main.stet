@@ -3,15 +3,20 @@ import cli
 import io
 import system
 import ./batch
+import ./faults { Fault, Faults }
 import ./night
 import ./report
 
 // Simulates a night of batch jobs on servers that fail.
 data Options {
-  batch_file: cli.File,  // the servers, files and jobs
+  batch_file: cli.File,   // the servers, files and jobs
+  script: List<Fault>,    // crash:JOB.STEP, lose-notice:JOB.STEP or cut-off:JOB.STEP
+  reboot: Interval = 5m,  // how long a crashed server stays down
 }
 
-Options is cli.Cli { batch_file as "BATCH" }
+type Interval = Duration where it >= 1s, "has to be at least 1s"
+
+Options is cli.Cli { batch_file as "BATCH", script as "FAULT" }
 
 fn report_error(exit_code: u8, message: Str) -> u8 {
   io.report(exit_code, "overnight: {system.unquoted_line(message)}")
@@ -25,7 +30,11 @@ fn main() -> u8 {
     return report_error(2, "{place}{e.message}")
   }
 
-  outcome = night.run(work)
+  if options.script.first_where(fault => not fault.is_in(work)) is some(fault) {
+    return report_error(2, "the batch has no step {fault.job}.{fault.step}")
+  }
+
+  outcome = night.run(work, Faults { script: options.script, reboot: options.reboot })
   io.with_stdout(print => print(report.text(outcome, work.servers))) catch e {
     return report_error(3, "the output is incomplete: {e}")
   }

@@ -64,3 +64,81 @@ test "a night with no failures" with scenarios {
       """
   })
 }
+
+fn final_catalog(arguments: Str) -> Text {
+  run_command(arguments).stdout.cut_text("Final catalog").1 else panic("there's no catalog")
+}
+
+test "whichever two faults strike, the catalog is that of a night with none" with scenarios {
+  kinds = ["crash", "lose-notice", "cut-off"]
+  first = "{each("crash", "lose-notice", "cut-off")}:POSTING.{each("SORT", "CHECK", "UPDATE")}"
+  with_bank(() => {
+    expected = final_catalog("batch")
+    for kind in kinds {
+      expect final_catalog("batch {first} {kind}:POSTING.UPDATE") == expected
+    }
+  })
+}
+
+test "a fault has to name a kind and a step" with scenarios {
+  with_bank(() => {
+    expect run_command("batch crash:POSTING.PRINT")
+      == refusal("the batch has no step POSTING.PRINT")
+    for fault in ["crash", "crash:POSTING", "melt:POSTING.SORT"] {
+      result = run_command("batch {fault}")
+      expect result.exit_code == 2 and result.stderr.contains("has to be crash:JOB.STEP")
+    }
+  })
+}
+
+// Returns the first recovery plan that a run prints, without its margin.
+fn first_plan(arguments: Str) -> Text {
+  rest = story(arguments).cut_text("attempt 2\n").1 else panic("there's no plan")
+  lines = rest.lines()
+  end = lines.find_where(line => not line.starts_with(" ")) else lines.size
+  lines[..end].map(line => line.trim()).join("\n")
+}
+
+test "after a crash, the plan goes back for the temporary file and keeps what it can"
+    with scenarios {
+  with_bank(() => {
+    expect first_plan("batch crash:POSTING.UPDATE") == """
+      alpha doesn't answer, so its temporary files count as lost
+      restart at SORT on beta
+      repeat SORT: UPDATE needs &&SORTED
+      keep   FEES
+      repeat CHECK: it used &&SORTED after SORT
+      repeat UPDATE: no completion notice came
+      cut    AUDIT back to 5,000 records
+      remove MASTER.G0004
+      TRANS(0) is still TRANS.G0002
+      MASTER(-1) is still MASTER.G0002
+      MASTER(0) is still MASTER.G0003
+      MASTER(+1) is still MASTER.G0004
+      """
+    expect first_plan("batch crash:POSTING.UPDATE --reboot 1s")
+      .starts_with("alpha has rebooted, so its temporary files are lost\nrestart at SORT on beta")
+  })
+}
+
+test "after a lost notice, only that step repeats" with scenarios {
+  with_bank(() => {
+    expect first_plan("batch lose-notice:POSTING.CHECK").starts_with("""
+      alpha is still up
+      restart at CHECK on alpha
+      keep   SORT
+      keep   FEES
+      repeat CHECK: no completion notice came
+      run    UPDATE
+      cut    AUDIT back to 5,000 records
+      """)
+    expect first_plan("batch lose-notice:POSTING.SORT")
+      .starts_with("alpha is still up\nrestart at SORT on beta")
+  })
+}
+
+test "a server that was cut off carries on until the store refuses it" with scenarios {
+  with_bank(() => {
+    expect story("batch cut-off:POSTING.UPDATE").contains("the store refuses alpha")
+  })
+}

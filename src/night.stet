@@ -4,13 +4,15 @@ import random
 import ./batch { Batch }
 import ./controller { Controller, Ending }
 import ./events { Entry, Event }
+import ./faults { Faults }
 import ./files { Disk }
-import ./messages { Letter, Life, Outbox }
+import ./messages { Letter, Life, Message, Node, Order, Outbox, Ticket }
 import ./network { Network }
 import ./server { Server }
 import ./store { Store }
 
 const tick = 1s
+const cut_off_duration = 3m
 
 pub data Night { log: List<Entry>, ending: Ending, disk: Disk }
 
@@ -18,17 +20,32 @@ type World {
   now: Duration = 0s,
   controller: Controller,
   store: Store,
-  servers: List<Server>,
+  machines: List<Machine>,
   network: Network,
+  faults: Faults,
   log: List<Entry> = [],
 }
 
-pub fn run(batch: Batch) -> Night {
+// A server, and what is about to go wrong with it.
+type Machine {
+  power: Power,
+  crashes_at: Duration? = none,
+  cut_off_at: Duration? = none,
+  cut_off_until: Duration = 0s,
+  doomed_notice: Ticket? = none,
+}
+
+type Power = up(Server) | down(until: Duration, next: Life)
+
+pub fn run(batch: Batch, faults: Faults = Faults {}) -> Night {
   var world = World {
     controller: Controller(batch),
     store: Store(batch.lengths),
-    servers: List.filled_by(batch.servers.size, index => Server(Life { server: index, boot: 0 })),
+    machines: List.filled_by(batch.servers.size, index => {
+      Machine { power: :up(Server(Life { server: index, boot: 0 })) }
+    }),
     network: Network(random.new(0)),
+    faults,
   }
 
   loop {
@@ -44,7 +61,10 @@ fn World.run_one_tick(edit self) {
   var out = Outbox { from: :controller }
   @controller.tick(@now, edit out)
   @post(out)
-  for index in 0..@servers.size { @tick_server(index) }
+  for index in 0..@machines.size {
+    @apply_faults(index)
+    @tick_server(index)
+  }
 
   next_tick = @now + tick
   while @network.next_before(next_tick) is some((arrives, letter)) {
@@ -56,8 +76,9 @@ fn World.run_one_tick(edit self) {
 }
 
 fn World.tick_server(edit self, index: Size) {
+  :up(server) = edit @machines[index].power else return
   var out = Outbox { from: :server(index) }
-  @servers[index].tick(@now, edit out)
+  server.tick(@now, edit out)
   @post(out)
 }
 
@@ -65,7 +86,7 @@ fn World.deliver(edit self, letter: Letter) {
   var out = Outbox { from: letter.to }
   match letter.to {
     :controller => @controller.receive(@now, letter.message, edit out)
-    :server(index) => @servers[index].receive(@now, letter.message, edit out)
+    :server(index) => @deliver_to_server(index, letter.message, edit out)
     :store => {
       :request(stamp, operation) = letter.message else panic("not for the store")
       out.send(letter.from, @store.serve(stamp, operation))
@@ -75,10 +96,69 @@ fn World.deliver(edit self, letter: Letter) {
   @post(out)
 }
 
+fn World.deliver_to_server(edit self, index: Size, message: Message, edit out: Outbox) {
+  :up(server) = edit @machines[index].power else return
+  ticket_before = server.latest_ticket
+  server.receive(@now, message, edit out)
+  has_begun = server.latest_ticket != ticket_before
+  if has_begun and message is :order(ticket, order) { @arm_fault(index, ticket, order) }
+}
+
+fn World.arm_fault(edit self, index: Size, ticket: Ticket, order: Order) {
+  position = @faults.script.find_where(
+    fault => fault.job == order.job and fault.step == order.step.name
+  ) else return
+
+  // By then the step has written about half of its output.
+  midway = (@now + order.step.takes / 5 * 3).round_down(tick)
+  match @faults.script.remove(position).kind {
+    :crash => @machines[index].crashes_at = midway
+    :cut_off => @machines[index].cut_off_at = midway
+    :lose_notice => @machines[index].doomed_notice = ticket
+  }
+}
+
+fn World.apply_faults(edit self, index: Size) {
+  match @machines[index].power {
+    :down(until, life) => if @now >= until {
+      @machines[index] = Machine { power: :up(Server(life)) }
+      @note(:rebooted(index))
+    }
+    :up(server) => if @is_due(@machines[index].crashes_at) {
+      next = Life { server: index, boot: server.life.boot + 1 }
+      @machines[index] = Machine { power: :down(@now + @faults.reboot, next) }
+      @note(:crashed(index))
+    }
+  }
+
+  if @is_due(@machines[index].cut_off_at) {
+    @machines[index].cut_off_at = none
+    @machines[index].cut_off_until = @now + cut_off_duration
+    @note(:cut_off(index, @machines[index].cut_off_until))
+  }
+}
+
+fn World.is_due(self, time: Duration?) -> Bool { time is some(due) and @now >= due }
+
 fn World.post(edit self, take out: Outbox) {
   Outbox { letters, events, .. } = take out
   for event in take events { @note(event) }
-  for letter in take letters { @network.send(@now, letter) }
+  for letter in take letters { @send(letter) }
+}
+
+fn World.send(edit self, take letter: Letter) {
+  if letter.from is :server(index)
+      and letter.message is :finished(ticket, _)
+      and @machines[index].doomed_notice == ticket {
+    return @note(:notice_lost(index))
+  }
+
+  @network.send(max(@reachable_at(letter.from), @reachable_at(letter.to)), letter)
+}
+
+// Letters to and from a server that's cut off are held up, and all arrive once it's back.
+fn World.reachable_at(self, node: Node) -> Duration {
+  if node is :server(index) { max(@now, @machines[index].cut_off_until) } else { @now }
 }
 
 fn World.note(edit self, take event: Event) { @log.push(Entry { time: @now, event }) }

@@ -18,8 +18,8 @@ pub fn text(night: Night, servers: [Text]) -> Text {
 }
 
 // Shows the time since the batch began.
-fn clock(time: Duration) -> Text {
-  seconds = time.seconds()
+fn clock(elapsed: Duration) -> Text {
+  seconds = elapsed.seconds()
   "{(seconds / 3600).zero_pad(2)}:{(seconds / 60 % 60).zero_pad(2)}:{(seconds % 60).zero_pad(2)}"
 }
 
@@ -30,6 +30,11 @@ fn describe(event: Event, servers: [Text]) -> Text {
     :step_finished(job, step) => "{job}.{step} finished"
     :job_finished(job) => "{job} is complete"
     :silence(job, step, server) => "no word of {job}.{step} from {servers[server]}"
+    :shut_out(server) => "the store refuses {servers[server]}, which drops its old step"
+    :crashed(server) => "* {servers[server]} crashes"
+    :rebooted(server) => "* {servers[server]} is back, with an empty disk"
+    :cut_off(server, until) => "* {servers[server]} is cut off until {clock(until)}"
+    :notice_lost(server) => "* a completion notice from {servers[server]} is lost"
     :recovery(recovery) => {
       heading = "Recovery plan for {recovery.job}, attempt {recovery.attempt}"
       heading + details(plan_lines(recovery, servers))

@@ -8,7 +8,7 @@ const heartbeat_interval = 5s
 
 pub type Server {
   pub readonly life: Life,
-  latest_ticket: Ticket = 0,
+  pub readonly latest_ticket: Ticket = 0,
   job: Text? = none,  // The temporary files belong to this job.
   disk: Disk = Disk(Map()),
   run: Run? = none,
@@ -31,7 +31,10 @@ pub fn Server.receive(edit self, now: Duration, message: Message, edit out: Outb
     :answer(stamp, outcome) => if edit @run is some(run) and run.stamp == stamp {
       run.answered(outcome)
     }
-    :refusal(stamp) => if @run?.stamp == stamp { @run = none }
+    :refusal(stamp) => if @run?.stamp == stamp {
+      out.note(:shut_out(@life.server))
+      @run = none
+    }
     :present(_, _) | :heartbeat(_) | :finished(_, _) | :request(_, _) => panic("not for a server")
   }
 
