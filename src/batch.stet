@@ -7,6 +7,7 @@ import ./jobs { Access, Job, Mode, Reference, Step }
 
 pub data Batch {
   servers: List<Text> = [],
+  window: Duration = 12h,    // The batch has to stop after this long.
   lengths: Lengths = Map(),  // These are the files that exist when the night begins.
   jobs: List<Job<Reference>> = [],
 }
@@ -18,6 +19,7 @@ type Refusal { message: Text }
 
 type Reader {
   batch: Batch = Batch {},
+  has_window: Bool = false,
   groups: Set<Text> = Set(),
   job_names: Set<Text> = Set(),
   generations: Generations = Generations(),  // This is as the current job will find it.
@@ -45,6 +47,7 @@ fn Reader.add_statement(edit self, words: [Str]) {
   match words {
     [] => {}
     ["servers", _, ..] => for word in words[1..] { @add_server(word) }
+    ["window", duration] => @set_window(parse_duration(duration))
     ["file", name, length] => @add_file(:plain(@new_file_name(name)), parse_length(length))
     ["group", name, ..] => @add_group(name, words[2..])
     ["job", name] => @add_job(parse_name(name))
@@ -58,6 +61,7 @@ fn Reader.add_statement(edit self, words: [Str]) {
 
 table usage(keyword: Str) -> Str {
   "servers" => "expected `servers NAME...`"
+  "window"  => "expected `window DURATION`"
   "file"    => "expected `file NAME RECORDS`"
   "group"   => "expected `group NAME [RECORDS...]`"
   "job"     => "expected `job NAME`"
@@ -65,7 +69,7 @@ table usage(keyword: Str) -> Str {
   "read"    => "expected `read FILE`"
   "create"  => "expected `create FILE RECORDS`"
   "append"  => "expected `append FILE RECORDS`"
-  else      => "expected servers, file, group, job, step, read, create or append"
+  else      => "expected servers, window, file, group, job, step, read, create or append"
 }
 
 fn Reader.add_server(edit self, word: Str) {
@@ -75,6 +79,12 @@ fn Reader.add_server(edit self, word: Str) {
   }
 
   @batch.servers.push(name)
+}
+
+fn Reader.set_window(edit self, window: Duration) {
+  if @has_window { fail Refusal { message: "there's already a window" } }
+  @has_window = true
+  @batch.window = window
 }
 
 fn Reader.add_group(edit self, word: Str, lengths: [Str]) {

@@ -16,6 +16,7 @@ test "generations are numbered from 1, oldest first" {
 test "a mistake in a declaration is reported with its line" {
   expect mistake_in("") == "0: there are no servers"
   expect mistake_in("servers a a") == "1: there's already a server named a"
+  expect mistake_in("window 1h\nwindow 2h") == "2: there's already a window"
   expect mistake_in("servers a.b") == "1: `a.b` isn't a name"
   expect mistake_in("servers a\nfile A") == "2: expected `file NAME RECORDS`"
   expect mistake_in("file A -1") == "1: `-1` isn't a number of records"

@@ -14,10 +14,11 @@ import ./messages { Life, Message, Order, Outbox, Stamp, Ticket }
 const silence_limit = 1m
 const roll_call_wait = 10s
 
-pub type Ending = finished
+pub type Ending = finished | out_of_time
 
 pub type Controller {
   server_count: Size,
+  window: Duration,
   waiting_jobs: Deque<Job<Reference>>,
   catalog: Lengths,  // This and `generations` are as the finished jobs left them.
   generations: Generations,
@@ -34,7 +35,12 @@ type Assignment {
   holder: Life? = none,  // The job runs here, and has its temporary files here.
 }
 
-type Phase = calling_roll(RollCall) | cleaning_up(Restores) | running(Watch) | stopped(Ending)
+type Phase =
+  | calling_roll(RollCall)
+  | cleaning_up(Restores)
+  | running(Watch)
+  | closing(Restores)
+  | stopped(Ending)
 
 // `boots` has the latest life that each server has answered from.
 type RollCall { ends: Duration, boots: Map<Size, Int> = Map() }
@@ -47,6 +53,7 @@ pub fn Controller.new(batch: Batch) -> Controller {
   for job in batch.jobs { waiting_jobs.push_back(job) }
   var controller = Controller {
     server_count: batch.servers.size,
+    window: batch.window,
     waiting_jobs,
     catalog: batch.lengths,
     generations,
@@ -69,7 +76,7 @@ pub fn Controller.receive(edit self, now: Duration, message: Message, edit out: 
       watch.last_heard = now
     }
     :finished(ended, lengths) => if ended == ticket { @finish_step(now, lengths, edit out) }
-    :answer(stamp, _) => if stamp.ticket == ticket { @run_next_step(now, edit out) }
+    :answer(stamp, _) => if stamp.ticket == ticket { @finish_cleanup(now, edit out) }
     :refusal(_) => {}  // That was a late copy of a cleanup that's already done.
     :roll_call(_) | :order(_, _) | :request(_, _) => panic("not for the controller")
   }
@@ -78,6 +85,7 @@ pub fn Controller.receive(edit self, now: Duration, message: Message, edit out: 
 }
 
 pub fn Controller.tick(edit self, now: Duration, edit out: Outbox) {
+  if now >= @window and @phase is :calling_roll(_) | :running(_) { @close_window(edit out) }
   match @phase {
     :calling_roll(roll) => if now >= roll.ends and not roll.boots.is_empty() {
       @assign(now, roll, edit out)
@@ -86,7 +94,7 @@ pub fn Controller.tick(edit self, now: Duration, edit out: Outbox) {
       out.note(:silence(watch.order.job, watch.order.step.name, watch.server))
       @call_roll(now)
     }
-    :cleaning_up(_) | :stopped(_) => {}
+    :cleaning_up(_) | :closing(_) | :stopped(_) => {}
   }
 
   @send_unanswered(edit out)
@@ -105,7 +113,7 @@ fn Controller.send_unanswered(self, edit out: Outbox) {
     :running(watch) => if not watch.is_acknowledged {
       out.send(:server(watch.server), :order(@ticket, watch.order))
     }
-    :cleaning_up(restores) => {
+    :cleaning_up(restores) | :closing(restores) => {
       out.send(:store, :request(Stamp { ticket: @ticket, sequence: 0 }, :restore(restores)))
     }
     :stopped(_) => {}
@@ -177,6 +185,23 @@ fn RollCall.next_after(self, last: Size?) -> Life {
   server = @boots.keys().min_by(each => (last is some(used) and each <= used, each))
     else panic("nobody answered the roll call")
   Life { server, boot: @boots[server] }
+}
+
+// Only the step that was running is undone, so the files hold whole steps and nothing else.
+fn Controller.close_window(edit self, edit out: Outbox) {
+  edit journal = @assignment().journal
+  plan = journal.restart(temporaries_lost: false)
+  var unfinished = List<Text>()
+  for index, step in journal.job.steps {
+    if plan.verdicts[index] is not :keep { unfinished.push(step.name) }
+  }
+
+  out.note(:window_closed(journal.job.name, unfinished, plan.restores))
+  @enter(:closing(plan.restores))
+}
+
+fn Controller.finish_cleanup(edit self, now: Duration, edit out: Outbox) {
+  if @phase is :closing(_) { @enter(:stopped(:out_of_time)) } else { @run_next_step(now, edit out) }
 }
 
 fn Controller.run_next_step(edit self, now: Duration, edit out: Outbox) {

@@ -1,5 +1,5 @@
 // What happened during the night, for the report. No node's rules depend on these.
-import ./files { File }
+import ./files { File, Restores }
 import ./jobs { Reference }
 import ./journal { Plan }
 
@@ -11,6 +11,7 @@ pub type Event =
   | job_finished(job: Text)
   | silence(job: Text, step: Text, server: Size)
   | recovery(Recovery)
+  | window_closed(job: Text, unfinished: List<Text>, restores: Restores)
   | shut_out(server: Size)
   // The simulation causes these, and no node is told of them.
   | crashed(server: Size)

@@ -39,5 +39,8 @@ fn main() -> u8 {
     return report_error(3, "the output is incomplete: {e}")
   }
 
-  0
+  match outcome.ending {
+    :finished => 0
+    :out_of_time => 1
+  }
 }

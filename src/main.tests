@@ -142,3 +142,27 @@ test "a server that was cut off carries on until the store refuses it" with scen
     expect story("batch cut-off:POSTING.UPDATE").contains("the store refuses alpha")
   })
 }
+
+test "when the window closes, partial output is removed and the exit code is 1" with scenarios {
+  batch_text = "servers a; window 1h; file LOG 0; job J; step S 50m; append LOG 8; create OUT 8"
+  with_batch(batch_text.replace(";", "\n"), () => {
+    expect run_command("batch").exit_code == 0
+    expect run_command("batch crash:J.S --reboot 2h") == CommandResult {
+      exit_code: 1,
+      stdout: """
+        00:00:00  J starts on a
+        00:30:00  * a crashes
+        00:30:57  no word of J.S from a
+        01:00:00  the batch window closes, so the chain stops in J
+                    S hasn't finished
+                    cut    LOG back to 0 records
+                    remove OUT
+
+        Final catalog
+        FILE  RECORDS  CHECKSUM
+        LOG         0  0000000000000000
+
+        """,
+    }
+  })
+}

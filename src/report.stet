@@ -30,6 +30,10 @@ fn describe(event: Event, servers: [Text]) -> Text {
     :step_finished(job, step) => "{job}.{step} finished"
     :job_finished(job) => "{job} is complete"
     :silence(job, step, server) => "no word of {job}.{step} from {servers[server]}"
+    :window_closed(job, unfinished, restores) => {
+      lines = unfinished.map(step => "{step} hasn't finished") + restore_lines(restores)
+      "the batch window closes, so the chain stops in {job}" + details(lines)
+    }
     :shut_out(server) => "the store refuses {servers[server]}, which drops its old step"
     :crashed(server) => "* {servers[server]} crashes"
     :rebooted(server) => "* {servers[server]} is back, with an empty disk"
