@@ -1,10 +1,16 @@
 // What is to go wrong during a night.
 import ./batch { Batch }
+import ./network { Flaws }
 
 pub data Faults {
   script: List<Fault> = [],  // Each run of a step takes the first of these that names it.
-  reboot: Duration = 5m,
+  reboot: Interval = 5m,
+  crash_every: Interval? = none,  // This is how long a server stays up, on average.
+  flaws: Flaws = Flaws {},
+  seed: Int = 0,
 }
+
+pub type Interval = Duration where it >= 1s, "has to be at least 1s"
 
 pub data Fault { kind: Kind, job: Text, step: Text }
 

@@ -166,3 +166,18 @@ test "when the window closes, partial output is removed and the exit code is 1" 
     }
   })
 }
+
+test "a seed repeats a night of random faults, which still ends with the same catalog"
+    with scenarios {
+  stormy = "batch --crash-every 1h --loss 30 --duplicates 20 --late 10 --seed"
+  with_bank(() => {
+    expect story("{stormy} 1") == story("{stormy} 1") and story("{stormy} 1") != story("{stormy} 2")
+    expect story("{stormy} 1").contains("Recovery plan")
+    expect final_catalog("{stormy} 1") == final_catalog("batch")
+  })
+}
+
+test "an option that's out of range is refused" with scenarios {
+  option = each("--loss 100", "--late -1", "--crash-every 0s", "--reboot 0s")
+  with_bank(() => { expect run_command("batch {option}").exit_code == 2 })
+}

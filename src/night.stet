@@ -23,6 +23,7 @@ type World {
   machines: List<Machine>,
   network: Network,
   faults: Faults,
+  rng: random.Rng,  // This decides when servers crash.
   log: List<Entry> = [],
 }
 
@@ -44,7 +45,8 @@ pub fn run(batch: Batch, faults: Faults = Faults {}) -> Night {
     machines: List.filled_by(batch.servers.size, index => {
       Machine { power: :up(Server(Life { server: index, boot: 0 })) }
     }),
-    network: Network(random.new(0)),
+    network: Network(faults.flaws, random.stream(faults.seed, 0)),
+    rng: random.stream(faults.seed, 1),
     faults,
   }
 
@@ -119,16 +121,10 @@ fn World.arm_fault(edit self, index: Size, ticket: Ticket, order: Order) {
 }
 
 fn World.apply_faults(edit self, index: Size) {
-  match @machines[index].power {
-    :down(until, life) => if @now >= until {
-      @machines[index] = Machine { power: :up(Server(life)) }
-      @note(:rebooted(index))
-    }
-    :up(server) => if @is_due(@machines[index].crashes_at) {
-      next = Life { server: index, boot: server.life.boot + 1 }
-      @machines[index] = Machine { power: :down(@now + @faults.reboot, next) }
-      @note(:crashed(index))
-    }
+  if @machines[index].power is :down(until, life) {
+    if @now >= until { @boot(life) }
+  } else if @is_due(@machines[index].crashes_at) or @crashes_by_chance() {
+    @crash(index)
   }
 
   if @is_due(@machines[index].cut_off_at) {
@@ -136,6 +132,22 @@ fn World.apply_faults(edit self, index: Size) {
     @machines[index].cut_off_until = @now + cut_off_duration
     @note(:cut_off(index, @machines[index].cut_off_until))
   }
+}
+
+fn World.crash(edit self, index: Size) {
+  :up(server) = @machines[index].power else panic("it's already down")
+  next = Life { server: index, boot: server.life.boot + 1 }
+  @machines[index] = Machine { power: :down(@now + @faults.reboot, next) }
+  @note(:crashed(index))
+}
+
+fn World.boot(edit self, life: Life) {
+  @machines[life.server] = Machine { power: :up(Server(life)) }
+  @note(:rebooted(life.server))
+}
+
+fn World.crashes_by_chance(edit self) -> Bool {
+  @faults.crash_every is some(interval) and @rng.below(interval.ms()) < tick.ms()
 }
 
 fn World.is_due(self, time: Duration?) -> Bool { time is some(due) and @now >= due }
