@@ -48,6 +48,8 @@ pub type Operation =
 pub type Outcome = checksum(u64) | length(File, Size) | restored
 
 pub fn Disk.apply(edit self, operation: Operation) -> Outcome {
+  claim if operation is :restore(restores) { is_restored(old self, restores, self) }
+
   match operation {
     :read(file) => :checksum(summarize(@files[file]).checksum)
     :create(file) => {
@@ -65,7 +67,23 @@ pub fn Disk.apply(edit self, operation: Operation) -> Outcome {
   }
 }
 
-pub fn Disk.restore(edit self, restores: Restores) {
+// Whether each listed file is gone or has just its first records, and every other is as it was.
+pub spec fn is_restored(before: Disk, restores: Restores, after: Disk) -> Bool {
+  every file: File {
+    match restores.get(file) {
+      none => after.files.get(file) == before.files.get(file)
+      some(none) => not after.files.has(file)
+      some(some(length)) => before.files.get(file) is some(records)
+        and length <= records.size
+        and after.files.get(file) is some(kept)
+        and kept == records[..length]
+    }
+  }
+}
+
+fn Disk.restore(edit self, restores: Restores) {
+  claim is_restored(old self, restores, self)
+
   for file, length in restores {
     if length is some(kept) { @cut_back(file, kept) } else { @files.swap_remove(file) }
   }
@@ -73,6 +91,10 @@ pub fn Disk.restore(edit self, restores: Restores) {
 
 pub fn Disk.cut_back(edit self, file: File, length: Size) {
   require @files.has(file) and length <= @files[file].size
+  claim @files.has(file) and @files[file] == (old @files)[file][..length]
+  claim every other: File {
+    other == file or @files.get(other) == (old @files).get(other)
+  }
 
   @files[file].truncate(length)
 }

@@ -13,6 +13,23 @@ pub fn Store.new(lengths: Lengths) -> Store { Store { disk: Disk(lengths), lates
 
 // Returns the reply.
 pub fn Store.serve(edit self, stamp: Stamp, operation: Operation) -> Message {
+  // A request under an earlier ticket, or a repeat of one that was served, changes nothing.
+  claim if old @latest is some(latest) and is_spent(stamp, latest.stamp) {
+    identical(self, old self)
+  }
+
+  // Once a request has been served, its stamp and all those before it stay spent.
+  claim @latest is some(latest) and is_spent(stamp, latest.stamp)
+  claim if old @latest is some(before) {
+    @latest is some(latest) and is_spent(before.stamp, latest.stamp)
+  }
+
+  // A cleanup that isn't spent is carried out exactly.
+  claim if operation is :restore(restores)
+      and not (old @latest is some(latest) and is_spent(stamp, latest.stamp)) {
+    files.is_restored(old @disk, restores, @disk)
+  }
+
   if @latest is some(latest) {
     if stamp == latest.stamp { return :answer(stamp, latest.outcome) }
     if is_before(stamp, latest.stamp) { return :refusal(stamp) }
@@ -21,6 +38,11 @@ pub fn Store.serve(edit self, stamp: Stamp, operation: Operation) -> Message {
   outcome = @disk.apply(operation)
   @latest = Served { stamp, outcome }
   :answer(stamp, outcome)
+}
+
+spec fn is_spent(stamp: Stamp, latest: Stamp) -> Bool {
+  stamp.ticket <= latest.ticket
+    and (stamp.ticket < latest.ticket or stamp.sequence <= latest.sequence)
 }
 
 fn is_before(a: Stamp, b: Stamp) -> Bool {
