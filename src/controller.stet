@@ -27,6 +27,13 @@ pub type Controller {
   ticket: Ticket = 0,  // Each phase has its own, and replies to any other are ignored.
   phase: Phase = :stopped(:finished),
 }
+  claim every method except [assignment] { @waiting_jobs.size <= old @waiting_jobs.size }
+  // Until the next job is opened, the current one keeps the exact files that it was pinned to.
+  claim every method except [assignment] {
+    if @waiting_jobs.size == old @waiting_jobs.size and @current is some(after) {
+      old @current is some(before) and after.journal.job == before.journal.job
+    }
+  }
 
 type Assignment {
   journal: Journal,

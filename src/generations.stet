@@ -24,6 +24,18 @@ pub fn Generations.resolve(self, reference: Reference) -> File {
 // Resolves all of a job's names at once. So a generation that the job creates doesn't change what
 // its later steps, or its later attempts, mean by (0).
 pub fn Generations.pin(self, job: Job<Reference>) -> Job<File> {
+  claim result.steps.size == job.steps.size and every index, step in job.steps {
+    pinned = result.steps[index].accesses
+    pinned.size == step.accesses.size and every at, access in step.accesses {
+      pinned[at].mode == access.mode and match access.file {
+        :exact(file) => pinned[at].file == file
+        :relative(group, offset) => pinned[at].file is :generation(name, number)
+          and name == group
+          and number == (@newest.get(group) else 0) + offset
+      }
+    }
+  }
+
   Job { name: job.name, steps: job.steps.map(step => @pin_step(step)) }
 }
 

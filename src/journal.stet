@@ -10,6 +10,8 @@ pub type Journal {
   pub readonly reports: List<Lengths?>,  // A step has one while it counts as finished.
 }
   claim @reports.size == @job.steps.size
+  // The job's generations, and the lengths that it found, are the same in every attempt.
+  claim every method { @job == old @job and @opening == old @opening }
 
 // What a restart does with one step.
 pub type Verdict = keep | run | repeat(Reason)
@@ -37,12 +39,29 @@ pub fn Journal.finish_step(edit self, take report: Lengths) {
 
 // Returns the length that the finished steps left a file at, or none if it shouldn't exist yet.
 pub fn Journal.recorded_length(self, file: File) -> Size? {
+  claim is_recorded(self, file, result)
+
   for report in reverse @reports {
     if report is some(lengths) and lengths.get(file) is some(length) { return length }
   }
 
   @opening.get(file)
 }
+
+// Whether this is the length in the last report that mentions a file, or else its opening length.
+spec fn is_recorded(journal: Journal, file: File, length: Size?) -> Bool {
+  reports = journal.reports
+  if every report in reports { reported(report, file) is none } {
+    return length == journal.opening.get(file)
+  }
+
+  length is not none and any last in 0..reports.size {
+    reported(reports[last], file) == length
+      and every later in last + 1..reports.size { reported(reports[later], file) is none }
+  }
+}
+
+spec fn reported(report: Lengths?, file: File) -> Size? { (try report).get(file) }
 
 // Returns the recorded length of each temporary file that a step reads or appends to.
 pub fn Journal.temporaries_for(self, step: Step<File>) -> Lengths {
@@ -81,6 +100,32 @@ fn Journal.reasons(self, temporaries_lost: Bool) -> List<Reason?> {
 
 // Forgets the steps that have to repeat, and says how to undo what they did to the shared files.
 pub fn Journal.restart(edit self, temporaries_lost: Bool) -> Plan {
+  // A step is either kept just as it was, or counts as unfinished.
+  claim every index in 0..@reports.size {
+    @reports[index] is none or @reports[index] == (old @reports)[index]
+  }
+
+  // No step is kept if one that's left to run forces it to repeat.
+  claim every running in 0..@reports.size {
+    every other in 0..@reports.size {
+      if @reports[running] is none
+          and restart.forces(@job.steps, running, other, temporaries_lost) {
+        @reports[other] is none
+      }
+    }
+  }
+
+  // Each shared file that a forgotten or interrupted step writes is in the cleanup.
+  claim every index in 0..@reports.size {
+    if @reports[index] is none
+        and ((old @reports)[index] is not none or (old self).next_step() == index) {
+      is_covered(@job.steps[index], result.restores)
+    }
+  }
+
+  // Each file goes back to the length that the kept steps left it at.
+  claim every file, length in result.restores { is_recorded(self, file, length) }
+
   reasons = @reasons(temporaries_lost)
   interrupted = @next_step()
   verdicts = List.filled_by(reasons.size, index => {
@@ -91,12 +136,13 @@ pub fn Journal.restart(edit self, temporaries_lost: Bool) -> Plan {
     if reasons[index] is not none { @reports[index] = none }
   }
 
-  var restores: Restores = Map()
-  for index, step in @job.steps {
-    if verdicts[index] is :repeat(_) { @add_restores(step, edit restores) }
-  }
+  Plan { restores: @restores_for(verdicts), verdicts }
+}
 
-  Plan { verdicts, restores }
+spec fn is_covered(step: Step<File>, restores: Restores) -> Bool {
+  every access in step.accesses {
+    access.mode is :read or access.file is :temporary(_) or restores.has(access.file)
+  }
 }
 
 fn verdict(reason: Reason?, has_run: Bool) -> Verdict {
@@ -104,8 +150,33 @@ fn verdict(reason: Reason?, has_run: Bool) -> Verdict {
   if has_run { :repeat(why) } else { :run }
 }
 
+fn Journal.restores_for(self, verdicts: [Verdict]) -> Restores {
+  require verdicts.size == @job.steps.size
+  claim every file, length in result { is_recorded(self, file, length) }
+  claim every index, step in @job.steps {
+    if verdicts[index] is :repeat(_) { is_covered(step, result) }
+  }
+
+  var restores: Restores = Map()
+  for index, step in @job.steps {
+    invariant every file, length in restores { is_recorded(self, file, length) }
+    invariant every done in 0..index {
+      if verdicts[done] is :repeat(_) { is_covered(@job.steps[done], restores) }
+    }
+
+    if verdicts[index] is :repeat(_) { @add_restores(step, edit restores) }
+  }
+
+  restores
+}
+
 // A temporary file is left out, since its server cuts it back or replaces it when it's next used.
 fn Journal.add_restores(self, step: Step<File>, edit restores: Restores) {
+  proved require every file, length in restores { is_recorded(self, file, length) }
+  claim every file, length in restores { is_recorded(self, file, length) }
+  claim every file, _ in old restores { restores.has(file) }
+  claim is_covered(step, restores)
+
   for access in step.accesses {
     if access.mode.changes_file() and access.file is not :temporary(_) {
       restores[access.file] = @recorded_length(access.file)

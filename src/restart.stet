@@ -12,7 +12,7 @@ pub type Reason =
 // - A later step can't be kept if the two share a file that either changes. Its input is about to
 //   be removed, or its output is in the way of what the earlier step has to read or append to.
 // - An earlier step can't be kept if it wrote a temporary file that's needed and was lost.
-spec fn forces(steps: [Step<File>], running: Int, other: Int, temporaries_lost: Bool) -> Bool {
+pub spec fn forces(steps: [Step<File>], running: Int, other: Int, temporaries_lost: Bool) -> Bool {
   require 0 <= running < steps.size, 0 <= other < steps.size
 
   any needed in steps[running].accesses {
