@@ -12,7 +12,11 @@ import ./journal { Journal }
 import ./messages { Life, Message, Order, Outbox, Stamp, Ticket }
 
 const silence_limit = 1m
-const roll_call_wait = 10s
+
+// A roll call ends after this long, or once every server has answered. It waits longer in a
+// recovery, since missing the old server's answer can throw away hours of temporary files.
+const opening_wait = 10s
+const recovery_wait = 1m
 
 pub type Ending = finished | out_of_time
 
@@ -99,7 +103,7 @@ pub fn Controller.tick(edit self, now: Duration, edit out: Outbox) {
     }
     :running(watch) => if now - watch.last_heard >= silence_limit {
       out.note(:silence(watch.order.job, watch.order.step.name, watch.server))
-      @call_roll(now)
+      @call_roll(until: now + recovery_wait)
     }
     :cleaning_up(_) | :closing(_) | :stopped(_) => {}
   }
@@ -134,11 +138,11 @@ fn Controller.open_next_job(edit self, now: Duration) {
   job = @waiting_jobs.pop_front() else return @enter(:stopped(:finished))
   journal = Journal(@generations.pin(job), @catalog)
   @current = Assignment { journal, pins: @generations.pins(job) }
-  @call_roll(now)
+  @call_roll(until: now + opening_wait)
 }
 
-fn Controller.call_roll(edit self, now: Duration) {
-  @enter(:calling_roll(RollCall { ends: now + roll_call_wait }))
+fn Controller.call_roll(edit self, until: Duration) {
+  @enter(:calling_roll(RollCall { ends: until }))
 }
 
 fn Controller.note_present(edit self, now: Duration, life: Life, edit out: Outbox) {

@@ -114,3 +114,11 @@ test "a job goes back even on the same server, if that has rebooted" {
   _ = controller.sends(2m)
   expect controller.cleaned_up(2m) == ["A on 0: &&T"]
 }
+
+test "a recovery waits for a slow answer from the server with the temporary file" {
+  var controller = silent_with_a_temporary()
+  _ = controller.sends(60s, :present(controller.ticket, Life { server: 1, boot: 0 }))
+  expect controller.sends(119s) == ["call 0", "call 1"]
+  _ = controller.sends(119s, :present(controller.ticket, Life { server: 0, boot: 0 }))
+  expect controller.cleaned_up(119s) == ["B on 0: &&T"]
+}

@@ -102,3 +102,9 @@ test "those nights reach each kind of recovery" {
     "rebooted, stays", "recreates", "shut out", "skips",
   ]
 }
+
+// With 80% of messages lost or late, these kept taking a live server for dead, and starting over.
+test "a long chain of temporary files gets through on a very bad network" {
+  set_time_limit(120s)
+  expect checked_night(each(116, 1377, 11396), window: 1000h).ending == :finished
+}
