@@ -1,7 +1,50 @@
 #!/bin/sh
-# Tries the built program, $PROGRAM. It runs in an empty folder.
+# Runs the built program, $PROGRAM, on large batches, with and without faults. It starts in an empty
+# folder.
 set -e
 
-printf 'servers alpha\nfile AUDIT 1200\n' > batch
-"$PROGRAM" batch > out
-grep -q '^AUDIT  *1,200 ' out
+# Checks that a batch recovers from these faults, and ends with the catalog of a calm night.
+expect_recovery() {
+  "$PROGRAM" "$1" > calm
+  "$PROGRAM" "$@" > stormy
+  grep -q 'Recovery plan' stormy
+  sed -n '/^Final catalog/,$p' calm > expected
+  sed -n '/^Final catalog/,$p' stormy > actual
+  cmp expected actual
+}
+
+cat > large-files <<'END'
+servers alpha beta
+file AUDIT 1000000
+group MASTER 10000000
+job POSTING
+  step SORT 10m
+    read MASTER(0)
+    create &&SORTED 10000000
+  step UPDATE 1h
+    read &&SORTED
+    create MASTER(+1) 10000000
+    append AUDIT 1000000
+END
+expect_recovery large-files crash:POSTING.UPDATE cut-off:POSTING.UPDATE lose-notice:POSTING.UPDATE
+grep -q '^AUDIT  *2,000,000 ' actual
+
+awk 'BEGIN {
+  print "window 100h\nfile AUDIT 0\ngroup MASTER 1000"
+  for (i = 0; i < 50; i++) print "servers s" i
+  for (i = 0; i < 2000; i++) {
+    print "job J" i "\nstep A 10s\nread MASTER(0)\ncreate &&T 100"
+    print "step B 10s\nread &&T\ncreate MASTER(+1) 1000\nappend AUDIT 10"
+  }
+}' > many-jobs
+expect_recovery many-jobs --crash-every 1h --loss 10 --duplicates 10 --late 5
+grep -q '^MASTER.G2001 ' actual
+
+awk 'BEGIN {
+  print "servers alpha beta\nfile AUDIT 0\njob J\nstep S0 1s\ncreate &&T0 10"
+  for (i = 1; i < 3000; i++) {
+    print "step S" i " 1s\nread &&T" (i - 1) "\ncreate &&T" i " 10\nappend AUDIT 1"
+  }
+}' > many-steps
+expect_recovery many-steps crash:J.S2999
+grep -q 'restart at S0 on beta' stormy
