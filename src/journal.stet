@@ -30,7 +30,16 @@ pub fn Journal.new(job: Job<File>, catalog: Lengths) -> Journal {
 }
 
 // Steps run in order, so this is also the only unfinished step that can have written anything.
-pub fn Journal.next_step(self) -> Size? { @reports.find_where(report => report is none) }
+pub fn Journal.next_step(self) -> Size? {
+  claim (result is none) == every report in @reports { report is not none }
+  claim if result is some(step) {
+    step < @reports.size
+      and @reports[step] is none
+      and every earlier in 0..step { @reports[earlier] is not none }
+  }
+
+  @reports.find_where(report => report is none)
+}
 
 pub fn Journal.finish_step(edit self, take report: Lengths) {
   step = @next_step() else panic("a step finished, but none was left to run")
@@ -111,6 +120,16 @@ pub fn Journal.restart(edit self, temporaries_lost: Bool) -> Plan {
       if @reports[running] is none
           and restart.forces(@job.steps, running, other, temporaries_lost) {
         @reports[other] is none
+      }
+    }
+  }
+
+  // No safe choice of steps leaves out one that's left to run.
+  claim every chosen: List<Bool> {
+    finished = (old @reports).map(report => report is not none)
+    if restart.is_safe(@job.steps, finished, temporaries_lost, chosen) {
+      every index in 0..@reports.size {
+        if @reports[index] is none { chosen[index] }
       }
     }
   }

@@ -28,7 +28,7 @@ pub spec fn forces(steps: [Step<File>], running: Int, other: Int, temporaries_lo
 }
 
 // Whether it's safe to run just the chosen steps, and keep the rest.
-spec fn is_safe(
+pub spec fn is_safe(
   steps: [Step<File>],
   finished: [Bool],
   temporaries_lost: Bool,
