@@ -178,11 +178,6 @@ fn Journal.restores_for(self, verdicts: [Verdict]) -> Restores {
 
   var restores: Restores = Map()
   for index, step in @job.steps {
-    invariant every file, length in restores { is_recorded(self, file, length) }
-    invariant every done in 0..index {
-      if verdicts[done] is :repeat(_) { is_covered(@job.steps[done], restores) }
-    }
-
     if verdicts[index] is :repeat(_) { @add_restores(step, edit restores) }
   }
 

@@ -81,16 +81,9 @@ pub fn plan(steps: [Step<File>], finished: [Bool], temporaries_lost: Bool) -> Li
 
   var reasons = List<Reason?>.filled(steps.size, none), to_visit = List<Size>()
   for index in reverse 0..steps.size {
-    invariant reasons.size == steps.size
-    invariant every at in 0..steps.size {
-      (reasons[at] is not none) == (at >= index and not finished[at])
-    }
-
     invariant every at in 0..steps.size {
       if reasons[at] is not none { to_visit.has(at) }
     }
-
-    invariant every at in to_visit { at < steps.size and reasons[at] is not none }
 
     if not finished[index] {
       reasons[index] = :unfinished
@@ -99,10 +92,10 @@ pub fn plan(steps: [Step<File>], finished: [Bool], temporaries_lost: Bool) -> Li
   }
 
   while to_visit.pop() is some(running) {
-    invariant reasons.size == steps.size
     invariant every at in to_visit { at < steps.size and reasons[at] is not none }
-    invariant every at in 0..steps.size { finished[at] or reasons[at] is not none }
-    invariant is_needed(steps, finished, temporaries_lost, reasons)
+
+    // A step with a reason is either waiting its turn, or has drawn in all the steps that it
+    // forces.
     invariant every at in 0..steps.size {
       reasons[at] is none
         or to_visit.has(at)
@@ -110,10 +103,6 @@ pub fn plan(steps: [Step<File>], finished: [Bool], temporaries_lost: Bool) -> Li
     }
 
     for other in 0..steps.size {
-      invariant reasons.size == steps.size and reasons[running] is not none
-      invariant every at in to_visit { at < steps.size and reasons[at] is not none }
-      invariant every at in 0..steps.size { finished[at] or reasons[at] is not none }
-      invariant is_needed(steps, finished, temporaries_lost, reasons)
       invariant is_followed(steps, temporaries_lost, reasons, running, other)
       invariant every at in 0..steps.size {
         at == running
