@@ -1,95 +1,69 @@
-// Makes up batches, and works out what one machine that never fails would make of them. All that it
+// Reads a batch file, and works out what one machine that never fails would make of it. All that it
 // shares with the program is how a step's records are made from what it reads.
 import fnv
-import random
 import ./files { File, Record }
 
-// A name is a temporary file if it starts with &&, and a group if it has an offset.
-data Use { verb: Text, name: Text, offset: Int?, records: Size }
-data ModelStep { name: Text, seconds: Int, used: List<Use> }
-data ModelJob { name: Text, steps: List<ModelStep> }
+// `word` is how the batch file names the file.
+pub data Use { verb: Text, word: Text, file: File, records: Size }
+pub data ModelStep { name: Text, used: List<Use> = [] }
+pub data ModelJob { name: Text, steps: List<ModelStep> = [] }
 
-pub type Sample { servers: Int, jobs: List<ModelJob> }
+pub type Contents = Map<File, List<Record>>
 
-pub fn Sample.new(edit rng: random.Rng) -> Sample {
-  var jobs = List<ModelJob>(), days = 2
-  var plain: List<Text> = ["LOG"]
-  for job in 0..rng.between(1, 3) {
-    // These are the files that the job can use so far. There are few, so that steps share them.
-    var usable: List<(Text, Int?)> = plain.map(name => (name, none))
-    var new_days = 0, steps = List<ModelStep>()
-    usable.extend([("DAY", 0), ("DAY", 1 - days)])
-    for step in 0..rng.between(1, 7) {
-      var used = List<Use>()
-      for (name, offset) in usable {
-        chance = if name.starts_with("&&") { 0.35 } else { 0.15 }
-        if rng.chance(chance) { used.push(Use { verb: "read", name, offset, records: 0 }) }
-        if rng.chance(0.12) {
-          used.push(Use { verb: "append", name, offset, records: rng.below(9) })
-        }
+pub data Model { servers: List<Text> = [], start: Contents = Map(), jobs: List<ModelJob> = [] }
+
+// The text has to be a valid batch.
+pub fn Model.new(text: Str) -> Model {
+  var model = Model {}, made = List<File>(), made_before_job = List<File>()
+  for line in text.lines() {
+    words = line.cut('#').0.words().list()
+    match words {
+      [] | ["window", _] => {}
+      ["servers", ..] => for name in words[1..] { model.servers.push(name) }
+      ["file", name, length] => model.add_file(:plain(name), length)
+      ["group", name, ..] => for index, length in words[2..] {
+        model.add_file(:generation(name, index + 1), length)
+        made.push(:generation(name, index + 1))
       }
-
-      created: (Text, Int?)? = match rng.below(6) {
-        0..=2 => ("&&T{step}", none)
-        3 => ("DAY", new_days + 1)
-        4 => ("F{job}-{step}", none)
-        else => none
+      ["job", name] => {
+        model.jobs.push(ModelJob { name })
+        made_before_job = made
       }
-
-      if created is some((name, offset)) {
-        used.push(Use { verb: "create", name, offset, records: rng.below(9) })
-        usable.push((name, offset))
-        if name == "DAY" { new_days += 1 }
-        if name.starts_with("F") { plain.push(name) }
+      ["step", name, _] => model.last_job().steps.push(ModelStep { name })
+      [verb, word, ..] => {
+        file = file_named(word, made_before_job)
+        if verb == "create" { made.push(file) }
+        edit step = model.last_job().steps.last() else panic("there's no step")
+        step.used.push(Use { verb, word, file, records: number(words.get(2) else "0") })
       }
-
-      rng.shuffle(edit used)
-      steps.push(ModelStep { name: "S{step}", seconds: rng.between(1, 120), used })
+      else => panic("the model can't read {line}")
     }
-
-    days += new_days
-    jobs.push(ModelJob { name: "J{job}", steps })
   }
 
-  Sample { servers: rng.between(1, 4), jobs }
+  model
 }
 
-pub fn Sample.text(self) -> Text {
-  var text = "file LOG 3\ngroup DAY 4 5\n"
-  for server in 0..@servers { text.add("servers s{server}\n") }
-  for job in @jobs {
-    text.add("job {job.name}\n")
-    for step in job.steps {
-      text.add("step {step.name} {step.seconds}s\n")
-      for use in step.used {
-        text.add("  {use.verb} {use.name}")
-        if use.offset is some(offset) {
-          text.add(if offset > 0 { "(+{offset})" } else { "({offset})" })
-        }
+fn Model.add_file(edit self, file: File, length: Str) {
+  @start[file] = files.make_records(file, 0, 0, number(length))
+}
 
-        text.add(if use.verb == "read" { "\n" } else { " {use.records}\n" })
-      }
-    }
-  }
+fn Model.last_job(self) -> edit ModelJob { @jobs.last() else panic("there's no job") }
 
-  text
+fn number(word: Str) -> Int { word.to_int() else panic("{word} isn't a number") }
+
+fn file_named(word: Str, made: [File]) -> File {
+  if word.strip_prefix("&&") is some(name) { return :temporary(name) }
+  (group, some(offset)) = word.cut('(') else return :plain(word)
+  count = made.count(file => file is :generation(name, _) and name == group)
+  :generation(group, count + number(offset.trim_suffix(")")))
 }
 
 // Returns the files that are left after the steps that `has_run` accepts.
-pub fn Sample.files_after(self, has_run: fn(Str, Str) -> Bool) -> Map<File, List<Record>> {
-  var disk = Map<File, List<Record>>()
-  for (file, length) in [
-    (File.plain("LOG"), 3),
-    (:generation("DAY", 1), 4),
-    (:generation("DAY", 2), 5),
-  ] {
-    disk[file] = files.make_records(file, 0, 0, length)
-  }
-
+pub fn Model.files_after(self, has_run: fn(Str, Str) -> Bool) -> Contents {
+  var disk = copy @start
   for job in @jobs {
-    newest = disk.count((file, _) => file is :generation(_, _))
     for step in job.steps {
-      if has_run(job.name, step.name) { run_step(job.name, step, newest, edit disk) }
+      if has_run(job.name, step.name) { run_step(job.name, step, edit disk) }
     }
 
     disk.retain((file, _) => file is not :temporary(_))
@@ -98,26 +72,20 @@ pub fn Sample.files_after(self, has_run: fn(Str, Str) -> Bool) -> Map<File, List
   disk
 }
 
-fn run_step(job: Str, step: ModelStep, newest: Int, edit disk: Map<File, List<Record>>) {
+fn run_step(job: Str, step: ModelStep, edit disk: Contents) {
   var seed = fnv.hash_64("{job}.{step.name}")
   for use in step.used {
     if use.verb == "read" {
-      seed = files.mix(seed, files.summarize(disk[use.file(newest)]).checksum)
+      seed = files.mix(seed, files.summarize(disk[use.file]).checksum)
     }
   }
 
   for use in step.used {
-    file = use.file(newest)
-    records = files.make_records(file, seed, 0, use.records)
+    records = files.make_records(use.file, seed, 0, use.records)
     if use.verb == "create" {
-      disk[file] = records
+      disk[use.file] = records
     } else if use.verb == "append" {
-      disk[file].extend(records)
+      disk[use.file].extend(records)
     }
   }
-}
-
-fn Use.file(self, newest: Int) -> File {
-  if @offset is some(offset) { return :generation(@name, newest + offset) }
-  if @name.strip_prefix("&&") is some(name) { :temporary(name) } else { :plain(@name) }
 }

@@ -1,7 +1,8 @@
-import ./faults { Fault, Kind }
+import ./faults { Fault }
 import ./helpers { batch_of }
-import ./model { Sample }
+import ./model { Model }
 import ./network { Flaws }
+import ./samples
 
 test "a batch with nothing to do finishes" {
   expect run(batch_of(each("servers a", "servers a; job J", "servers a; job J; step S 1s"))).ending
@@ -18,39 +19,19 @@ test "steps write their records to the store, and temporary files never reach it
     == ["LOG 5", "OUT 8", "EMPTY 0"]
 }
 
-fn random_faults(work: Batch, edit rng: random.Rng) -> Faults {
-  var script = List<Fault>()
-  for job in work.jobs {
-    for step in job.steps {
-      while rng.chance(0.3) {
-        script.push(Fault { kind: Kind.all[rng.below(3)], job: job.name, step: step.name })
-      }
-    }
-  }
-
-  Faults {
-    script,
-    reboot: [1s, 30s, 5m][rng.below(3)],
-    crash_every: if rng.chance(0.5) { 1m * rng.between(15, 60) } else { none },
-    flaws: Flaws {
-      loss: rng.below(3) * 30,
-      duplicates: rng.below(3) * 45,
-      late: rng.below(3) * 25,
-    },
-    seed: rng.below(1 << 40),
-  }
-}
-
-// Runs a made-up batch through made-up faults, and compares its files with the model's.
-fn checked_night(seed: Int, window: Duration) -> Night {
-  var rng = random.new(seed)
-  sample = Sample(edit rng)
-  work = batch_of("window {window}\n" + sample.text())
-  night = run(work, random_faults(work, edit rng))
-  expected =
-    sample.files_after((job, step) => night.ending is :finished or counts_as_done(night, job, step))
+// Runs a batch through these faults, and compares its files with the model's.
+fn checked_night(text: Str, faults: Faults, window: Duration = 1000h) -> Night {
+  night = run(batch_of("window {window}\n{text}"), faults)
+  expected = Model(text)
+    .files_after((job, step) => night.ending is :finished or counts_as_done(night, job, step))
   expect night.disk.files == expected
   night
+}
+
+fn random_night(seed: Int, window: Duration) -> Night {
+  var rng = random.new(seed)
+  text = samples.batch_text(edit rng)
+  checked_night(text, samples.faults_for(batch_of(text), edit rng), window)
 }
 
 // Whether the report of an unfinished night says that a step's work stands.
@@ -66,7 +47,7 @@ test "whatever fails, the batch finishes with the files of one machine that neve
   seed: Int,
 ) {
   set_time_limit(120s)
-  expect checked_night(seed, window: 1000h).ending == :finished
+  expect random_night(seed, window: 1000h).ending == :finished
 }
 
 test "whenever the window closes, the files hold the finished steps' output and no other" (
@@ -74,14 +55,14 @@ test "whenever the window closes, the files hold the finished steps' output and 
   seconds: u16,
 ) {
   set_time_limit(120s)
-  _ = checked_night(seed, window: 1s * (1 + Int(seconds) % 1800))
+  _ = random_night(seed, window: 1s * (1 + Int(seconds) % 1800))
 }
 
 test "those nights reach each kind of recovery" {
   set_time_limit(120s)
   var seen = Set<Text>()
   for seed in 0..150 {
-    for entry in checked_night(seed, window: 1h).log {
+    for entry in random_night(seed, window: 1h).log {
       if entry.event is :shut_out(_) { seen.add("shut out") }
       if entry.event is :window_closed(_, _, _) { seen.add("out of time") }
       :recovery(recovery) = entry.event else continue
@@ -103,8 +84,34 @@ test "those nights reach each kind of recovery" {
   ]
 }
 
+const bad_network_1: [u8] = embed "nights/bad-network-1.batch"
+const bad_network_2: [u8] = embed "nights/bad-network-2.batch"
+const bad_network_3: [u8] = embed "nights/bad-network-3.batch"
+
+fn script_of(words: Str) -> List<Fault> {
+  words.words().map(word => Fault.read(word) else panic("{word} isn't a fault"))
+}
+
 // With 80% of messages lost or late, these kept taking a live server for dead, and starting over.
 test "a long chain of temporary files gets through on a very bad network" {
   set_time_limit(120s)
-  expect checked_night(each(116, 1377, 11396), window: 1000h).ending == :finished
+  flaws = Flaws { loss: 60, late: 50 }
+  (text, faults) = match each(1..=3) {
+    1 => {
+      script = script_of("cut-off:J0.S2 cut-off:J2.S0 cut-off:J2.S3")
+      (bad_network_1, Faults { script, reboot: 1s, crash_every: 15m, flaws, seed: 1034561934773 })
+    }
+    2 => {
+      script = script_of("lose-notice:J0.S3 lose-notice:J0.S3 cut-off:J0.S3")
+        + script_of("lose-notice:J1.S0 lose-notice:J1.S2")
+      (bad_network_2, Faults { script, reboot: 30s, crash_every: 29m, flaws, seed: 800192565574 })
+    }
+    else => {
+      script = script_of("cut-off:J0.S1 cut-off:J0.S3 crash:J1.S1")
+        + script_of("lose-notice:J2.S5 lose-notice:J2.S6")
+      (bad_network_3, Faults { script, reboot: 30s, flaws, seed: 615663241254 })
+    }
+  }
+
+  expect checked_night(text.utf8_lossy(), faults).ending == :finished
 }
