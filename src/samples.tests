@@ -2,41 +2,73 @@
 import random
 import ./batch { Batch }
 import ./faults { Fault, Faults, Kind }
+import ./helpers { batch_of }
 import ./network { Flaws }
 
+// A generation group, with how many it had when the current job began, and how many that has added.
+type Group { name: Text, earlier: Int, added: Int = 0 }
+
+type Writer { text: Text = "", groups: List<Group> = [], plain: List<Text> = [] }
+
 pub fn batch_text(edit rng: random.Rng) -> Text {
-  var text = "file LOG 3\ngroup DAY 4 5\n", days = 2
-  var plain: List<Text> = ["LOG"]
-  for job in 0..rng.between(1, 3) {
-    text.add("job J{job}\n")
-
-    // These are the files that the job can use so far. There are few, so that steps share them.
-    var usable = plain + ["DAY(0)", "DAY({1 - days})"], new_days = 0
-    for step in 0..rng.between(1, 7) {
-      var lines = uses_of(usable, edit rng)
-      created: Text? = match rng.below(6) {
-        0..=2 => "&&T{step}"
-        3 => "DAY(+{new_days + 1})"
-        4 => "F{job}-{step}"
-        else => none
-      }
-
-      if created is some(name) {
-        lines.push("create {name} {rng.below(9)}\n")
-        usable.push(name)
-        if name.starts_with("DAY") { new_days += 1 }
-        if name.starts_with("F") { plain.push(name) }
-      }
-
-      rng.shuffle(edit lines)
-      text.add("step S{step} {rng.between(1, 120)}s\n" + lines.join(""))
-    }
-
-    days += new_days
+  var writer = Writer { text: "file LOG 3\n", plain: ["LOG"] }
+  for server in 0..rng.between(1, 4) { writer.text.add("servers s{server}\n") }
+  for name in ["DAY", "WEEK", "MONTH"][..rng.between(1, 3)] {
+    lengths = List.filled_by(rng.below(4), _ => " {rng.below(9)}")
+    writer.text.add("group {name}{lengths.join("")}\n")
+    writer.groups.push(Group { name, earlier: lengths.size })
   }
 
-  for server in 0..rng.between(1, 4) { text.add("servers s{server}\n") }
-  text
+  for job in 0..rng.between(1, 3) { writer.add_job(job, edit rng) }
+  writer.text
+}
+
+fn Writer.add_job(edit self, job: Int, edit rng: random.Rng) {
+  @text.add("job J{job}\n")
+
+  // These are the files that the job can use so far. There are few, so that steps share them.
+  var usable = copy @plain
+  for edit group in @groups {
+    group.earlier += replace(edit group.added, 0)
+    if group.earlier > 0 { usable.push("{group.name}(0)") }
+    if group.earlier > 1 {
+      usable.push("{group.name}(-{rng.between(1, group.earlier - 1)})")
+    }
+  }
+
+  for step in 0..rng.between(1, 7) {
+    var lines = uses_of(usable, edit rng)
+    rng.shuffle(edit lines)
+
+    // Each goes somewhere after the last, since (+1) has to be listed before (+2).
+    var position = 0
+    for index in 0..[0, 1, 1, 1, 2, 3][rng.below(6)] {
+      name = @new_name(job, "{step}-{index}", edit rng)
+      position = rng.between(position, lines.size)
+      lines.insert(position, "create {name} {rng.below(9)}\n")
+      position += 1
+      usable.push(name)
+    }
+
+    @text.add("step S{step} {rng.between(1, 120)}s\n" + lines.join(""))
+  }
+}
+
+// Different jobs give their temporary files the same names.
+fn Writer.new_name(edit self, job: Int, suffix: Str, edit rng: random.Rng) -> Text {
+  match rng.below(6) {
+    0..=2 => "&&T{suffix}"
+    3..=4 => {
+      edit group = @groups[rng.below(@groups.size)]
+      group.added += 1
+      "{group.name}(+{group.added})"
+    }
+    else => {
+      name = "F{job}-{suffix}"
+      @plain.push(name)
+      name
+    }
+  }
 }
 
 // Reads some of the files, and appends to some.
@@ -71,4 +103,29 @@ pub fn faults_for(work: Batch, edit rng: random.Rng) -> Faults {
     },
     seed: rng.below(1 << 40),
   }
+}
+
+test "the batches have several groups, empty ones, and steps that create several files" {
+  var seen = Set<Text>()
+  for seed in 0..100 {
+    var rng = random.new(seed)
+    text = batch_text(edit rng)
+    if text.contains("group DAY\n") { seen.add("an empty group") }
+    for job in batch_of(text).jobs {
+      for step in job.steps {
+        created = step.accesses.filter(access => access.mode is :create(_))
+        groups = created.filter_map(access => {
+          if access.file is :relative(group, _) { group } else { none }
+        })
+
+        if Set.of(groups).size > 1 { seen.add("two groups") }
+        if Set.of(groups).size < groups.size { seen.add("two generations") }
+        if created.count(access => access.file is :exact(:temporary(_))) > 1 {
+          seen.add("two temporaries")
+        }
+      }
+    }
+  }
+
+  expect seen == Set.of(["an empty group", "two groups", "two generations", "two temporaries"])
 }
