@@ -122,3 +122,61 @@ test "a recovery waits for a slow answer from the server with the temporary file
   _ = controller.sends(119s, :present(controller.ticket, Life { server: 0, boot: 0 }))
   expect controller.cleaned_up(119s) == ["B on 0: &&T"]
 }
+
+test "a late answer to an earlier cleanup isn't taken for the current one" {
+  var controller = two_jobs()
+  _ = controller.all_present(0s)
+  _ = controller.sends(1m)
+  expect controller.all_present(1m) == ["no DAY.G0002"]
+  first_answer = Message.answer(Stamp { ticket: controller.ticket, sequence: 0 }, :restored)
+  expect controller.sends(1m, first_answer) == ["A on 1: DAY.G0002"]
+  expect controller.sends(1m, first_answer) == []
+
+  // The second cleanup is either another recovery's, or the one that ends the night.
+  now = each(2m, 12h)
+  _ = controller.sends(now)
+  _ = controller.all_present(now)
+  expect controller.sends(now, first_answer) == []
+  expect controller.sends(now + 1s) == ["no DAY.G0002"] and controller.ending() is none
+}
+
+test "an answer to an earlier roll call doesn't show that a server still has its files" {
+  var controller = silent_with_a_temporary()
+  _ = controller.sends(1m, :present(each(0..controller.ticket), Life { server: 0, boot: 0 }))
+  expect controller.sends(1m, :present(controller.ticket, Life { server: 1, boot: 0 })) == []
+  _ = controller.sends(2m)
+  expect controller.cleaned_up(2m) == ["A on 1: &&T"]
+}
+
+test "of two answers from a server, the one from its later life counts, whichever comes first" {
+  var controller = silent_with_a_temporary()
+  first_boot = each(0, 1)
+  _ = controller.sends(1m, :present(controller.ticket, Life { server: 0, boot: first_boot }))
+  _ = controller.all_present(1m, first_boot: 1 - first_boot)
+  expect controller.cleaned_up(1m) == ["A on 1: &&T"]
+}
+
+test "a late heartbeat or notice from an earlier step doesn't count for this one" {
+  var controller = two_jobs()
+  _ = controller.all_present(0s)
+  ticket = controller.ticket
+  order = controller.notice(0s, :generation("DAY", 2), 1)
+  _ = controller.sends(30s, each(Message.heartbeat(ticket), :finished(ticket, Map())))
+  expect controller.sends(31s) == order
+  expect controller.sends(1m) == ["call 0", "call 1"]
+}
+
+test "when the window closes, a finished step stays even if it wrote a temporary file" {
+  var controller = Controller(batch_of("""
+    servers a b; window 1h; file LOG 3
+    job J; step A 1m; create &&T 1; create OUT 1; append LOG 2; step B 1h; read &&T; append LOG 4
+    """))
+  _ = controller.all_present(0s)
+  lengths: Lengths = Map.of_pairs([(:temporary("T"), 1), (:plain("OUT"), 1), (:plain("LOG"), 5)])
+  _ = controller.sends(1m, :finished(controller.ticket, lengths))
+
+  // B is either still running, or has fallen silent.
+  _ = controller.sends(59m, each(Message.heartbeat(controller.ticket), none))
+  expect controller.sends(1h) == ["LOG to 5"]
+  expect controller.cleaned_up(1h) == [] and controller.ending() == :out_of_time
+}
