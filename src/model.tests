@@ -58,12 +58,13 @@ fn file_named(word: Str, made: [File]) -> File {
   :generation(group, count + number(offset.trim_suffix(")")))
 }
 
-// Returns the files that are left after the steps that `has_run` accepts.
-pub fn Model.files_after(self, has_run: fn(Str, Str) -> Bool) -> Contents {
+// Returns the files that are left after the steps that `has_run` accepts, given the positions of
+// a job and a step.
+pub fn Model.files_after(self, has_run: fn(Size, Size) -> Bool) -> Contents {
   var disk = copy @start
-  for job in @jobs {
-    for step in job.steps {
-      if has_run(job.name, step.name) { run_step(job.name, step, edit disk) }
+  for position, job in @jobs {
+    for index, step in job.steps {
+      if has_run(position, index) { run_step(job.name, step, edit disk) }
     }
 
     disk.retain((file, _) => file is not :temporary(_))

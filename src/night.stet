@@ -39,6 +39,11 @@ type Machine {
 type Power = up(Server) | down(until: Duration, next: Life)
 
 pub fn run(batch: Batch, faults: Faults = Faults {}) -> Night {
+  run_watched(batch, faults, (_, _) => {})
+}
+
+// Calls `watch` with each letter that has just been delivered, so that tests can follow the night.
+fn run_watched(batch: Batch, faults: Faults, watch: fn(World, Letter)) -> Night {
   var world = World {
     controller: Controller(batch),
     store: Store(batch.lengths),
@@ -55,11 +60,11 @@ pub fn run(batch: Batch, faults: Faults = Faults {}) -> Night {
       return Night { log: take world.log, ending, disk: world.store.disk }
     }
 
-    world.run_one_tick()
+    world.run_one_tick(watch)
   }
 }
 
-fn World.run_one_tick(edit self) {
+fn World.run_one_tick(edit self, watch: fn(World, Letter)) {
   var out = Outbox { from: :controller }
   @controller.tick(@now, edit out)
   @post(out)
@@ -72,6 +77,7 @@ fn World.run_one_tick(edit self) {
   while @network.next_before(next_tick) is some((arrives, letter)) {
     @now = arrives
     @deliver(letter)
+    watch(self, letter)
   }
 
   @now = next_tick

@@ -1,3 +1,4 @@
+import ./audit { Audit }
 import ./faults { Fault }
 import ./helpers { batch_of }
 import ./model { Model }
@@ -19,12 +20,16 @@ test "steps write their records to the store, and temporary files never reach it
     == ["LOG 5", "OUT 8", "EMPTY 0"]
 }
 
-// Runs a batch through these faults, and compares its files with the model's.
+// Runs a batch through these faults under an audit, and compares its files with the model's.
 fn checked_night(text: Str, faults: Faults, window: Duration = 1000h) -> Night {
-  night = run(batch_of("window {window}\n{text}"), faults)
-  expected = Model(text)
-    .files_after((job, step) => night.ending is :finished or counts_as_done(night, job, step))
-  expect night.disk.files == expected
+  model = Model(text)
+  var audit = Audit(model)
+  night = run_watched(batch_of("window {window}\n{text}"), faults, (world, letter) => {
+    audit.follow(letter, world.log, world.store.disk)
+  })
+
+  audit.finish(night)
+  if night.ending is :finished { expect night.disk.files == model.files_after((_, _) => true) }
   night
 }
 
@@ -32,15 +37,6 @@ fn random_night(seed: Int, window: Duration) -> Night {
   var rng = random.new(seed)
   text = samples.batch_text(edit rng)
   checked_night(text, samples.faults_for(batch_of(text), edit rng), window)
-}
-
-// Whether the report of an unfinished night says that a step's work stands.
-fn counts_as_done(night: Night, job: Str, step: Str) -> Bool {
-  night.log.any(entry => match entry.event {
-    :job_finished(name) => name == job
-    :window_closed(name, unfinished, _) => name == job and not unfinished.has(step)
-    else => false
-  })
 }
 
 test "whatever fails, the batch finishes with the files of one machine that never fails" (

@@ -23,7 +23,7 @@ fn clock(elapsed: Duration) -> Text {
   "{(seconds / 3600).zero_pad(2)}:{(seconds / 60 % 60).zero_pad(2)}:{(seconds % 60).zero_pad(2)}"
 }
 
-fn describe(event: Event, servers: [Text]) -> Text {
+pub fn describe(event: Event, servers: [Text]) -> Text {
   match event {
     :job_started(job, server, pins) =>
       "{job} starts on {servers[server]}" + details(pin_lines(pins, "is"))

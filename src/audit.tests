@@ -1,0 +1,193 @@
+// Follows a night letter by letter, and checks that what's printed is what's then done. It keeps
+// its own list of the steps that stand, and takes the files that they should leave from the model.
+import ./events { Entry, Event }
+import ./files { Disk }
+import ./messages { Letter, Life, Order, Ticket }
+import ./model { Contents, Model, ModelJob, ModelStep }
+import ./night { Night }
+import ./report
+
+pub type Audit {
+  model: Model,
+  entries_read: Size = 0,
+  jobs_done: Size = 0,
+  stands: List<Bool> = [],  // This has one for each of the current job's steps.
+  stage: Stage = :between_jobs,
+  holder: Life = Life { server: 0, boot: 0 },  // The job's steps run here.
+  awaited: Ticket? = none,  // The running step's order has arrived with this.
+  spent: Ticket = 0,  // Anything up to this has been finished or cleaned up after.
+  last_order: Ticket = 0,  // No order with a later ticket has arrived.
+}
+
+type Stage = between_jobs | working | silent | planned | closing | closed
+
+pub fn Audit.new(model: Model) -> Audit {
+  var audit = Audit { model }
+  audit.open_job()
+  audit
+}
+
+// Call this after each delivery.
+pub fn Audit.follow(edit self, letter: Letter, log: [Entry], disk: Disk) {
+  @read_log(log, letter, disk)
+  match letter.message {
+    :order(ticket, order) => @check_order(ticket, order, letter)
+    :finished(ticket, _) => { expect @awaited != ticket }  // A notice that's in time has to count.
+    :request(stamp, :restore(_)) => if stamp.ticket > @spent { @check_cleanup(stamp.ticket, disk) }
+    else => {}
+  }
+}
+
+pub fn Audit.finish(edit self, night: Night) {
+  @read_log(night.log, none, night.disk)
+  expect night.disk.files == @standing_files()
+  match night.ending {
+    :finished => { expect @jobs_done == @model.jobs.size }
+    :out_of_time => { expect @stage == :closed }
+  }
+}
+
+fn Audit.open_job(edit self) {
+  @stage = :between_jobs
+  @stands = List.filled(@model.jobs.get(@jobs_done)?.steps.size else 0, false)
+}
+
+fn Audit.job(self) -> read ModelJob { @model.jobs[@jobs_done] }
+
+fn Audit.next_step(self) -> Size { @stands.find(false) else panic("every step stands") }
+
+fn Audit.standing_files(self) -> Contents {
+  @model.files_after((job, step) => job < @jobs_done or (job == @jobs_done and @stands[step]))
+}
+
+fn Audit.read_log(edit self, log: [Entry], letter: Letter?, disk: Disk) {
+  for entry in log[@entries_read..] {
+    printed = report.describe(entry.event, @model.servers)
+    lines: List<Text> = printed.lines().map(line => "{line.trim()}")
+    match entry.event {
+      :job_started(_, server, _) => @check_start(server, lines)
+      :step_finished(_, _) => @check_notice(letter else panic("nothing has arrived"), printed, disk)
+      :job_finished(_) => @check_completion(printed)
+      :silence(_, _, _) => @check_silence(printed)
+      :recovery(recovery) => @check_plan(recovery.new_server, lines)
+      :window_closed(_, _, _) => @check_closing(lines)
+      :shut_out(_) | :crashed(_) | :rebooted(_) | :cut_off(_, _) | :notice_lost(_) => {}
+    }
+  }
+
+  @entries_read = log.size
+}
+
+fn Audit.check_start(edit self, server: Size, lines: [Text]) {
+  expect @stage == :between_jobs
+  expect lines == ["{@job().name} starts on {@model.servers[server]}"] + @pin_lines("is")
+  @holder.server = server
+  @stage = :working
+}
+
+// A new order is for the first step that doesn't stand, with the files that were printed for it.
+fn Audit.check_order(edit self, ticket: Ticket, order: Order, letter: Letter) {
+  @last_order = max(@last_order, ticket)
+  if ticket <= @spent or @stage is :silent | :planned | :closing { return }
+  expect @stage == :working and letter.to == :server(@holder.server)
+  expect @awaited is none or @awaited == ticket
+  step = @job().steps[@next_step()]
+  expect order.job == @job().name and order.step.name == step.name
+  expect order.step.accesses.map(access => access.file) == step.used.map(use => use.file)
+  @awaited = ticket
+}
+
+// A step stands from when its own notice arrives, and all of its output is there by then.
+fn Audit.check_notice(edit self, letter: Letter, printed: Str, disk: Disk) {
+  :finished(ticket, _) = letter.message else panic("a step finished without a notice")
+  expect @awaited == ticket
+  expect printed == "{@job().name}.{@job().steps[@next_step()].name} finished"
+  @stands[@next_step()] = true
+  @awaited = none
+  @spent = ticket
+  expect disk.files == @standing_files()
+}
+
+fn Audit.check_completion(edit self, printed: Str) {
+  expect @stage == :working and not @stands.has(false)
+  expect printed == "{@job().name} is complete"
+  @jobs_done += 1
+  @open_job()
+}
+
+fn Audit.check_silence(edit self, printed: Str) {
+  step = @job().steps[@next_step()]
+  expect @stage == :working
+  expect printed == "no word of {@job().name}.{step.name} from {@model.servers[@holder.server]}"
+  @awaited = none
+  @stage = :silent
+}
+
+// From here on, only the steps that the plan says to keep stand.
+fn Audit.check_plan(edit self, server: Size, lines: [Text]) {
+  expect @stage == :silent
+  steps = @job().steps
+  interrupted = @next_step()
+  var undone = List<ModelStep>()
+  for index, step in steps {
+    line = lines[3 + index]
+    if @stands[index] and line == "keep   {step.name}" { continue }
+    if @stands[index] or index == interrupted {
+      expect line.starts_with("repeat {step.name}: ")
+      undone.push(step)
+    } else {
+      expect line == "run    {step.name}"
+    }
+
+    @stands[index] = false
+  }
+
+  expect lines[2] == "restart at {steps[@next_step()].name} on {@model.servers[server]}"
+  expect lines[3 + steps.size..] == @cleanup_lines(undone) + @pin_lines("is still")
+  @holder.server = server
+  @stage = :planned
+}
+
+// Every step that stands is kept, whatever the program says.
+fn Audit.check_closing(edit self, lines: [Text]) {
+  expect @stage is :between_jobs | :working | :silent
+  var expected: List<Text> = ["the batch window closes, so the chain stops in {@job().name}"]
+  for index, step in @job().steps {
+    if not @stands[index] { expected.push("{step.name} hasn't finished") }
+  }
+
+  expect lines == expected + @cleanup_lines([@job().steps[@next_step()]])
+  @awaited = none
+  @stage = :closing
+}
+
+// The store gets a cleanup before any later order goes out, and it leaves just what stands.
+fn Audit.check_cleanup(edit self, ticket: Ticket, disk: Disk) {
+  expect @stage is :planned | :closing and @last_order < ticket
+  expect disk.files == @standing_files()
+  @spent = ticket
+  @stage = if @stage is :closing { :closed } else { :working }
+}
+
+fn Audit.cleanup_lines(self, undone: [ModelStep]) -> List<Text> {
+  standing = @standing_files()
+  var lines = List<Text>()
+  for use in undone.flat_map(step => step.used) {
+    if use.verb == "read" or use.file is :temporary(_) { continue }
+    lines.push_unique(match standing.get(use.file) {
+      some(kept) => "cut    {use.file} back to {kept.size.with_noun("record", "records")}"
+      none => "remove {use.file}"
+    })
+  }
+
+  lines
+}
+
+fn Audit.pin_lines(self, verb: Str) -> List<Text> {
+  var lines = List<Text>()
+  for use in @job().steps.flat_map(step => step.used) {
+    if use.file is :generation(_, _) { lines.push_unique("{use.word} {verb} {use.file}") }
+  }
+
+  lines
+}
