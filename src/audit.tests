@@ -1,7 +1,9 @@
-// Follows a night letter by letter, and checks that what's printed is what's then done. It keeps
-// its own list of the steps that stand, and takes the files that they should leave from the model.
-import ./events { Entry, Event }
+// Follows a night letter by letter. It checks that each plan repeats a finished step only if it
+// must, and that what's printed is what's then done. It keeps its own list of the steps that stand,
+// and takes the files that they should leave from the model.
+import ./events { Entry }
 import ./files { Disk }
+import ./keeping
 import ./messages { Letter, Life, Order, Ticket }
 import ./model { Contents, Model, ModelJob, ModelStep }
 import ./night { Night }
@@ -13,10 +15,14 @@ pub type Audit {
   jobs_done: Size = 0,
   stands: List<Bool> = [],  // This has one for each of the current job's steps.
   stage: Stage = :between_jobs,
-  holder: Life = Life { server: 0, boot: 0 },  // The job's steps run here.
+  holder: Life? = none,     // The job's steps run here.
   awaited: Ticket? = none,  // The running step's order has arrived with this.
-  spent: Ticket = 0,  // Anything up to this has been finished or cleaned up after.
-  last_order: Ticket = 0,  // No order with a later ticket has arrived.
+  spent: Ticket = 0,        // Anything up to this has been finished or cleaned up after.
+  last_order: Ticket = 0,   // No order with a later ticket has arrived.
+  now: Duration = 0s,
+  waiting_since: Duration = 0s,  // This is when the roll call or the step's silence began.
+  answers: List<(Ticket, Life)> = [],
+  last_roll_call: Ticket = 0,  // This is the last one that's over.
 }
 
 type Stage = between_jobs | working | silent | planned | closing | closed
@@ -27,20 +33,26 @@ pub fn Audit.new(model: Model) -> Audit {
   audit
 }
 
-// Call this after each delivery.
-pub fn Audit.follow(edit self, letter: Letter, log: [Entry], disk: Disk) {
-  @read_log(log, letter, disk)
+// Call this after each tick and each delivery.
+pub fn Audit.follow(edit self, now: Duration, delivered: Letter?, log: [Entry], disk: Disk) {
+  @now = now
+  if delivered?.message is some(:present(ticket, life)) and ticket > @last_roll_call {
+    @answers.push_unique((ticket, life))
+  }
+
+  @read_log(log, delivered, disk)
+  letter = delivered else return
   match letter.message {
     :order(ticket, order) => @check_order(ticket, order, letter)
+    :heartbeat(ticket) => if @awaited == ticket { @waiting_since = now }
     :finished(ticket, _) => { expect @awaited != ticket }  // A notice that's in time has to count.
     :request(stamp, :restore(_)) => if stamp.ticket > @spent { @check_cleanup(stamp.ticket, disk) }
     else => {}
   }
 }
 
-pub fn Audit.finish(edit self, night: Night) {
-  @read_log(night.log, none, night.disk)
-  expect night.disk.files == @standing_files()
+pub fn Audit.check_ending(self, night: Night) {
+  expect night.log.size == @entries_read and night.disk.files == @standing_files()
   match night.ending {
     :finished => { expect @jobs_done == @model.jobs.size }
     :out_of_time => { expect @stage == :closed }
@@ -49,6 +61,7 @@ pub fn Audit.finish(edit self, night: Night) {
 
 fn Audit.open_job(edit self) {
   @stage = :between_jobs
+  @waiting_since = @now
   @stands = List.filled(@model.jobs.get(@jobs_done)?.steps.size else 0, false)
 }
 
@@ -65,11 +78,11 @@ fn Audit.read_log(edit self, log: [Entry], letter: Letter?, disk: Disk) {
     printed = report.describe(entry.event, @model.servers)
     lines: List<Text> = printed.lines().map(line => "{line.trim()}")
     match entry.event {
-      :job_started(_, server, _) => @check_start(server, lines)
+      :job_started(_, _, _) => @check_start(lines)
       :step_finished(_, _) => @check_notice(letter else panic("nothing has arrived"), printed, disk)
       :job_finished(_) => @check_completion(printed)
       :silence(_, _, _) => @check_silence(printed)
-      :recovery(recovery) => @check_plan(recovery.new_server, lines)
+      :recovery(_) => @check_plan(lines)
       :window_closed(_, _, _) => @check_closing(lines)
       :shut_out(_) | :crashed(_) | :rebooted(_) | :cut_off(_, _) | :notice_lost(_) => {}
     }
@@ -78,18 +91,42 @@ fn Audit.read_log(edit self, log: [Entry], letter: Letter?, disk: Disk) {
   @entries_read = log.size
 }
 
-fn Audit.check_start(edit self, server: Size, lines: [Text]) {
+// Returns the latest life that each server has answered the roll call from.
+fn Audit.end_roll_call(edit self, wait: Duration) -> List<Life> {
+  lives = @answers.map(((_, life)) => life)
+  latest =
+    lives.filter(life => lives.all(each => each.server != life.server or each.boot <= life.boot))
+  expect latest.size == @model.servers.size or @now - @waiting_since >= wait
+  (@last_roll_call, _) = @answers.last() else panic("nobody has answered")
+  @answers = []
+  latest
+}
+
+fn Audit.next_in_turn(self, present: [Life]) -> Life {
+  last = @holder?.server else -1
+  present.min_by(life => (life.server - last - 1).floor_mod(@model.servers.size))
+    else panic("nobody is present")
+}
+
+fn Audit.holder_name(self) -> Text {
+  @model.servers[@holder?.server else panic("there's no server")]
+}
+
+fn Audit.check_start(edit self, lines: [Text]) {
   expect @stage == :between_jobs
-  expect lines == ["{@job().name} starts on {@model.servers[server]}"] + @pin_lines("is")
-  @holder.server = server
+  present = @end_roll_call(wait: 10s)
+  @holder = @next_in_turn(present)
+  expect lines == ["{@job().name} starts on {@holder_name()}"] + @pin_lines("is")
   @stage = :working
+  @waiting_since = @now
 }
 
 // A new order is for the first step that doesn't stand, with the files that were printed for it.
 fn Audit.check_order(edit self, ticket: Ticket, order: Order, letter: Letter) {
   @last_order = max(@last_order, ticket)
   if ticket <= @spent or @stage is :silent | :planned | :closing { return }
-  expect @stage == :working and letter.to == :server(@holder.server)
+  :server(server) = letter.to else panic("only servers take orders")
+  expect @stage == :working and @holder == Life { server, boot: order.boot }
   expect @awaited is none or @awaited == ticket
   step = @job().steps[@next_step()]
   expect order.job == @job().name and order.step.name == step.name
@@ -105,6 +142,7 @@ fn Audit.check_notice(edit self, letter: Letter, printed: Str, disk: Disk) {
   @stands[@next_step()] = true
   @awaited = none
   @spent = ticket
+  @waiting_since = @now
   expect disk.files == @standing_files()
 }
 
@@ -117,35 +155,54 @@ fn Audit.check_completion(edit self, printed: Str) {
 
 fn Audit.check_silence(edit self, printed: Str) {
   step = @job().steps[@next_step()]
-  expect @stage == :working
-  expect printed == "no word of {@job().name}.{step.name} from {@model.servers[@holder.server]}"
+  expect @stage == :working and @now - @waiting_since >= 1m
+  expect printed == "no word of {@job().name}.{step.name} from {@holder_name()}"
   @awaited = none
   @stage = :silent
+  @waiting_since = @now
 }
 
-// From here on, only the steps that the plan says to keep stand.
-fn Audit.check_plan(edit self, server: Size, lines: [Text]) {
+// A plan keeps all that it can, and moves the job unless that would mean keeping less.
+fn Audit.check_plan(edit self, lines: [Text]) {
   expect @stage == :silent
   steps = @job().steps
+  holder = @holder else panic("there's no server")
+  present = @end_roll_call(wait: 1m)
+  expect lines[1] == "{@holder_name()} {fate_text(holder, present)}"
+
+  stood = @stands
   interrupted = @next_step()
+  @stands = keeping.most_kept(steps, stood, temporaries_lost: not present.has(holder))
+  if keeping.can_keep(steps, @stands, temporaries_lost: true) { @holder = @next_in_turn(present) }
+  expect lines[2] == "restart at {steps[@next_step()].name} on {@holder_name()}"
+
   var undone = List<ModelStep>()
   for index, step in steps {
     line = lines[3 + index]
-    if @stands[index] and line == "keep   {step.name}" { continue }
-    if @stands[index] or index == interrupted {
-      expect line.starts_with("repeat {step.name}: ")
+    if @stands[index] {
+      expect line == "keep   {step.name}"
+    } else if stood[index] {
+      reasons = keeping.reasons_to_repeat(steps, @stands, index)
+      expect reasons.map(reason => "repeat {step.name}: {reason}").has(line)
+      undone.push(step)
+    } else if index == interrupted {
+      expect line == "repeat {step.name}: no completion notice came"
       undone.push(step)
     } else {
       expect line == "run    {step.name}"
     }
-
-    @stands[index] = false
   }
 
-  expect lines[2] == "restart at {steps[@next_step()].name} on {@model.servers[server]}"
   expect lines[3 + steps.size..] == @cleanup_lines(undone) + @pin_lines("is still")
-  @holder.server = server
   @stage = :planned
+}
+
+fn fate_text(holder: Life, present: [Life]) -> Str {
+  match present.first_where(life => life.server == holder.server) {
+    none => "doesn't answer, so its temporary files count as lost"
+    some(life) if life != holder => "has rebooted, so its temporary files are lost"
+    some(_) => "is still up"
+  }
 }
 
 // Every step that stands is kept, whatever the program says.
@@ -166,6 +223,7 @@ fn Audit.check_cleanup(edit self, ticket: Ticket, disk: Disk) {
   expect @stage is :planned | :closing and @last_order < ticket
   expect disk.files == @standing_files()
   @spent = ticket
+  @waiting_since = @now
   @stage = if @stage is :closing { :closed } else { :working }
 }
 

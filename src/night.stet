@@ -42,8 +42,8 @@ pub fn run(batch: Batch, faults: Faults = Faults {}) -> Night {
   run_watched(batch, faults, (_, _) => {})
 }
 
-// Calls `watch` with each letter that has just been delivered, so that tests can follow the night.
-fn run_watched(batch: Batch, faults: Faults, watch: fn(World, Letter)) -> Night {
+// So that tests can follow a night, this calls `watch` after each tick and each delivery.
+fn run_watched(batch: Batch, faults: Faults, watch: fn(World, Letter?)) -> Night {
   var world = World {
     controller: Controller(batch),
     store: Store(batch.lengths),
@@ -64,7 +64,7 @@ fn run_watched(batch: Batch, faults: Faults, watch: fn(World, Letter)) -> Night 
   }
 }
 
-fn World.run_one_tick(edit self, watch: fn(World, Letter)) {
+fn World.run_one_tick(edit self, watch: fn(World, Letter?)) {
   var out = Outbox { from: :controller }
   @controller.tick(@now, edit out)
   @post(out)
@@ -73,6 +73,7 @@ fn World.run_one_tick(edit self, watch: fn(World, Letter)) {
     @tick_server(index)
   }
 
+  watch(self, none)
   next_tick = @now + tick
   while @network.next_before(next_tick) is some((arrives, letter)) {
     @now = arrives

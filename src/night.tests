@@ -25,10 +25,10 @@ fn checked_night(text: Str, faults: Faults, window: Duration = 1000h) -> Night {
   model = Model(text)
   var audit = Audit(model)
   night = run_watched(batch_of("window {window}\n{text}"), faults, (world, letter) => {
-    audit.follow(letter, world.log, world.store.disk)
+    audit.follow(world.now, letter, world.log, world.store.disk)
   })
 
-  audit.finish(night)
+  audit.check_ending(night)
   if night.ending is :finished { expect night.disk.files == model.files_after((_, _) => true) }
   night
 }
@@ -54,7 +54,14 @@ test "whenever the window closes, the files hold the finished steps' output and 
   _ = random_night(seed, window: 1s * (1 + Int(seconds) % 1800))
 }
 
-test "those nights reach each kind of recovery" {
+test "if nothing fails, no step repeats" (seed: Int) {
+  set_time_limit(120s)
+  var rng = random.new(seed)
+  night = checked_night(samples.batch_text(edit rng), Faults { seed })
+  expect night.ending == :finished and not night.log.any(entry => entry.event is :recovery(_))
+}
+
+test "the made-up nights reach each kind of recovery" {
   set_time_limit(120s)
   var seen = Set<Text>()
   for seed in 0..150 {

@@ -1,0 +1,75 @@
+// Says which of a job's finished steps can be kept. It doesn't use the program's rules. It plays
+// the rest of the job out, and tries every choice.
+import ./files { File }
+import ./model { Model, ModelStep }
+
+// Whether the steps that are kept saw only output that's kept too, and each of the others will find
+// just what it would on a night with no failures.
+pub fn can_keep(steps: [ModelStep], kept: [Bool], temporaries_lost: Bool) -> Bool {
+  for index, step in steps {
+    for use in step.used {
+      writers = writers_of(use.file, steps)
+      survives = not (temporaries_lost and use.file is :temporary(_))
+      found = if kept[index] {
+        writers.filter(writer => writer < index and kept[writer])
+      } else {
+        writers.filter(writer => if kept[writer] { survives } else { writer < index })
+      }
+
+      if found != writers.filter(writer => writer < index) { return false }
+    }
+  }
+
+  true
+}
+
+fn writers_of(file: File, steps: [ModelStep]) -> List<Size> {
+  var writers = List<Size>()
+  for index, step in steps {
+    if step.used.any(use => use.file == file and use.verb != "read") { writers.push(index) }
+  }
+
+  writers
+}
+
+// Returns the largest choice of finished steps that can be kept.
+pub fn most_kept(steps: [ModelStep], finished: [Bool], temporaries_lost: Bool) -> List<Bool> {
+  var choices: List<List<Bool>> = [[]]
+  for is_finished in finished {
+    choices = choices.map(choice => choice + [false])
+      + if is_finished { choices.map(choice => choice + [true]) } else { [] }
+  }
+
+  choices
+      .sorted_by(choice => choice.count(is_kept => not is_kept))
+      .first_where(choice => can_keep(steps, choice, temporaries_lost))
+    else panic("the job can't even start over")
+}
+
+// Lists the true reasons that a plan could give for repeating a finished step.
+pub fn reasons_to_repeat(steps: [ModelStep], kept: [Bool], repeated: Size) -> List<Text> {
+  var reasons = List<Text>()
+  for index, step in steps {
+    if kept[index] { continue }
+    for use in steps[repeated].used {
+      for other in step.used.filter(other => other.file == use.file) {
+        if index < repeated and (use.verb != "read" or other.verb != "read") {
+          reasons.push("it used {use.file} after {step.name}")
+        } else if index > repeated and use.verb != "read" and use.file is :temporary(_) {
+          reasons.push("{step.name} needs {use.file}")
+        }
+      }
+    }
+  }
+
+  reasons
+}
+
+const bank: [u8] = embed "../examples/bank.batch"
+
+test "if the example's UPDATE fails, FEES can be kept, and the rest only with &&SORTED" {
+  steps = Model(bank.utf8_lossy()).jobs[0].steps
+  finished = [true, true, true, false]
+  expect most_kept(steps, finished, temporaries_lost: true) == [false, true, false, false]
+  expect most_kept(steps, finished, temporaries_lost: false) == finished
+}
