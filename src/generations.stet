@@ -24,23 +24,39 @@ pub fn Generations.resolve(self, reference: Reference) -> File {
 // Resolves all of a job's names at once. So a generation that the job creates doesn't change what
 // its later steps, or its later attempts, mean by (0).
 pub fn Generations.pin(self, job: Job<Reference>) -> Job<File> {
-  claim result.steps.size == job.steps.size and every index, step in job.steps {
-    pinned = result.steps[index].accesses
-    pinned.size == step.accesses.size and every at, access in step.accesses {
-      pinned[at].mode == access.mode and match access.file {
-        :exact(file) => pinned[at].file == file
-        :relative(group, offset) => pinned[at].file is :generation(name, number)
-          and name == group
-          and number == (@newest.get(group) else 0) + offset
-      }
-    }
-  }
+  claim @is_pinned(job, result)
 
   Job { name: job.name, steps: job.steps.map(step => @pin_step(step)) }
 }
 
+// Whether `pinned` is the same job, with each relative name counted from its group's newest.
+pub spec fn Generations.is_pinned(self, job: Job<Reference>, pinned: Job<File>) -> Bool {
+  pinned.name == job.name
+    and pinned.steps.size == job.steps.size
+    and every index, step in job.steps {
+      Step { name, takes, accesses } = pinned.steps[index]
+      name == step.name
+        and takes == step.takes
+        and accesses.size == step.accesses.size
+        and every at, access in step.accesses {
+          accesses[at].mode == access.mode and @stands_for(access.file, accesses[at].file)
+        }
+    }
+}
+
+spec fn Generations.stands_for(self, reference: Reference, file: File) -> Bool {
+  match reference {
+    :exact(exact) => file == exact
+    :relative(group, offset) => file is :generation(name, number)
+      and name == group
+      and number == (@newest.get(group) else 0) + offset
+  }
+}
+
 // Lists what `pin` makes of the job's relative names, for the report.
 pub fn Generations.pins(self, job: Job<Reference>) -> Map<Reference, File> {
+  claim lists_pins(result, job, @pin(job))
+
   var pins = Map<Reference, File>()
   for step in job.steps {
     for access in step.accesses {
@@ -49,6 +65,25 @@ pub fn Generations.pins(self, job: Job<Reference>) -> Map<Reference, File> {
   }
 
   pins
+}
+
+// Whether `pins` has just the job's relative names, each with the file that's in its place in
+// `pinned`.
+pub spec fn lists_pins(pins: Map<Reference, File>, job: Job<Reference>, pinned: Job<File>) -> Bool {
+  (every index, step in job.steps {
+    every at, access in step.accesses {
+      if access.file is :relative(_, _) {
+        index < pinned.steps.size
+          and at < pinned.steps[index].accesses.size
+          and pins.get(access.file) == pinned.steps[index].accesses[at].file
+      }
+    }
+  })
+    and every reference, _ in pins {
+      reference is :relative(_, _) and any step in job.steps {
+        any access in step.accesses { access.file == reference }
+      }
+    }
 }
 
 fn Generations.pin_step(self, step: Step<Reference>) -> Step<File> {

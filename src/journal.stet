@@ -107,6 +107,36 @@ fn Journal.reasons(self, temporaries_lost: Bool) -> List<Reason?> {
   restart.plan(@job.steps, @reports.map(report => report is not none), temporaries_lost)
 }
 
+// Whether a plan says just what a restart did to the journal, and gives true reasons.
+pub spec fn Plan.describes(self, before: Journal, after: Journal) -> Bool {
+  steps = before.job.steps
+  @verdicts.size == steps.size
+    and after.reports.size == steps.size
+    and every index, verdict in @verdicts {
+      match verdict {
+        :keep => after.reports[index] is not none
+        :run => after.reports[index] is none and not has_run(before, index)
+        :repeat(why) => after.reports[index] is none
+          and has_run(before, index)
+          and restart.explains(why, steps, index)
+          and match restart.cause(why) {
+            none => before.reports[index] is none
+            some(other) => before.reports[index] is not none
+              and other < steps.size
+              and after.reports[other] is none
+          }
+      }
+    }
+}
+
+// Whether a step has finished, or is the one that was interrupted.
+spec fn has_run(journal: Journal, index: Int) -> Bool {
+  require 0 <= index < journal.reports.size
+
+  journal.reports[index] is not none
+    or every earlier in 0..index { journal.reports[earlier] is not none }
+}
+
 // Forgets the steps that have to repeat, and says how to undo what they did to the shared files.
 pub fn Journal.restart(edit self, temporaries_lost: Bool) -> Plan {
   // A step is either kept just as it was, or counts as unfinished.
@@ -145,6 +175,11 @@ pub fn Journal.restart(edit self, temporaries_lost: Bool) -> Plan {
   // Each file goes back to the length that the kept steps left it at.
   claim every file, length in result.restores { is_recorded(self, file, length) }
 
+  // The cleanup touches no other file.
+  claim every file, _ in result.restores { is_undone(file, @job.steps, result.verdicts) }
+
+  claim result.describes(old self, self)
+
   reasons = @reasons(temporaries_lost)
   interrupted = @next_step()
   verdicts = List.filled_by(reasons.size, index => {
@@ -164,6 +199,13 @@ spec fn is_covered(step: Step<File>, restores: Restores) -> Bool {
   }
 }
 
+// Whether this is a shared file that a repeated step writes.
+spec fn is_undone(file: File, steps: [Step<File>], verdicts: [Verdict]) -> Bool {
+  file is not :temporary(_) and any index in 0..steps.size {
+    index < verdicts.size and verdicts[index] is :repeat(_) and restart.writes(steps[index], file)
+  }
+}
+
 fn verdict(reason: Reason?, has_run: Bool) -> Verdict {
   why = reason else return :keep
   if has_run { :repeat(why) } else { :run }
@@ -172,6 +214,7 @@ fn verdict(reason: Reason?, has_run: Bool) -> Verdict {
 fn Journal.restores_for(self, verdicts: [Verdict]) -> Restores {
   require verdicts.size == @job.steps.size
   claim every file, length in result { is_recorded(self, file, length) }
+  claim every file, _ in result { is_undone(file, @job.steps, verdicts) }
   claim every index, step in @job.steps {
     if verdicts[index] is :repeat(_) { is_covered(step, result) }
   }
@@ -190,6 +233,9 @@ fn Journal.add_restores(self, step: Step<File>, edit restores: Restores) {
   claim every file, length in restores { is_recorded(self, file, length) }
   claim every file, _ in old restores { restores.has(file) }
   claim is_covered(step, restores)
+  claim every file, _ in restores {
+    (old restores).has(file) or (file is not :temporary(_) and restart.writes(step, file))
+  }
 
   for access in step.accesses {
     if access.mode.changes_file() and access.file is not :temporary(_) {

@@ -41,9 +41,43 @@ pub spec fn is_safe(
   }
 }
 
+pub spec fn uses_file(step: Step<File>, file: File) -> Bool {
+  any access in step.accesses { access.file == file }
+}
+
+pub spec fn writes(step: Step<File>, file: File) -> Bool {
+  any access in step.accesses { access.file == file and access.mode is not :read }
+}
+
+// Whether what a reason says about the two steps and their file is so.
+pub spec fn explains(reason: Reason, steps: [Step<File>], index: Int) -> Bool {
+  0 <= index < steps.size and match reason {
+    :unfinished => true
+    :follows(earlier, file) => earlier < index
+      and uses_file(steps[earlier], file)
+      and uses_file(steps[index], file)
+      and (writes(steps[earlier], file) or writes(steps[index], file))
+    :recreates(later, file) => index < later < steps.size
+      and file is :temporary(_)
+      and writes(steps[index], file)
+      and uses_file(steps[later], file)
+  }
+}
+
+// The position of the step that a reason names.
+pub spec fn cause(reason: Reason) -> Size? {
+  match reason {
+    :unfinished => none
+    :follows(step, _) | :recreates(step, _) => step
+  }
+}
+
 fn forced_by(steps: [Step<File>], running: Size, other: Size, temporaries_lost: Bool) -> Reason? {
   require running < steps.size, other < steps.size
   claim (result is not none) == forces(steps, running, other, temporaries_lost)
+  claim if result is some(why) and running != other {
+    cause(why) == running and explains(why, steps, other)
+  }
 
   for needed in steps[running].accesses {
     for done in steps[other].accesses {
@@ -79,6 +113,9 @@ pub fn plan(steps: [Step<File>], finished: [Bool], temporaries_lost: Bool) -> Li
   // No safe choice of steps leaves out any of these.
   claim is_needed(steps, finished, temporaries_lost, result)
 
+  // Each reason is true, and a finished step's names another step that runs.
+  claim are_true(result, steps, finished)
+
   var reasons = List<Reason?>.filled(steps.size, none), to_visit = List<Size>()
   for index in reverse 0..steps.size {
     invariant every at in 0..steps.size {
@@ -92,6 +129,7 @@ pub fn plan(steps: [Step<File>], finished: [Bool], temporaries_lost: Bool) -> Li
   }
 
   while to_visit.pop() is some(running) {
+    invariant are_true(reasons, steps, finished)
     invariant every at in to_visit { at < steps.size and reasons[at] is not none }
 
     // A step with a reason is either waiting its turn, or has drawn in all the steps that it
@@ -103,6 +141,7 @@ pub fn plan(steps: [Step<File>], finished: [Bool], temporaries_lost: Bool) -> Li
     }
 
     for other in 0..steps.size {
+      invariant are_true(reasons, steps, finished)
       invariant is_followed(steps, temporaries_lost, reasons, running, other)
       invariant every at in 0..steps.size {
         at == running
@@ -120,6 +159,19 @@ pub fn plan(steps: [Step<File>], finished: [Bool], temporaries_lost: Bool) -> Li
   }
 
   reasons
+}
+
+spec fn are_true(reasons: [Reason?], steps: [Step<File>], finished: [Bool]) -> Bool {
+  require reasons.size == steps.size, finished.size == steps.size
+
+  every index in 0..steps.size {
+    if reasons[index] is some(why) {
+      explains(why, steps, index) and match cause(why) {
+        none => not finished[index]
+        some(other) => finished[index] and other < steps.size and reasons[other] is not none
+      }
+    }
+  }
 }
 
 // Whether each step before `end` that `running` forces has a reason.
