@@ -48,7 +48,7 @@ pub type Operation =
 pub type Outcome = checksum(u64) | length(File, Size) | restored
 
 pub fn Disk.apply(edit self, operation: Operation) -> Outcome {
-  claim if operation is :restore(restores) { is_restored(old self, restores, self) }
+  claim is_applied(old self, operation, self, result)
 
   match operation {
     :read(file) => :checksum(summarize(@files[file]).checksum)
@@ -65,6 +65,34 @@ pub fn Disk.apply(edit self, operation: Operation) -> Outcome {
       :restored
     }
   }
+}
+
+// Whether an operation did just what it says, and gave the length that it really left.
+pub spec fn is_applied(before: Disk, operation: Operation, after: Disk, outcome: Outcome) -> Bool {
+  match operation {
+    :read(_) => identical(after, before) and outcome is :checksum(_)
+    :create(file) => is_written(before, file, [], after, outcome)
+    :append(file, records) => before.files.get(file) is some(earlier)
+      and is_written(before, file, earlier + records.value, after, outcome)
+    :restore(restores) => is_restored(before, restores, after)
+  }
+}
+
+spec fn is_written(
+  before: Disk,
+  file: File,
+  records: [Record],
+  after: Disk,
+  outcome: Outcome,
+) -> Bool {
+  after.files.get(file) is some(written)
+    and written == records
+    and outcome is :length(named, length)
+    and named == file
+    and length == records.size
+    and every other: File {
+      other == file or after.files.get(other) == before.files.get(other)
+    }
 }
 
 // Whether each listed file is gone or has just its first records, and every other is as it was.

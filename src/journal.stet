@@ -19,6 +19,8 @@ pub type Verdict = keep | run | repeat(Reason)
 pub data Plan { verdicts: List<Verdict>, restores: Restores }
 
 pub fn Journal.new(job: Job<File>, catalog: Lengths) -> Journal {
+  claim result.job == job and result.is_fresh(catalog)
+
   var opening: Lengths = Map()
   for step in job.steps {
     for access in step.accesses {
@@ -27,6 +29,13 @@ pub fn Journal.new(job: Job<File>, catalog: Lengths) -> Journal {
   }
 
   Journal { job, opening, reports: List.filled(job.steps.size, none) }
+}
+
+// Whether no step has finished, and each of the job's files opens with its length in the catalog.
+pub spec fn Journal.is_fresh(self, catalog: Lengths) -> Bool {
+  (every report in @reports { report is none }) and every step in @job.steps {
+    every access in step.accesses { @opening.get(access.file) == catalog.get(access.file) }
+  }
 }
 
 // Steps run in order, so this is also the only unfinished step that can have written anything.
@@ -42,8 +51,28 @@ pub fn Journal.next_step(self) -> Size? {
 }
 
 pub fn Journal.finish_step(edit self, take report: Lengths) {
+  claim @has_recorded(old self, report)
+
   step = @next_step() else panic("a step finished, but none was left to run")
   @reports[step] = report
+}
+
+// Whether the step that was running now has this report, and every other is as it was.
+pub spec fn Journal.has_recorded(self, before: Journal, report: Lengths) -> Bool {
+  @reports.size == before.reports.size and every index in 0..@reports.size {
+    if before.is_next(index) {
+      @reports[index] == report
+    } else {
+      @reports[index] == before.reports[index]
+    }
+  }
+}
+
+// Whether this is the first step that hasn't finished.
+pub spec fn Journal.is_next(self, index: Int) -> Bool {
+  0 <= index < @reports.size
+    and @reports[index] is none
+    and every earlier in 0..index { @reports[earlier] is not none }
 }
 
 // Returns the length that the finished steps left a file at, or none if it shouldn't exist yet.
@@ -58,7 +87,7 @@ pub fn Journal.recorded_length(self, file: File) -> Size? {
 }
 
 // Whether this is the length in the last report that mentions a file, or else its opening length.
-spec fn is_recorded(journal: Journal, file: File, length: Size?) -> Bool {
+pub spec fn is_recorded(journal: Journal, file: File, length: Size?) -> Bool {
   reports = journal.reports
   if every report in reports { reported(report, file) is none } {
     return length == journal.opening.get(file)
@@ -74,6 +103,8 @@ spec fn reported(report: Lengths?, file: File) -> Size? { (try report).get(file)
 
 // Returns the recorded length of each temporary file that a step reads or appends to.
 pub fn Journal.temporaries_for(self, step: Step<File>) -> Lengths {
+  claim @lists_temporaries(result, step)
+
   var lengths: Lengths = Map()
   for access in step.accesses {
     if access.file is :temporary(_) and access.mode is not :create(_) {
@@ -84,17 +115,62 @@ pub fn Journal.temporaries_for(self, step: Step<File>) -> Lengths {
   lengths
 }
 
+// Whether these are recorded lengths, for just the temporary files that a step reads or appends to.
+pub spec fn Journal.lists_temporaries(self, lengths: Lengths, step: Step<File>) -> Bool {
+  (every access in step.accesses {
+    if access.file is :temporary(_) and access.mode is not :create(_) { lengths.has(access.file) }
+  })
+    and every file, length in lengths {
+      file is :temporary(_) and restart.uses_file(step, file) and is_recorded(self, file, length)
+    }
+}
+
 // Returns the last length reported for each file that outlives the job.
 pub fn Journal.permanent_output(self) -> Lengths {
+  claim every file: File { result.has(file) == @outlives_job(file) }
+  claim every file, length in result { is_recorded(self, file, length) }
+
   var output: Lengths = Map()
-  for report in @reports {
+  for index, report in @reports {
+    invariant every file: File {
+      output.get(file)
+        == if file is :temporary(_) { none } else { last_reported(@reports[..index], file) }
+    }
+
     lengths = report else continue
     for file, length in lengths {
+      invariant every other: File {
+        output.get(other)
+          == if other is :temporary(_) {
+            none
+          } else if lengths.has(other) and not _rest.has(other) {
+            lengths.get(other)
+          } else {
+            last_reported(@reports[..index], other)
+          }
+      }
+
       if file is not :temporary(_) { output[file] = length }
     }
   }
 
   output
+}
+
+spec fn last_reported(reports: [Lengths?], file: File) -> Size? {
+  claim (result is none) == every report in reports { reported(report, file) is none }
+  claim result is none or any last in 0..reports.size {
+    reported(reports[last], file) == result
+      and every later in last + 1..reports.size { reported(reports[later], file) is none }
+  }
+
+  last = try reports.last()
+  reported(last, file) else last_reported(reports[..reports.size - 1], file)
+}
+
+// Whether this is a permanent file that a finished step has reported writing.
+pub spec fn Journal.outlives_job(self, file: File) -> Bool {
+  file is not :temporary(_) and any report in @reports { reported(report, file) is not none }
 }
 
 // Whether moving to another server would mean repeating a finished step.
@@ -133,8 +209,7 @@ pub spec fn Plan.describes(self, before: Journal, after: Journal) -> Bool {
 spec fn has_run(journal: Journal, index: Int) -> Bool {
   require 0 <= index < journal.reports.size
 
-  journal.reports[index] is not none
-    or every earlier in 0..index { journal.reports[earlier] is not none }
+  journal.reports[index] is not none or journal.is_next(index)
 }
 
 // Forgets the steps that have to repeat, and says how to undo what they did to the shared files.

@@ -24,11 +24,20 @@ pub fn Store.serve(edit self, stamp: Stamp, operation: Operation) -> Message {
     @latest is some(latest) and is_spent(before.stamp, latest.stamp)
   }
 
-  // A cleanup that isn't spent is carried out exactly.
-  claim if operation is :restore(restores)
-      and not (old @latest is some(latest) and is_spent(stamp, latest.stamp)) {
-    files.is_restored(old @disk, restores, @disk)
+  // A request that isn't spent is carried out exactly, and answered with its true outcome.
+  claim if not (old @latest is some(latest) and is_spent(stamp, latest.stamp)) {
+    @latest is some(served)
+      and served.stamp == stamp
+      and files.is_applied(old @disk, operation, @disk, served.outcome)
   }
+
+  // Only the request that was served last is ever answered, and always in the same way.
+  claim @latest is some(served)
+    and if served.stamp == stamp {
+      result is :answer(answered, outcome) and answered == stamp and outcome == served.outcome
+    } else {
+      result is :refusal(refused) and refused == stamp
+    }
 
   if @latest is some(latest) {
     if stamp == latest.stamp { return :answer(stamp, latest.outcome) }

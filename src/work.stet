@@ -59,6 +59,15 @@ pub fn Work.start_next(edit self, now: Duration) -> (File, Operation)? {
 }
 
 pub fn Work.complete(edit self, outcome: Outcome) {
+  // The notice will have the last length that a disk gave for each file, and no other.
+  claim every file: File {
+    if outcome is :length(written, length) and written == file {
+      @lengths.get(file) == length
+    } else {
+      @lengths.get(file) == (old @lengths).get(file)
+    }
+  }
+
   match outcome {
     :checksum(checksum) => @seed = files.mix(@seed, checksum)
     :length(file, length) => @lengths[file] = length
