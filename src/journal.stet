@@ -10,6 +10,14 @@ pub type Journal {
   pub readonly reports: List<Lengths?>,  // A step has one while it counts as finished.
 }
   claim @reports.size == @job.steps.size
+  // A step only counts as finished if no earlier step that it depends on is left to run.
+  claim every running in 0..@reports.size {
+    every later in running + 1..@reports.size {
+      if @reports[running] is none and restart.forces(@job.steps, running, later, false) {
+        @reports[later] is none
+      }
+    }
+  }
   // The job's generations, and the lengths that it found, are the same in every attempt.
   claim every method { @job == old @job and @opening == old @opening }
 
@@ -175,12 +183,63 @@ pub spec fn Journal.outlives_job(self, file: File) -> Bool {
 
 // Whether moving to another server would mean repeating a finished step.
 pub fn Journal.needs_its_temporaries(self) -> Bool {
+  claim result == @counts_on_temporaries()
+
   reasons = @reasons(temporaries_lost: true)
+  prove every index in 0..reasons.size {
+    if @reports[index] is not none and reasons[index] is not none {
+      any reason in reasons { reason is some(:recreates(_, _)) }
+    }
+  } by {
+    leads_to_lost_file(self, reasons, index)
+  }
+
   reasons.any(reason => reason is some(:recreates(_, _)))
 }
 
+// Whether a step that's left to run uses a temporary file that a finished step wrote.
+pub spec fn Journal.counts_on_temporaries(self) -> Bool {
+  any waiting in 0..@reports.size {
+    @reports[waiting] is none and any done in 0..@reports.size {
+      @reports[done] is not none and any access in @job.steps[waiting].accesses {
+        access.file is :temporary(_) and restart.writes(@job.steps[done], access.file)
+      }
+    }
+  }
+}
+
 fn Journal.reasons(self, temporaries_lost: Bool) -> List<Reason?> {
+  claim result.size == @reports.size
+  claim restart.are_true(result, @job.steps, @reports.map(report => report is not none))
+  claim (temporaries_lost and @counts_on_temporaries())
+    == any index in 0..@reports.size { @reports[index] is not none and result[index] is not none }
+
+  spec finished = @reports.map(report => report is not none)
+  spec unfinished = @reports.map(report => report is none)
+  prove if not (temporaries_lost and @counts_on_temporaries()) {
+    restart.is_safe(@job.steps, finished, temporaries_lost, unfinished)
+  }
+
   restart.plan(@job.steps, @reports.map(report => report is not none), temporaries_lost)
+}
+
+// A finished step can only follow an earlier one that has finished too, so such a chain of reasons
+// leads back to a lost file.
+proof fn leads_to_lost_file(journal: Journal, reasons: [Reason?], index: Int) {
+  require 0 <= index < reasons.size, reasons.size == journal.reports.size
+  require restart.are_true(
+    reasons,
+    journal.job.steps,
+    journal.reports.map(report => report is not none),
+  )
+  require journal.reports[index] is not none, reasons[index] is not none
+  claim any reason in reasons { reason is some(:recreates(_, _)) }
+  decreases index
+
+  if reasons[index] is some(:follows(earlier, _)) {
+    prove restart.forces(journal.job.steps, earlier, index, false)
+    leads_to_lost_file(journal, reasons, earlier)
+  }
 }
 
 // Whether a plan says just what a restart did to the journal, and gives true reasons.
@@ -237,6 +296,13 @@ pub fn Journal.restart(edit self, temporaries_lost: Bool) -> Plan {
         if @reports[index] is none { chosen[index] }
       }
     }
+  }
+
+  // No step will look for a temporary file that's gone, and no finished work is thrown away unless
+  // one would have.
+  claim if temporaries_lost { not @counts_on_temporaries() }
+  claim if not (temporaries_lost and (old self).counts_on_temporaries()) {
+    @reports == old @reports
   }
 
   // Each shared file that a forgotten or interrupted step writes is in the cleanup.

@@ -161,7 +161,8 @@ pub fn plan(steps: [Step<File>], finished: [Bool], temporaries_lost: Bool) -> Li
   reasons
 }
 
-spec fn are_true(reasons: [Reason?], steps: [Step<File>], finished: [Bool]) -> Bool {
+// Whether each reason is true, and each finished step's names another step that has one.
+pub spec fn are_true(reasons: [Reason?], steps: [Step<File>], finished: [Bool]) -> Bool {
   require reasons.size == steps.size, finished.size == steps.size
 
   every index in 0..steps.size {
