@@ -1,6 +1,6 @@
 // The node that runs steps. It keeps temporary files on its own disk, and asks the store for the
 // rest. A crash takes all of its state.
-import ./files { Disk, Operation, Outcome }
+import ./files { Disk, File, Operation, Outcome, Record }
 import ./messages { Life, Message, Order, Outbox, Stamp, Ticket }
 import ./work { Work }
 
@@ -25,6 +25,23 @@ type Run {
 pub fn Server.new(life: Life) -> Server { Server { life } }
 
 pub fn Server.receive(edit self, now: Duration, message: Message, edit out: Outbox) {
+  // A step only begins on a new order for this life of the server, and it's that order's step.
+  claim before Work.new(job, step, _) {
+    message is :order(ticket, order)
+      and is_new(ticket, order, old self)
+      and job == order.job
+      and step == order.step
+  }
+
+  // Before it touches a file, its temporary files are back at the lengths in the order.
+  claim before Server.advance(server, _, _) {
+    if message is :order(ticket, order) and is_new(ticket, order, old self) {
+      server.latest_ticket == ticket and is_cut_back(old self, order, server)
+    }
+  }
+
+  claim never uses Disk.apply except [Server.advance]
+
   match message {
     :roll_call(ticket) => out.send(:controller, :present(ticket, @life))
     :order(ticket, order) => if @accepts(ticket, order) { @begin(now, ticket, order) }
@@ -39,6 +56,29 @@ pub fn Server.receive(edit self, now: Duration, message: Message, edit out: Outb
   }
 
   @advance(now, edit out)
+}
+
+spec fn is_new(ticket: Ticket, order: Order, server: Server) -> Bool {
+  order.boot == server.life.boot and ticket > server.latest_ticket
+}
+
+// Whether each of the order's temporary files has just its first records, and the job's others are
+// as they were. An earlier job's are gone.
+spec fn is_cut_back(before: Server, order: Order, after: Server) -> Bool {
+  after.job == order.job and every file: File {
+    found = if before.job == order.job { before.disk.files.get(file) } else { none }
+    match order.temporaries.get(file) {
+      none => after.disk.files.get(file) == found
+      some(length) => is_prefix(after.disk.files.get(file), found, length)
+    }
+  }
+}
+
+spec fn is_prefix(kept: List<Record>?, whole: List<Record>?, length: Size) -> Bool {
+  whole is some(records)
+    and length <= records.size
+    and kept is some(first)
+    and first == records[..length]
 }
 
 pub fn Server.tick(edit self, now: Duration, edit out: Outbox) {
@@ -56,8 +96,22 @@ fn Server.accepts(self, ticket: Ticket, order: Order) -> Bool {
 
 // Any step that's still running is dropped, since the controller has given up on it.
 fn Server.begin(edit self, now: Duration, ticket: Ticket, order: Order) {
+  claim is_cut_back(old self, order, self)
+
   if @job != order.job { @disk = Disk(Map()) }
-  for file, length in order.temporaries { @disk.cut_back(file, length) }
+  spec found = @disk.files
+  for file, length in order.temporaries {
+    invariant every other: File {
+      if order.temporaries.has(other) and not _rest.has(other) {
+        is_prefix(@disk.files.get(other), found.get(other), order.temporaries[other])
+      } else {
+        @disk.files.get(other) == found.get(other)
+      }
+    }
+
+    @disk.cut_back(file, length)
+  }
+
   @job = order.job
   @latest_ticket = ticket
   @run = Run {
