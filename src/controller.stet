@@ -3,13 +3,15 @@
 // It can't tell a crash from a lost notice or a broken link, so it treats all silence alike: it
 // calls the roll of servers, plans a restart, has the store undo what can't be kept, and only then
 // orders the next step.
+part controller_rules
+
 import ./batch { Batch }
 import ./events { Fate, Pins, Recovery }
-import ./files { Lengths, Restores }
+import ./files { File, Lengths, Restores }
 import ./generations { Generations }
-import ./jobs { Job, Reference }
+import ./jobs { Job, Reference, Step }
 import ./journal { Journal }
-import ./messages { Life, Message, Order, Outbox, Stamp, Ticket }
+import ./messages { Letter, Life, Message, Order, Outbox, Stamp, Ticket }
 
 const silence_limit = 1m
 
@@ -56,7 +58,7 @@ type Phase =
 // `boots` has the latest life that each server has answered from.
 type RollCall { ends: Duration, boots: Map<Size, Int> = Map() }
 
-type Watch { server: Size, order: Order, last_heard: Duration, is_acknowledged: Bool = false }
+type Watch { last_heard: Duration, is_acknowledged: Bool = false }
 
 pub fn Controller.new(batch: Batch) -> Controller {
   var generations = Generations(), waiting_jobs = Deque<Job<Reference>>()
@@ -79,6 +81,8 @@ pub fn Controller.ending(self) -> Ending? {
 }
 
 pub fn Controller.receive(edit self, now: Duration, message: Message, edit out: Outbox) {
+  claim @has_sent_what_it_may(old out, out)
+
   ticket = @ticket
   match message {
     :present(answered, life) => if answered == ticket { @note_present(now, life, edit out) }
@@ -96,13 +100,18 @@ pub fn Controller.receive(edit self, now: Duration, message: Message, edit out: 
 }
 
 pub fn Controller.tick(edit self, now: Duration, edit out: Outbox) {
+  claim @has_sent_what_it_may(old out, out)
+
   if now >= @window and @phase is :calling_roll(_) | :running(_) { @close_window(edit out) }
   match @phase {
     :calling_roll(roll) => if now >= roll.ends and not roll.boots.is_empty() {
       @assign(now, roll, edit out)
     }
     :running(watch) => if now - watch.last_heard >= silence_limit {
-      out.note(:silence(watch.order.job, watch.order.step.name, watch.server))
+      assignment = @assignment()
+      out.note(
+        :silence(assignment.journal.job.name, assignment.step().name, assignment.life().server)
+      )
       @call_roll(until: now + recovery_wait)
     }
     :cleaning_up(_) | :closing(_) | :stopped(_) => {}
@@ -117,12 +126,15 @@ fn Controller.enter(edit self, take phase: Phase) {
 }
 
 fn Controller.send_unanswered(self, edit out: Outbox) {
+  claim @has_sent_what_it_may(old out, out)
+
   match @phase {
     :calling_roll(_) => for server in 0..@server_count {
       out.send(:server(server), :roll_call(@ticket))
     }
     :running(watch) => if not watch.is_acknowledged {
-      out.send(:server(watch.server), :order(@ticket, watch.order))
+      assignment = @assignment()
+      out.send(:server(assignment.life().server), :order(@ticket, assignment.order()))
     }
     :cleaning_up(restores) | :closing(restores) => {
       out.send(:store, :request(Stamp { ticket: @ticket, sequence: 0 }, :restore(restores)))
@@ -132,6 +144,25 @@ fn Controller.send_unanswered(self, edit out: Outbox) {
 }
 
 fn Controller.assignment(self) -> edit Assignment { @current else panic("no job is open") }
+
+fn Assignment.life(self) -> Life { @holder else panic("the job has no server") }
+
+fn Assignment.step(self) -> read Step<File> {
+  @journal.job.steps[@journal.next_step() else panic("no step is left to run")]
+}
+
+// An order is made from the journal each time that it's sent, so the two can't disagree.
+fn Assignment.order(self) -> Order {
+  claim @is_next_order(result)
+
+  step = @step()
+  Order {
+    boot: @life().boot,
+    job: @journal.job.name,
+    step,
+    temporaries: @journal.temporaries_for(step),
+  }
+}
 
 // This is the only place where generations are resolved, and a job only comes here once.
 fn Controller.open_next_job(edit self, now: Duration) {
@@ -216,24 +247,15 @@ fn Controller.finish_cleanup(edit self, now: Duration, edit out: Outbox) {
 }
 
 fn Controller.run_next_step(edit self, now: Duration, edit out: Outbox) {
-  Assignment { journal, holder, .. } = @assignment()
-  index = journal.next_step() else return @finish_job(now, edit out)
-  life = holder else panic("the job has no server")
-  step = journal.job.steps[index]
-  order = Order {
-    boot: life.boot,
-    job: journal.job.name,
-    step,
-    temporaries: journal.temporaries_for(step),
-  }
-
-  @enter(:running(Watch { server: life.server, order, last_heard: now }))
+  if @assignment().journal.next_step() is none { return @finish_job(now, edit out) }
+  @enter(:running(Watch { last_heard: now }))
 }
 
 fn Controller.finish_step(edit self, now: Duration, lengths: Lengths, edit out: Outbox) {
-  :running(watch) = @phase else panic("a notice has the ticket of something other than an order")
-  out.note(:step_finished(watch.order.job, watch.order.step.name))
-  @assignment().journal.finish_step(lengths)
+  :running(_) = @phase else panic("a notice has the ticket of something other than an order")
+  edit assignment = @assignment()
+  out.note(:step_finished(assignment.journal.job.name, assignment.step().name))
+  assignment.journal.finish_step(lengths)
   @run_next_step(now, edit out)
 }
 
