@@ -83,6 +83,26 @@ pub fn Controller.ending(self) -> Ending? {
 pub fn Controller.receive(edit self, now: Duration, message: Message, edit out: Outbox) {
   claim @has_sent_what_it_may(old out, out)
 
+  // A late reply changes nothing, whether it's to a roll call, an order or a cleanup.
+  claim if not is_reply_to(message, old @ticket) {
+    identical(self, old self) and identical(out, old out)
+  }
+
+  // No ticket is used for two things, so a reply with the current one can't be late.
+  claim @ticket > old @ticket or @is_still_waiting(old self)
+
+  // A cleanup ends when the store answers it, and no sooner.
+  claim if old @phase is :cleaning_up(_) | :closing(_) {
+    (@ticket != old @ticket) == (message is :answer(stamp, _) and stamp.ticket == old @ticket)
+  }
+
+  // A server counts as present in the latest life that it has answered from.
+  claim if old @phase is :calling_roll(before) and @ticket == old @ticket {
+    @phase is :calling_roll(after) and every server: Size {
+      after.boots.get(server) == latest_boot(before, answer_in(message, @ticket), server)
+    }
+  }
+
   ticket = @ticket
   match message {
     :present(answered, life) => if answered == ticket { @note_present(now, life, edit out) }
@@ -101,6 +121,13 @@ pub fn Controller.receive(edit self, now: Duration, message: Message, edit out: 
 
 pub fn Controller.tick(edit self, now: Duration, edit out: Outbox) {
   claim @has_sent_what_it_may(old out, out)
+  claim @ticket > old @ticket or identical(self, old self)
+
+  // Time alone never ends a cleanup, or lets a step that was running be ordered again.
+  claim if old @phase is :cleaning_up(_) | :closing(_) { identical(self, old self) }
+  claim if old @phase is :running(_) and @ticket != old @ticket {
+    @phase is :calling_roll(_) | :closing(_)
+  }
 
   if now >= @window and @phase is :calling_roll(_) | :running(_) { @close_window(edit out) }
   match @phase {

@@ -25,3 +25,36 @@ spec fn Assignment.is_next_order(self, order: Order) -> Bool {
     and @journal.lists_temporaries(order.temporaries, order.step)
     and any index, step in @journal.job.steps { @journal.is_next(index) and order.step == step }
 }
+
+spec fn is_reply_to(message: Message, ticket: Ticket) -> Bool {
+  match message {
+    :present(answered, _) | :heartbeat(answered) | :finished(answered, _) => answered == ticket
+    :answer(stamp, _) => stamp.ticket == ticket
+    else => false
+  }
+}
+
+// Whether it's asking for just what it was before, under the same ticket.
+spec fn Controller.is_still_waiting(self, before: Controller) -> Bool {
+  @ticket == before.ticket and identical(@current, before.current) and match before.phase {
+    :calling_roll(_) => @phase is :calling_roll(_)
+    :running(_) => @phase is :running(_)
+    :cleaning_up(_) | :closing(_) | :stopped(_) => identical(@phase, before.phase)
+  }
+}
+
+// The life that a message answers this roll call from.
+spec fn answer_in(message: Message, ticket: Ticket) -> Life? {
+  if message is :present(answered, life) and answered == ticket { life } else { none }
+}
+
+// The latest life that a server has answered from, counting an answer that has just come.
+spec fn latest_boot(roll: RollCall, answer: Life?, server: Size) -> Int? {
+  earlier = roll.boots.get(server)
+  life = answer else return earlier
+  if life.server != server or (earlier is some(boot) and boot > life.boot) {
+    earlier
+  } else {
+    life.boot
+  }
+}
