@@ -40,6 +40,18 @@ pub type Controller {
       old @current is some(before) and after.journal.job == before.journal.job
     }
   }
+  // A job that leaves a server, or whose server reboots, stops counting on its temporary files.
+  // Nothing else undoes a finished step, not even the window's closing.
+  claim every method except [assignment] {
+    if @waiting_jobs.size == old @waiting_jobs.size
+        and old @current is some(before)
+        and @current is some(after) {
+      has_moved = before.holder is not none and after.holder != before.holder
+      (not has_moved or not after.journal.counts_on_temporaries())
+        and ((has_moved and before.journal.counts_on_temporaries())
+          or keeps_finished_steps(before.journal, after.journal))
+    }
+  }
 
 type Assignment {
   journal: Journal,
@@ -96,12 +108,19 @@ pub fn Controller.receive(edit self, now: Duration, message: Message, edit out: 
     (@ticket != old @ticket) == (message is :answer(stamp, _) and stamp.ticket == old @ticket)
   }
 
+  // A step only ends with its own notice, whose lengths are recorded.
+  claim if old @phase is :running(_) and @ticket != old @ticket {
+    message is :finished(_, lengths) and @has_recorded_notice(old self, lengths)
+  }
+
   // A server counts as present in the latest life that it has answered from.
   claim if old @phase is :calling_roll(before) and @ticket == old @ticket {
     @phase is :calling_roll(after) and every server: Size {
       after.boots.get(server) == latest_boot(before, answer_in(message, @ticket), server)
     }
   }
+
+  claim @follows_roll_call(old self, answer_in(message, old @ticket), out)
 
   ticket = @ticket
   match message {
@@ -127,6 +146,13 @@ pub fn Controller.tick(edit self, now: Duration, edit out: Outbox) {
   claim if old @phase is :cleaning_up(_) | :closing(_) { identical(self, old self) }
   claim if old @phase is :running(_) and @ticket != old @ticket {
     @phase is :calling_roll(_) | :closing(_)
+  }
+
+  // Once the window has closed, the step that was running is undone, and nothing else.
+  claim if now >= old @window and old @phase is :calling_roll(_) | :running(_) {
+    @has_closed(old self, out)
+  } else {
+    @follows_roll_call(old self, none, out)
   }
 
   if now >= @window and @phase is :calling_roll(_) | :running(_) { @close_window(edit out) }
@@ -221,6 +247,9 @@ fn Controller.assign(edit self, now: Duration, roll: RollCall, edit out: Outbox)
 
 // The job moves to another server, unless its old one still has temporary files that it needs.
 fn Controller.recover(edit self, holder: Life, roll: RollCall, edit out: Outbox) {
+  proved require @current is some(assignment) and assignment.holder == holder
+  claim old @current is some(before) and @has_recovered(before, roll, none, out)
+
   edit assignment = @assignment()
   fate = roll.fate_of(holder)
   stays = fate is :alive and assignment.journal.needs_its_temporaries()
@@ -258,6 +287,8 @@ fn RollCall.next_after(self, last: Size?) -> Life {
 
 // Only the step that was running is undone, so the files hold whole steps and nothing else.
 fn Controller.close_window(edit self, edit out: Outbox) {
+  claim @has_closed(old self, out)
+
   edit journal = @assignment().journal
   plan = journal.restart(temporaries_lost: false)
   var unfinished = List<Text>()
@@ -270,7 +301,11 @@ fn Controller.close_window(edit self, edit out: Outbox) {
 }
 
 fn Controller.finish_cleanup(edit self, now: Duration, edit out: Outbox) {
-  if @phase is :closing(_) { @enter(:stopped(:out_of_time)) } else { @run_next_step(now, edit out) }
+  match @phase {
+    :cleaning_up(_) => @run_next_step(now, edit out)
+    :closing(_) => @enter(:stopped(:out_of_time))
+    else => panic("the store's answer has the ticket of something other than a cleanup")
+  }
 }
 
 fn Controller.run_next_step(edit self, now: Duration, edit out: Outbox) {

@@ -58,3 +58,60 @@ spec fn latest_boot(roll: RollCall, answer: Life?, server: Size) -> Int? {
     life.boot
   }
 }
+
+spec fn keeps_finished_steps(before: Journal, after: Journal) -> Bool {
+  after.reports.size == before.reports.size
+    and every index, report in before.reports { report is none or after.reports[index] == report }
+}
+
+// If the job is over, `finish_job` has taken its journal.
+spec fn Controller.has_recorded_notice(self, before: Controller, lengths: Lengths) -> Bool {
+  if @waiting_jobs.size == before.waiting_jobs.size and @current is some(after) {
+    before.current is some(assignment) and after.journal.has_recorded(assignment.journal, lengths)
+  }
+}
+
+// Whether, if a roll call has just ended for a job that had a server, the job is being recovered.
+spec fn Controller.follows_roll_call(self, before: Controller, answer: Life?, out: Outbox) -> Bool {
+  if before.phase is :calling_roll(roll)
+      and before.current is some(assignment)
+      and assignment.holder is not none
+      and @ticket != before.ticket {
+    @has_recovered(assignment, roll, answer, out)
+  }
+}
+
+// Whether the job has gone to a server that's present, keeping every finished step if its old one
+// is, and the plan that's reported is the one that's being carried out.
+spec fn Controller.has_recovered(
+  self,
+  before: Assignment,
+  roll: RollCall,
+  answer: Life?,
+  out: Outbox,
+) -> Bool {
+  after = @current else return false
+  holder = before.holder else return false
+  chosen = after.holder else return false
+  :cleaning_up(restores) = @phase else return false
+  some(:recovery(reported)) = out.events.last() else return false
+  is_holder_present = latest_boot(roll, answer, holder.server) == holder.boot
+  latest_boot(roll, answer, chosen.server) == chosen.boot
+    and (not is_holder_present or keeps_finished_steps(before.journal, after.journal))
+    and journal.is_cleanup(restores, before.journal, after.journal)
+    and reported.plan.describes(before.journal, after.journal)
+    and identical(reported.plan.restores, restores)
+    and identical(reported.pins, before.pins)
+    and reported.new_server == chosen.server
+}
+
+// Whether the last cleanup, as it's reported, undoes the running step and keeps each finished one.
+spec fn Controller.has_closed(self, earlier: Controller, out: Outbox) -> Bool {
+  before = earlier.current else return false
+  after = @current else return false
+  :closing(restores) = @phase else return false
+  some(:window_closed(_, _, reported)) = out.events.last() else return false
+  after.journal.reports == before.journal.reports
+    and journal.is_cleanup(restores, before.journal, after.journal)
+    and identical(reported, restores)
+}

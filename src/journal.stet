@@ -305,20 +305,7 @@ pub fn Journal.restart(edit self, temporaries_lost: Bool) -> Plan {
     @reports == old @reports
   }
 
-  // Each shared file that a forgotten or interrupted step writes is in the cleanup.
-  claim every index in 0..@reports.size {
-    if @reports[index] is none
-        and ((old @reports)[index] is not none or (old self).next_step() == index) {
-      is_covered(@job.steps[index], result.restores)
-    }
-  }
-
-  // Each file goes back to the length that the kept steps left it at.
-  claim every file, length in result.restores { is_recorded(self, file, length) }
-
-  // The cleanup touches no other file.
-  claim every file, _ in result.restores { is_undone(file, @job.steps, result.verdicts) }
-
+  claim is_cleanup(result.restores, old self, self)
   claim result.describes(old self, self)
 
   reasons = @reasons(temporaries_lost)
@@ -334,6 +321,30 @@ pub fn Journal.restart(edit self, temporaries_lost: Bool) -> Plan {
   Plan { restores: @restores_for(verdicts), verdicts }
 }
 
+// Whether a cleanup undoes just the steps that have run, and don't count as finished afterward.
+pub spec fn is_cleanup(restores: Restores, before: Journal, after: Journal) -> Bool {
+  steps = before.job.steps
+
+  // It has each shared file that those steps write.
+  has_enough = every index, step in steps {
+    if is_undone(index, before, after) { is_covered(step, restores) }
+  }
+
+  // It has no other, and each goes back to the length that the kept steps left it at.
+  has_enough and every file, length in restores {
+    is_recorded(after, file, length) and file is not :temporary(_) and any index, step in steps {
+      is_undone(index, before, after) and restart.writes(step, file)
+    }
+  }
+}
+
+spec fn is_undone(index: Int, before: Journal, after: Journal) -> Bool {
+  0 <= index < before.reports.size
+    and index < after.reports.size
+    and has_run(before, index)
+    and after.reports[index] is none
+}
+
 spec fn is_covered(step: Step<File>, restores: Restores) -> Bool {
   every access in step.accesses {
     access.mode is :read or access.file is :temporary(_) or restores.has(access.file)
@@ -341,7 +352,7 @@ spec fn is_covered(step: Step<File>, restores: Restores) -> Bool {
 }
 
 // Whether this is a shared file that a repeated step writes.
-spec fn is_undone(file: File, steps: [Step<File>], verdicts: [Verdict]) -> Bool {
+spec fn is_repeated_output(file: File, steps: [Step<File>], verdicts: [Verdict]) -> Bool {
   file is not :temporary(_) and any index in 0..steps.size {
     index < verdicts.size and verdicts[index] is :repeat(_) and restart.writes(steps[index], file)
   }
@@ -355,7 +366,7 @@ fn verdict(reason: Reason?, has_run: Bool) -> Verdict {
 fn Journal.restores_for(self, verdicts: [Verdict]) -> Restores {
   require verdicts.size == @job.steps.size
   claim every file, length in result { is_recorded(self, file, length) }
-  claim every file, _ in result { is_undone(file, @job.steps, verdicts) }
+  claim every file, _ in result { is_repeated_output(file, @job.steps, verdicts) }
   claim every index, step in @job.steps {
     if verdicts[index] is :repeat(_) { is_covered(step, result) }
   }
