@@ -33,11 +33,16 @@ pub type Controller {
   ticket: Ticket = 0,  // Each phase has its own, and replies to any other are ignored.
   phase: Phase = :stopped(:finished),
 }
+  claim @generations.is_newest_in(@catalog)
+  claim every method except [assignment, receive, tick, note_present] { @ticket > old @ticket }
   claim every method except [assignment] { @waiting_jobs.size <= old @waiting_jobs.size }
   // Until the next job is opened, the current one keeps the exact files that it was pinned to.
   claim every method except [assignment] {
     if @waiting_jobs.size == old @waiting_jobs.size and @current is some(after) {
-      old @current is some(before) and after.journal.job == before.journal.job
+      old @current is some(before)
+        and after.journal.job == before.journal.job
+        and identical(after.pins, before.pins)
+        and identical(@catalog, old @catalog)
     }
   }
   // A job that leaves a server, or whose server reboots, stops counting on its temporary files.
@@ -73,6 +78,8 @@ type RollCall { ends: Duration, boots: Map<Size, Int> = Map() }
 type Watch { last_heard: Duration, is_acknowledged: Bool = false }
 
 pub fn Controller.new(batch: Batch) -> Controller {
+  claim result.catalog == batch.lengths
+
   var generations = Generations(), waiting_jobs = Deque<Job<Reference>>()
   for file, _ in batch.lengths { generations.add(file) }
   for job in batch.jobs { waiting_jobs.push_back(job) }
@@ -111,6 +118,10 @@ pub fn Controller.receive(edit self, now: Duration, message: Message, edit out: 
   // A step only ends with its own notice, whose lengths are recorded.
   claim if old @phase is :running(_) and @ticket != old @ticket {
     message is :finished(_, lengths) and @has_recorded_notice(old self, lengths)
+  }
+
+  claim before Controller.finish_job(ending, _, _) {
+    if message is :finished(_, lengths) { ending.has_recorded_notice(old self, lengths) }
   }
 
   // A server counts as present in the latest life that it has answered from.
@@ -219,6 +230,9 @@ fn Assignment.order(self) -> Order {
 
 // This is the only place where generations are resolved, and a job only comes here once.
 fn Controller.open_next_job(edit self, now: Duration) {
+  claim identical(@catalog, old @catalog)
+  claim if (old @waiting_jobs).first() is some(job) { @has_opened(job) }
+
   job = @waiting_jobs.pop_front() else return @enter(:stopped(:finished))
   journal = Journal(@generations.pin(job), @catalog)
   @current = Assignment { journal, pins: @generations.pins(job) }
@@ -322,6 +336,17 @@ fn Controller.finish_step(edit self, now: Duration, lengths: Lengths, edit out: 
 }
 
 fn Controller.finish_job(edit self, now: Duration, edit out: Outbox) {
+  proved require @current is some(assignment) and not assignment.journal.reports.has(none)
+
+  // The next job finds the lengths that this one recorded, and every other file as it was.
+  claim old @current is some(ended) and every file: File {
+    if ended.journal.outlives_job(file) {
+      journal.is_recorded(ended.journal, file, @catalog.get(file))
+    } else {
+      @catalog.get(file) == (old @catalog).get(file)
+    }
+  }
+
   Assignment { journal, .. } = @current.take() else panic("no job is open")
   for file, length in journal.permanent_output() {
     @catalog[file] = length

@@ -115,3 +115,12 @@ spec fn Controller.has_closed(self, earlier: Controller, out: Outbox) -> Bool {
     and journal.is_cleanup(restores, before.journal, after.journal)
     and identical(reported, restores)
 }
+
+// Whether the current job is this one, pinned to the catalog as it is now, with nothing done yet.
+spec fn Controller.has_opened(self, job: Job<Reference>) -> Bool {
+  @current is some(opened)
+    and @generations.is_pinned(job, opened.journal.job)
+    and generations.lists_pins(opened.pins, job, opened.journal.job)
+    and opened.journal.is_fresh(@catalog)
+    and opened.holder is none
+}

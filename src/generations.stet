@@ -1,11 +1,22 @@
 // Turns relative names, such as MASTER(-1), into exact ones.
-import ./files { File }
+import ./files { File, Lengths }
 import ./jobs { Access, Job, Reference, Step }
 
 // The number of each group's newest generation.
 pub type Generations { newest: Map<Text, Int> = Map() }
 
 pub fn Generations.new() -> Generations { Generations {} }
+
+// Whether each group's newest is its highest-numbered generation in a catalog, or 0 if it has none.
+pub spec fn Generations.is_newest_in(self, catalog: Lengths) -> Bool {
+  are_in_catalog = every group, number in @newest {
+    number == 0 or (number > 0 and catalog.has(:generation(group, number)))
+  }
+
+  are_in_catalog and every file, _ in catalog {
+    if file is :generation(group, number) { number <= (@newest.get(group) else 0) }
+  }
+}
 
 pub fn Generations.add(edit self, file: File) {
   if file is :generation(group, number) { @newest[group] = max(@newest_of(group), number) }
