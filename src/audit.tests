@@ -213,7 +213,9 @@ fn Audit.check_closing(edit self, lines: [Text]) {
     if not @stands[index] { expected.push("{step.name} hasn't finished") }
   }
 
-  expect lines == expected + @cleanup_lines([@job().steps[@next_step()]])
+  // A job may have no steps at all.
+  if @stands.find(false) is some(running) { expected += @cleanup_lines([@job().steps[running]]) }
+  expect lines == expected
   @awaited = none
   @stage = :closing
 }

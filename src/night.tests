@@ -54,6 +54,15 @@ test "whenever the window closes, the files hold the finished steps' output and 
   _ = random_night(seed, window: 1s * (1 + Int(seconds) % 1800))
 }
 
+test "any batch that's accepted runs as the model does, whenever its window closes" (seed: Int) {
+  set_time_limit(120s)
+  var rng = random.new(seed)
+  text = samples.accepted_text(edit rng)
+  faults = samples.faults_for(batch_of(text), edit rng)
+  expect checked_night(text, faults).ending == :finished
+  _ = checked_night(text, faults, window: 1s * rng.between(1, 300))
+}
+
 test "if nothing fails, no step repeats" (seed: Int) {
   set_time_limit(120s)
   var rng = random.new(seed)

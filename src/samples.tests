@@ -82,6 +82,31 @@ fn uses_of(names: [Text], edit rng: random.Rng) -> List<Text> {
   lines
 }
 
+// Tries lines at random, with no thought for the rules, and keeps each one that the program
+// accepts.
+pub fn accepted_text(edit rng: random.Rng) -> Text {
+  names = [
+    "A", "a", "B", "&&A", "&&B", "DAY(-2)", "DAY(-1)", "DAY(0)", "DAY(+1)", "DAY(+2)", "NEW(0)",
+    "NEW(+1)",
+  ]
+  var text = "servers s0 s1\nfile A 2\ngroup DAY 3\ngroup NEW\n"
+  for index in 0..40 {
+    name = names[rng.below(names.size)]
+    line = match rng.below(12) {
+      0..=1 => "job J{index}"
+      2..=4 => "step S{index} {rng.between(1, 20)}s"
+      5..=6 => "read {name}"
+      7..=8 => "append {name} {rng.below(9)}"
+      else => "create {name} {rng.below(9)}"
+    }
+
+    _ = batch.parse(text + line) catch _ { continue }
+    text.add("{line}\n")
+  }
+
+  text
+}
+
 pub fn faults_for(work: Batch, edit rng: random.Rng) -> Faults {
   var script = List<Fault>()
   for job in work.jobs {
