@@ -236,10 +236,7 @@ proof fn leads_to_lost_file(journal: Journal, reasons: [Reason?], index: Int) {
   claim any reason in reasons { reason is some(:recreates(_, _)) }
   decreases index
 
-  if reasons[index] is some(:follows(earlier, _)) {
-    prove restart.forces(journal.job.steps, earlier, index, false)
-    leads_to_lost_file(journal, reasons, earlier)
-  }
+  if reasons[index] is some(:follows(earlier, _)) { leads_to_lost_file(journal, reasons, earlier) }
 }
 
 // Whether a plan says just what a restart did to the journal, and gives true reasons.
