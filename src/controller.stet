@@ -34,6 +34,7 @@ pub type Controller {
   phase: Phase = :stopped(:finished),
 }
   claim @generations.is_newest_in(@catalog)
+  // All but these move on to a new phase, under a new ticket.
   claim every method except [assignment, receive, tick, note_present] { @ticket > old @ticket }
   claim every method except [assignment] { @waiting_jobs.size <= old @waiting_jobs.size }
   // Until the next job is opened, the current one keeps the exact files that it was pinned to.
@@ -120,6 +121,7 @@ pub fn Controller.receive(edit self, now: Duration, message: Message, edit out: 
     message is :finished(_, lengths) and @has_recorded_notice(old self, lengths)
   }
 
+  // That goes for a job's last step too.
   claim before Controller.finish_job(ending, _, _) {
     if message is :finished(_, lengths) { ending.has_recorded_notice(old self, lengths) }
   }
@@ -131,6 +133,8 @@ pub fn Controller.receive(edit self, now: Duration, message: Message, edit out: 
     }
   }
 
+  // A job only changes servers at the end of a roll call, which after a silence means a recovery.
+  claim old @phase is :calling_roll(_) or @has_same_holder(old self)
   claim @follows_roll_call(old self, answer_in(message, old @ticket), out)
 
   ticket = @ticket
@@ -156,8 +160,10 @@ pub fn Controller.tick(edit self, now: Duration, edit out: Outbox) {
   // Time alone never ends a cleanup, or lets a step that was running be ordered again.
   claim if old @phase is :cleaning_up(_) | :closing(_) { identical(self, old self) }
   claim if old @phase is :running(_) and @ticket != old @ticket {
-    @phase is :calling_roll(_) | :closing(_)
+    @phase is :calling_roll(_) | :closing(_) and identical(@waiting_jobs, old @waiting_jobs)
   }
+
+  claim old @phase is :calling_roll(_) or @has_same_holder(old self)
 
   // Once the window has closed, the step that was running is undone, and nothing else.
   claim if now >= old @window and old @phase is :calling_roll(_) | :running(_) {

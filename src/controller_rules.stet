@@ -71,6 +71,12 @@ spec fn Controller.has_recorded_notice(self, before: Controller, lengths: Length
   }
 }
 
+spec fn Controller.has_same_holder(self, before: Controller) -> Bool {
+  if @waiting_jobs.size == before.waiting_jobs.size and @current is some(after) {
+    before.current is some(assignment) and after.holder == assignment.holder
+  }
+}
+
 // Whether, if a roll call has just ended for a job that had a server, the job is being recovered.
 spec fn Controller.follows_roll_call(self, before: Controller, answer: Life?, out: Outbox) -> Bool {
   if before.phase is :calling_roll(roll)
