@@ -60,16 +60,38 @@ They share nothing but [messages](src/messages.stet), which [night](src/night.st
 - The [store](src/store.stet) holds the permanent files. Once it has done a cleanup, it refuses every older order's requests.
 
 ## What's proved
-These are about one node at a time, for calls that return.
-- Pinning counts all of a job's relative names from the same newest generation, and the controller's copy of the pinned job doesn't change until the next job opens.
+Each proof is about one node, for any message that it could get, and for calls that return. None says that the nodes add up to a correct night.
+
+**Generations**
+- When a job opens, all of its relative names are counted from the highest-numbered generations in the controller's catalog. It then stays pinned to those files until the next job opens.
+- Every order has the job's first unfinished step, just as it was pinned, and is for the life of the server that holds the job. A server only begins a step on a new order for its present life.
+- The names that a plan reports as "is still" are the job's relative names, each with the file that it was pinned to.
+
+**Lengths**
+- A disk creates, appends, cuts back and removes exactly as it's asked, changes no other file, and answers a write with the length that it left.
+- The controller's catalog starts with the batch's lengths, and a job opens with the catalog's. A step only finishes on its own notice, whose lengths are recorded. Once all have, the last length recorded for each permanent file goes in the catalog.
+- A cleanup lists just the permanent files that the interrupted step or a repeated one writes, each with the length that the kept steps recorded, or for removal if there's none. The controller sends no other cleanup, and orders nothing until the store has answered it.
+- An order has the recorded length of each temporary file that its step reads or appends to, and the server cuts them back before the step touches any file.
+
+**Which steps repeat**
 - A restart never keeps a step that wrote a lost temporary file which is still needed. Nor does it keep one that comes after a step that has to run, if they share a file that either changes. It picks the fewest steps that meet those two rules.
-- The planned cleanup lists every permanent file that the interrupted step or a repeated one writes, with the length that the kept steps recorded, or for removal if there's none.
-- The store carries out a new cleanup exactly: each listed file is removed or keeps just its first records, and no other changes. A repeated request, or one that's older than one it has served, changes nothing.
+- A recovery gives the job to the latest life in which a server answered that roll call. If that isn't where it was running, no step that's left to run counts on a temporary file from before.
+- A finished step is only undone if the job's server didn't answer from the same life, and a step that's left to run counted on a temporary file. Closing the window undoes none.
+- The plan that's reported has the cleanup that's sent, and the server that's chosen. It says "keep" for just the steps that still count as finished, and "repeat" for just the others that have run. Each reason for repeating a finished step names a file that it really shares with another step that runs.
+
+**Late messages**
+- The controller ignores a reply to any roll call, order or cleanup but the current one.
+- The store carries out a new request exactly. A repeated one, or one that's older than one it has served, changes nothing.
 
 ## What's only tested
-- That the nodes add up to a correct night. Made-up batches run through crashes, cut-offs and lost, repeated and late messages, and every record is compared with a [model](src/model.tests) of one machine that never fails. The same goes for nights whose window closes early.
-- That the controller tells rightly whether temporary files were lost, sends the pinned step and the planned cleanup, and waits for the store before it reassigns.
-- Which generation is the newest, cutting back temporary files, reading the batch file, and the report.
-- That the chain finishes. With enough faults, its window closes first.
+- That the nodes add up to a correct night. Made-up batches run through crashes, cut-offs and lost, repeated and late messages, some until their window closes. An [audit](src/audit.tests) follows each night letter by letter:
+  - It works out each plan for itself, by [trying every choice](src/keeping.tests) of steps to keep, and compares that with the printed lines.
+  - It checks that the orders and the cleanup that follow are what was printed.
+  - After each step and each cleanup, it compares every record in the store with a [model](src/model.tests) of one machine that never fails.
+- That a running step uses just the files in its order, and that its notice has the lengths that the disks gave.
+- That a server which was given up on is shut out. The store's half is proved, and so is the cleanup's newer ticket, but not that a server's requests carry its order's ticket.
+- That jobs open in the batch's order, which server's turn it is, and how long the controller waits.
+- Reading the batch file, the simulated network, and putting the report into words, including what it says of the old server and of the steps that a closed window left unfinished.
+- That the nodes keep sending what they should, so that the chain finishes. With enough faults, its window closes first.
 
-It's checked on every call that a file exists when it's read or appended to, and is long enough when it's cut back.
+It's checked on every call that a file exists when it's read or appended to, and is long enough when it's cut back. So is that a notice with the current ticket comes during a step, and a store's answer during a cleanup.
