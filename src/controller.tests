@@ -180,3 +180,27 @@ test "when the window closes, a finished step stays even if it wrote a temporary
   expect controller.sends(1h) == ["LOG to 5"]
   expect controller.cleaned_up(1h) == [] and controller.ending() == :out_of_time
 }
+
+// A has fallen silent just before the window closes, and the store is slow to clean up after it.
+test "a cleanup that ends after the window has closed isn't followed by an order" {
+  var controller =
+    Controller(batch_of("servers a b; window 2m; file LOG 3; job J; step A 1m; append LOG 2"))
+  _ = controller.all_present(0s)
+  _ = controller.sends(1m)
+  expect controller.all_present(1m) == ["LOG to 3"]
+  expect controller.sends(2m) == ["LOG to 3"]
+  expect controller.cleaned_up(5m) == []
+  expect controller.sends(5m + 1s) == ["LOG to 3"]
+  expect controller.cleaned_up(5m + 1s) == [] and controller.ending() == :out_of_time
+}
+
+test "nor is a roll call or a step, if the window closes between two ticks" {
+  batch = batch_of("servers a b; window 2010ms; job J; step A 1s; step B 1s; create OUT 1")
+  var controller = Controller(batch)
+  expect controller.all_present(2010ms) == []
+
+  controller = Controller(batch)
+  expect controller.all_present(2009ms) == ["A on 0: "]
+  expect controller.sends(2010ms, :finished(controller.ticket, Map())) == []
+  expect controller.sends(3s) == ["no OUT"]
+}
