@@ -37,6 +37,7 @@ pub type Controller {
   // All but these move on to a new phase, under a new ticket.
   claim every method except [assignment, receive, tick, note_present] { @ticket > old @ticket }
   claim every method except [assignment] { @waiting_jobs.size <= old @waiting_jobs.size }
+  claim every method except [assignment] { @window == old @window }
   // Until the next job is opened, the current one keeps the exact files that it was pinned to.
   claim every method except [assignment] {
     if @waiting_jobs.size == old @waiting_jobs.size and @current is some(after) {
@@ -102,6 +103,7 @@ pub fn Controller.ending(self) -> Ending? {
 
 pub fn Controller.receive(edit self, now: Duration, message: Message, edit out: Outbox) {
   claim @has_sent_what_it_may(old out, out)
+  claim now < old @window or has_ordered_nothing(old out, out)
 
   // A late reply changes nothing, whether it's to a roll call, an order or a cleanup.
   claim if not is_reply_to(message, old @ticket) {
@@ -155,6 +157,7 @@ pub fn Controller.receive(edit self, now: Duration, message: Message, edit out: 
 
 pub fn Controller.tick(edit self, now: Duration, edit out: Outbox) {
   claim @has_sent_what_it_may(old out, out)
+  claim now < old @window or has_ordered_nothing(old out, out)
   claim @ticket > old @ticket or identical(self, old self)
 
   // Time alone never ends a cleanup, or lets a step that was running be ordered again.

@@ -19,6 +19,12 @@ spec fn Controller.may_send(self, letter: Letter) -> Bool {
   }
 }
 
+spec fn has_ordered_nothing(before: Outbox, after: Outbox) -> Bool {
+  every index in before.letters.size..after.letters.size {
+    after.letters[index].message is not :order(_, _)
+  }
+}
+
 // Whether an order has the first unfinished step as it was pinned, and the recorded lengths.
 spec fn Assignment.is_next_order(self, order: Order) -> Bool {
   order.job == @journal.job.name
