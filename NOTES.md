@@ -21,7 +21,8 @@
 - A server that doesn't answer a recovery's roll call within a minute counts as having lost its temporary files. If no server answers, the roll call goes on until one does or the window closes.
 - Jobs go to the servers in turn, passing over any that doesn't answer within ten seconds.
 - A plan lists all of the interrupted step's permanent outputs, whether or not it got as far as writing them.
-- When the window closes, finished steps' output stays, even from a job that isn't complete. The last cleanup may go on past the window.
+- When the window closes, finished steps' output stays, even from a job that isn't complete, and no more steps are ordered. The last cleanup may go on past the window.
+- The closing is reported on a whole second, once the window has ended and no cleanup is under way. A notice that comes before then still counts.
 - A batch is refused before it starts if a step would use a file that doesn't exist, create one that does, or create (+2) before (+1).
 - A step names a file once, except that it may both read it and append to it. It reads before it writes.
 - Files and groups are declared before the first job. Generations are numbered from G0001, and never expire.

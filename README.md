@@ -79,6 +79,9 @@ Each proof is about one node, for any message that it could get, and for calls t
 - A finished step is only undone if the job's server didn't answer from the same life, and a step that's left to run counted on a temporary file. Closing the window undoes none.
 - The plan that's reported has the cleanup that's sent, and the server that's chosen. It says "keep" for just the steps that still count as finished, and "repeat" for just the others that have run. Each reason for repeating a finished step names a file that it really shares with another step that runs.
 
+**The window**
+- The controller orders no step once the window has closed.
+
 **Late messages**
 - The controller ignores a reply to any roll call, order or cleanup but the current one.
 - The store carries out a new request exactly. A repeated one, or one that's older than one it has served, changes nothing.

@@ -152,7 +152,8 @@ pub fn Controller.receive(edit self, now: Duration, message: Message, edit out: 
     :roll_call(_) | :order(_, _) | :request(_, _) => panic("not for the controller")
   }
 
-  if @ticket != ticket { @send_unanswered(edit out) }
+  // Once the window has closed, what comes next is left to the tick, which ends the night.
+  if @ticket != ticket and now < @window { @send_unanswered(edit out) }
 }
 
 pub fn Controller.tick(edit self, now: Duration, edit out: Outbox) {
