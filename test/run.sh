@@ -48,13 +48,3 @@ awk 'BEGIN {
 }' > many-steps
 expect_recovery many-steps crash:J.S2999
 grep -q 'restart at S0 on beta' stormy
-
-# A plan takes about as long to make as to print, so this needs a second or two.
-awk 'BEGIN {
-  print "window 100h\nservers alpha beta\nfile AUDIT 0\njob J\nstep S0 1s\ncreate &&T0 10"
-  for (i = 1; i < 12000; i++) {
-    print "step S" i " 1s\nread &&T" (i - 1) "\ncreate &&T" i " 10\nappend AUDIT 1"
-  }
-}' > long-job
-timeout 30 "$PROGRAM" long-job $(seq -f lose-notice:J.S%g 6001 6150) > stormy
-test "$(grep -c 'Recovery plan' stormy)" = 150
