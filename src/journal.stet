@@ -185,16 +185,14 @@ pub spec fn Journal.outlives_job(self, file: File) -> Bool {
 pub fn Journal.needs_its_temporaries(self) -> Bool {
   claim result == @counts_on_temporaries()
 
-  reasons = @reasons(temporaries_lost: true)
-  prove every index in 0..reasons.size {
-    if @reports[index] is not none and reasons[index] is not none {
-      any reason in reasons { reason is some(:recreates(_, _)) }
+  written = restart.temporaries_written(@job.steps, @reports.map(report => report is not none))
+  for index, step in @job.steps {
+    if @reports[index] is none and step.accesses.any(access => written.has(access.file)) {
+      return true
     }
-  } by {
-    leads_to_lost_file(self, reasons, index)
   }
 
-  reasons.any(reason => reason is some(:recreates(_, _)))
+  false
 }
 
 // Whether a step that's left to run uses a temporary file that a finished step wrote.
@@ -221,22 +219,6 @@ fn Journal.reasons(self, temporaries_lost: Bool) -> List<Reason?> {
   }
 
   restart.plan(@job.steps, @reports.map(report => report is not none), temporaries_lost)
-}
-
-// A finished step can only follow an earlier one that has finished too, so such a chain of reasons
-// leads back to a lost file.
-proof fn leads_to_lost_file(journal: Journal, reasons: [Reason?], index: Int) {
-  require 0 <= index < reasons.size, reasons.size == journal.reports.size
-  require restart.are_true(
-    reasons,
-    journal.job.steps,
-    journal.reports.map(report => report is not none),
-  )
-  require journal.reports[index] is not none, reasons[index] is not none
-  claim any reason in reasons { reason is some(:recreates(_, _)) }
-  decreases index
-
-  if reasons[index] is some(:follows(earlier, _)) { leads_to_lost_file(journal, reasons, earlier) }
 }
 
 // Whether a plan says just what a restart did to the journal, and gives true reasons.

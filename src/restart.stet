@@ -95,6 +95,26 @@ fn forced_by(steps: [Step<File>], running: Size, other: Size, temporaries_lost: 
   none
 }
 
+// Returns the temporary files that the finished steps wrote.
+pub fn temporaries_written(steps: [Step<File>], finished: [Bool]) -> Set<File> {
+  require finished.size == steps.size
+  claim every file: File {
+    result.has(file)
+      == (file is :temporary(_)
+        and any index in 0..steps.size { finished[index] and writes(steps[index], file) })
+  }
+
+  var written = Set<File>()
+  for index, step in steps {
+    if not finished[index] { continue }
+    for access in step.accesses {
+      if access.file is :temporary(_) and access.mode.changes_file() { written.add(access.file) }
+    }
+  }
+
+  written
+}
+
 // Returns a reason for each step that has to run, and none for each that can be kept.
 pub fn plan(steps: [Step<File>], finished: [Bool], temporaries_lost: Bool) -> List<Reason?> {
   require finished.size == steps.size
@@ -128,6 +148,9 @@ pub fn plan(steps: [Step<File>], finished: [Bool], temporaries_lost: Bool) -> Li
     }
   }
 
+  lost = if temporaries_lost { temporaries_written(steps, finished) } else { Set() }
+  end = (finished.find_last(true) else -1) + 1
+
   while to_visit.pop() is some(running) {
     invariant are_true(reasons, steps, finished)
     invariant every at in to_visit { at < steps.size and reasons[at] is not none }
@@ -140,7 +163,11 @@ pub fn plan(steps: [Step<File>], finished: [Bool], temporaries_lost: Bool) -> Li
         or is_followed(steps, temporaries_lost, reasons, at, steps.size)
     }
 
-    for other in 0..steps.size {
+    // Only a finished step can be drawn in, and an earlier one only for a lost file. So most of a
+    // long job's steps needn't be compared with any other.
+    looks_back = steps[running].accesses.any(access => lost.has(access.file))
+    start = if looks_back { 0 } else { min(running + 1, end) }
+    for other in start..end {
       invariant are_true(reasons, steps, finished)
       invariant is_followed(steps, temporaries_lost, reasons, running, other)
       invariant every at in 0..steps.size {
