@@ -67,14 +67,18 @@ pub fn Disk.apply(edit self, operation: Operation) -> Outcome {
   }
 }
 
-// Whether an operation did just what it says, and gave the length that it really left.
+// Whether an operation did just what it says, and gave the checksum of the file that it was to
+// read, or the length that it really left.
 pub spec fn is_applied(before: Disk, operation: Operation, after: Disk, outcome: Outcome) -> Bool {
   match operation {
-    :read(_) => identical(after, before) and outcome is :checksum(_)
+    :read(file) => identical(after, before)
+      and before.files.get(file) is some(records)
+      and outcome is :checksum(checksum)
+      and checksum == summarize(records).checksum
     :create(file) => is_written(before, file, [], after, outcome)
     :append(file, records) => before.files.get(file) is some(earlier)
       and is_written(before, file, earlier + records.value, after, outcome)
-    :restore(restores) => is_restored(before, restores, after)
+    :restore(restores) => is_restored(before, restores, after) and outcome is :restored
   }
 }
 
