@@ -85,6 +85,7 @@ Each proof is about one node, for any message that it could get, and for calls t
 
 **Late messages**
 - The controller ignores a reply to any roll call, order or cleanup but the current one.
+- A server's requests, heartbeats and notices carry the ticket of the last order that it began, which only a newer order changes. It answers a roll call with its present life.
 - The store carries out a new request exactly. A repeated one, or one that's older than one it has served, changes nothing.
 
 ## What's only tested
@@ -93,7 +94,7 @@ Each proof is about one node, for any message that it could get, and for calls t
   - It checks that the orders and the cleanup that follow are what was printed.
   - After each step and each cleanup, it compares every record in the store with a [model](src/model.tests) of one machine that never fails.
 - That a running step uses just the files in its order, and that its notice has the lengths that the disks gave.
-- That a server which was given up on is shut out. The store's half is proved, and so is the cleanup's newer ticket, but not that a server's requests carry its order's ticket.
+- That a server which was given up on is shut out. Each node's part is proved: the server keeps its old ticket, the cleanup has a newer one, and the store then refuses the old.
 - That jobs open in the batch's order, which server's turn it is, and how long the controller waits.
 - Reading the batch file, the simulated network, and putting the report into words, including what it says of the old server and of the steps that a closed window left unfinished.
 - That the nodes keep sending what they should, so that the chain finishes. With enough faults, its window closes first.

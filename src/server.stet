@@ -1,7 +1,7 @@
 // The node that runs steps. It keeps temporary files on its own disk, and asks the store for the
 // rest. A crash takes all of its state.
 import ./files { Disk, File, Operation, Outcome, Record }
-import ./messages { Life, Message, Order, Outbox, Stamp, Ticket }
+import ./messages { Letter, Life, Message, Order, Outbox, Stamp, Ticket }
 import ./work { Work }
 
 const heartbeat_interval = 5s
@@ -13,6 +13,8 @@ pub type Server {
   disk: Disk = Disk(Map()),
   run: Run? = none,
 }
+  claim if @run is some(run) { run.stamp.ticket == @latest_ticket }
+  claim every method { @life == old @life }
 
 type Run {
   work: Work,
@@ -42,6 +44,15 @@ pub fn Server.receive(edit self, now: Duration, message: Message, edit out: Outb
 
   claim never uses Disk.apply except [Server.advance]
 
+  // It only gets a ticket from a new order, so an old order stays old, and its work stays shut out.
+  claim if message is :order(ticket, order) and is_new(ticket, order, old self) {
+    @latest_ticket == ticket
+  } else {
+    @latest_ticket == old @latest_ticket
+  }
+
+  claim @has_sent_what_it_may(old out, out)
+
   match message {
     :roll_call(ticket) => out.send(:controller, :present(ticket, @life))
     :order(ticket, order) => if @accepts(ticket, order) { @begin(now, ticket, order) }
@@ -60,6 +71,20 @@ pub fn Server.receive(edit self, now: Duration, message: Message, edit out: Outb
 
 spec fn is_new(ticket: Ticket, order: Order, server: Server) -> Bool {
   order.boot == server.life.boot and ticket > server.latest_ticket
+}
+
+// Whether each new letter is true to this life, and to the ticket of the last order that it began.
+spec fn Server.has_sent_what_it_may(self, before: Outbox, after: Outbox) -> Bool {
+  every index in before.letters.size..after.letters.size { @may_send(after.letters[index]) }
+}
+
+spec fn Server.may_send(self, letter: Letter) -> Bool {
+  match (letter.to, letter.message) {
+    (:controller, :present(_, life)) => life == @life
+    (:controller, :heartbeat(ticket) | :finished(ticket, _)) => ticket == @latest_ticket
+    (:store, :request(stamp, _)) => stamp.ticket == @latest_ticket
+    else => false
+  }
 }
 
 // Whether each of the order's temporary files has just its first records, and the job's others are
@@ -82,6 +107,10 @@ spec fn is_prefix(kept: List<Record>?, whole: List<Record>?, length: Size) -> Bo
 }
 
 pub fn Server.tick(edit self, now: Duration, edit out: Outbox) {
+  claim Work.new never called
+  claim @latest_ticket == old @latest_ticket
+  claim @has_sent_what_it_may(old out, out)
+
   if @run is some(run) and run.request is some(operation) {
     out.send(:store, :request(run.stamp, operation))
   }
