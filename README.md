@@ -76,12 +76,13 @@ Each proof is about one node, for any message that it could get, and for calls t
 
 **Which steps repeat**
 - A restart never keeps a step that wrote a lost temporary file which is still needed. Nor does it keep one that comes after a step that has to run, if they share a file that either changes. It picks the fewest steps that meet those two rules.
-- A recovery gives the job to the latest life in which a server answered that roll call. If that isn't where it was running, no step that's left to run counts on a temporary file from before.
+- A roll call starts with no answers. A recovery gives the job to the latest life in which a server answered that roll call. If that isn't where it was running, no step that's left to run counts on a temporary file from before.
 - A finished step is only undone if the job's server didn't answer from the same life, and a step that's left to run counted on a temporary file. Closing the window undoes none.
 - The plan that's reported has the cleanup that's sent, and the server that's chosen. It says "keep" for just the steps that still count as finished, and "repeat" for just the others that have run. Each reason for repeating a finished step names a file that it really shares with another step that runs.
 
 **The window**
-- The controller orders no step once the window has closed.
+- The controller orders no step once the window has closed, and doesn't close it early.
+- It only ends the night as finished if no job is open or waiting, and as out of time after the closing cleanup.
 
 **Late messages**
 - The controller ignores a reply to any roll call, order or cleanup but the current one.

@@ -112,6 +112,10 @@ pub fn Controller.receive(edit self, now: Duration, message: Message, edit out: 
 
   // No ticket is used for two things, so a reply with the current one can't be late.
   claim @ticket > old @ticket or @is_still_waiting(old self)
+  claim @ticket == old @ticket or @may_follow(old self, now)
+
+  // Only a tick closes the window.
+  claim @phase is not :closing(_) or old @phase is :closing(_)
 
   // A cleanup ends when the store answers it, and no sooner.
   claim if old @phase is :cleaning_up(_) | :closing(_) {
@@ -160,6 +164,7 @@ pub fn Controller.tick(edit self, now: Duration, edit out: Outbox) {
   claim @has_sent_what_it_may(old out, out)
   claim now < old @window or has_ordered_nothing(old out, out)
   claim @ticket > old @ticket or identical(self, old self)
+  claim @ticket == old @ticket or @may_follow(old self, now)
 
   // Time alone never ends a cleanup, or lets a step that was running be ordered again.
   claim if old @phase is :cleaning_up(_) | :closing(_) { identical(self, old self) }

@@ -49,6 +49,21 @@ spec fn Controller.is_still_waiting(self, before: Controller) -> Bool {
   }
 }
 
+// Whether a new phase may come after the last one. A roll call starts with no answers, a cleanup is
+// only for a recovery or a closed window, and the night ends the way that it really went.
+spec fn Controller.may_follow(self, before: Controller, now: Duration) -> Bool {
+  match (before.phase, @phase) {
+    (:closing(_), :stopped(:out_of_time)) => true
+    (:closing(_) | :stopped(_), _) | (_, :stopped(:out_of_time)) => false
+    (_, :stopped(:finished)) => @current is none and @waiting_jobs.is_empty()
+    (_, :calling_roll(roll)) => roll.boots.is_empty()
+    (_, :running(_)) => true
+    (:calling_roll(_), :cleaning_up(_)) => before.current?.holder is not none
+    (_, :cleaning_up(_)) => false
+    (_, :closing(_)) => now >= @window
+  }
+}
+
 // The life that a message answers this roll call from.
 spec fn answer_in(message: Message, ticket: Ticket) -> Life? {
   if message is :present(answered, life) and answered == ticket { life } else { none }
