@@ -38,11 +38,13 @@ pub type Controller {
   claim every method except [assignment, receive, tick, note_present] { @ticket > old @ticket }
   claim every method except [assignment] { @waiting_jobs.size <= old @waiting_jobs.size }
   claim every method except [assignment] { @window == old @window }
-  // Until the next job is opened, the current one keeps the exact files that it was pinned to.
+  // Until the next job is opened, the current one keeps the exact files that it was pinned to, and
+  // the lengths that it found.
   claim every method except [assignment] {
     if @waiting_jobs.size == old @waiting_jobs.size and @current is some(after) {
       old @current is some(before)
         and after.journal.job == before.journal.job
+        and after.journal.opening == before.journal.opening
         and identical(after.pins, before.pins)
         and identical(@catalog, old @catalog)
     }
@@ -127,7 +129,10 @@ pub fn Controller.receive(edit self, now: Duration, message: Message, edit out: 
     message is :finished(_, lengths) and @has_recorded_notice(old self, lengths)
   }
 
-  // That goes for a job's last step too.
+  // Nothing else counts a step as finished, and no job is left before all of its steps are.
+  claim @has_only_finished(old self, is_notice(message, old @ticket))
+
+  // A job's last step has its lengths recorded too.
   claim before Controller.finish_job(ending, _, _) {
     if message is :finished(_, lengths) { ending.has_recorded_notice(old self, lengths) }
   }
@@ -165,6 +170,8 @@ pub fn Controller.tick(edit self, now: Duration, edit out: Outbox) {
   claim now < old @window or has_ordered_nothing(old out, out)
   claim @ticket > old @ticket or identical(self, old self)
   claim @ticket == old @ticket or @may_follow(old self, now)
+
+  claim @has_only_finished(old self, is_notified: false)
 
   // Time alone never ends a cleanup, or lets a step that was running be ordered again.
   claim if old @phase is :cleaning_up(_) | :closing(_) { identical(self, old self) }

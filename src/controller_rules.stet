@@ -92,6 +92,26 @@ spec fn Controller.has_recorded_notice(self, before: Controller, lengths: Length
   }
 }
 
+spec fn is_notice(message: Message, ticket: Ticket) -> Bool {
+  message is :finished(ended, _) and ended == ticket
+}
+
+// Whether each step that counts as finished did before, or else was running and has sent its
+// notice. Once the controller has moved on from a job, all of that job's steps count.
+spec fn Controller.has_only_finished(self, before: Controller, is_notified: Bool) -> Bool {
+  if before.current is some(assignment) {
+    every index, report in assignment.journal.reports {
+      has_finished = report is not none
+        or (is_notified and before.phase is :running(_) and assignment.journal.is_next(index))
+      has_finished
+        or (@waiting_jobs.size == before.waiting_jobs.size
+          and @current is some(after)
+          and index < after.journal.reports.size
+          and after.journal.reports[index] is none)
+    }
+  }
+}
+
 spec fn Controller.has_same_holder(self, before: Controller) -> Bool {
   if @waiting_jobs.size == before.waiting_jobs.size and @current is some(after) {
     before.current is some(assignment) and after.holder == assignment.holder
