@@ -34,7 +34,7 @@ All four end with the same catalog, checksums included. The second prints this o
 | `lose-notice:JOB.STEP` | The step finishes, but the controller never hears so. |
 | `cut-off:JOB.STEP` | Partway through, the server's messages are held up for 3 minutes, while it carries on. |
 
-Name a step again to strike its next run too. `--help` lists the random faults. The exit code is 0 if the chain finished, 1 if its window closed first, 2 for a mistake in the command or the batch file, and 3 if output was lost.
+Name a step again to strike its next run too. `--help` lists the random faults. The exit code is 0 if the chain finished, 1 if its window closed first, 2 for a mistake in the command or the batch file, and 3 if output was lost. A closed pipe, as with `| head`, ends it quietly with 141.
 
 ## The batch file
 It has one statement on each line, and `#` starts a comment. See [examples/bank.batch](examples/bank.batch).
@@ -51,7 +51,9 @@ It has one statement on each line, and `#` starts a comment. See [examples/bank.
 
 FILE is a plain name, a temporary file such as `&&SORTED`, or a generation. `MASTER(0)` is the newest when the job first starts, `MASTER(-1)` is the one before, and `MASTER(+1)` is a new one. A temporary file is on its server's own disk, and lasts for one job.
 
-Records are held in memory, at 8 bytes each, and a batch that doesn't fit ends with exit code 102. A night with 10,000 jobs, or with files of 100 million records, takes a few seconds.
+Records are held in memory, at 8 bytes each, and a server holds a job's temporary files until it starts another. The report is held there too, until the night ends. If the system refuses the memory, the exit code is 102.
+
+A night with 10,000 jobs, or with files of 100 million records, takes a few seconds, and so does a simulated year on three servers. The time for one job grows with the square of its steps: 12,000 take half a second, and 48,000 take 11 s.
 
 ## The nodes
 They share nothing but [messages](src/messages.stet), which [night](src/night.stet) carries over a simulated [network](src/network.stet).

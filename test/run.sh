@@ -48,3 +48,14 @@ awk 'BEGIN {
 }' > many-steps
 expect_recovery many-steps crash:J.S2999
 grep -q 'restart at S0 on beta' stormy
+
+# Checks the exit code of a run of this batch, whose output goes to $3.
+expect_exit_code() {
+  printf "$2" > small
+  code=0
+  "$PROGRAM" small > "$3" 2> errors || code=$?
+  test "$code" = "$1"
+}
+
+if [ -w /dev/full ]; then expect_exit_code 3 'servers a\n' /dev/full; fi
+expect_exit_code 102 'servers a\nfile HUGE 72057594037927936\n' output
