@@ -6,6 +6,8 @@
 - **Must a restart be on another machine?** It is whenever another answers, with one exception. If the old server is still up and has temporary files that the job needs, the job stays there, since moving would repeat finished steps.
 - **Do jobs overlap?** "A chain" is taken to mean one job at a time, in order, with nothing else writing to the files that night.
 - **What if the chain can never finish?** The spec doesn't say. The batch has a window, and when it closes the controller removes partial output and stops.
+- **May an unfinished night leave a gap in a group?** A restart can remove (+1), to repeat its step, and keep a later step's (+2). If the window closes before (+1) is made again, the catalog has G0001 and G0003 but no G0002, so the next night would have no (-1). The spec doesn't say, and finished work is kept. The alternative is to repeat the step that made (+2) whenever the one that made (+1) repeats.
+- **How large may a batch be?** The spec gives no limit, so none is set, and a mistyped number of records can use up the machine's memory. The alternative is to refuse a batch above some total.
 
 ## Rules that must always hold
 1. A restarted job reads the same generations as its first attempt.
@@ -25,5 +27,6 @@
 - The closing is reported on a whole second, once the window has ended and no cleanup is under way. A notice that comes before then still counts.
 - A batch is refused before it starts if a step would use a file that doesn't exist, create one that does, or create (+2) before (+1).
 - A step names a file once, except that it may both read it and append to it. It reads before it writes.
+- A line ends with LF or CR LF. A CR alone counts as a space.
 - Files and groups are declared before the first job. Generations are numbered from G0001, and never expire.
 - Names are case-sensitive, and made of letters, digits, `_` and `-`. A permanent file's may also have dots, but can't end like a generation's, as in `.G0001`.
