@@ -137,6 +137,9 @@ pub fn Controller.receive(edit self, now: Duration, message: Message, edit out: 
     if message is :finished(_, lengths) { ending.has_recorded_notice(old self, lengths) }
   }
 
+  // The next job only opens by way of the catalog's update.
+  claim never uses Controller.open_next_job except [Controller.finish_job]
+
   // A server counts as present in the latest life that it has answered from.
   claim if old @phase is :calling_roll(before) and @ticket == old @ticket {
     @phase is :calling_roll(after) and every server: Size {
@@ -172,6 +175,7 @@ pub fn Controller.tick(edit self, now: Duration, edit out: Outbox) {
   claim @ticket == old @ticket or @may_follow(old self, now)
 
   claim @has_only_finished(old self, is_notified: false)
+  claim never uses Controller.open_next_job except [Controller.finish_job]
 
   // Time alone never ends a cleanup, or lets a step that was running be ordered again.
   claim if old @phase is :cleaning_up(_) | :closing(_) { identical(self, old self) }
