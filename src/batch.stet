@@ -52,6 +52,7 @@ fn Reader.add_statement(edit self, words: [Str]) {
     ["group", name, ..] => @add_group(name, words[2..])
     ["job", name] => @add_job(parse_name(name))
     ["step", name, takes] => @add_step(parse_name(name), parse_duration(takes))
+    ["checkpoint", interval] => @set_checkpoints(parse_duration(interval))
     ["read", file] => @add_access(file, :read)
     ["create", file, records] => @add_access(file, :create(parse_length(records)))
     ["append", file, records] => @add_access(file, :append(parse_length(records)))
@@ -59,17 +60,19 @@ fn Reader.add_statement(edit self, words: [Str]) {
   }
 }
 
+// The last message leaves out `checkpoint`, since what a batch without one prints mustn't change.
 table usage(keyword: Str) -> Str {
-  "servers" => "expected `servers NAME...`"
-  "window"  => "expected `window DURATION`"
-  "file"    => "expected `file NAME RECORDS`"
-  "group"   => "expected `group NAME [RECORDS...]`"
-  "job"     => "expected `job NAME`"
-  "step"    => "expected `step NAME DURATION`"
-  "read"    => "expected `read FILE`"
-  "create"  => "expected `create FILE RECORDS`"
-  "append"  => "expected `append FILE RECORDS`"
-  else      => "expected servers, window, file, group, job, step, read, create or append"
+  "servers"    => "expected `servers NAME...`"
+  "window"     => "expected `window DURATION`"
+  "file"       => "expected `file NAME RECORDS`"
+  "group"      => "expected `group NAME [RECORDS...]`"
+  "job"        => "expected `job NAME`"
+  "step"       => "expected `step NAME DURATION`"
+  "checkpoint" => "expected `checkpoint DURATION`"
+  "read"       => "expected `read FILE`"
+  "create"     => "expected `create FILE RECORDS`"
+  "append"     => "expected `append FILE RECORDS`"
+  else         => "expected servers, window, file, group, job, step, read, create or append"
 }
 
 fn Reader.add_server(edit self, word: Str) {
@@ -138,6 +141,21 @@ fn Reader.add_step(edit self, name: Str, takes: Duration) {
   }
 
   job.steps.push(Step { name, takes })
+}
+
+fn Reader.set_checkpoints(edit self, interval: Duration) {
+  misplaced = Refusal { message: "a checkpoint has to be in a step" }
+  edit job = @batch.jobs.last() else fail misplaced
+  edit step = job.steps.last() else fail misplaced
+  if step.checkpoint_every is not none {
+    fail Refusal { message: "{step.name} already has a checkpoint line" }
+  }
+
+  if interval >= step.takes {
+    fail Refusal { message: "a checkpoint's duration has to be shorter than {step.name}'s" }
+  }
+
+  step.checkpoint_every = interval
 }
 
 fn Reader.add_access(edit self, word: Str, mode: Mode) {

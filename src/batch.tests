@@ -73,3 +73,28 @@ test "a generation needs a group and an offset" {
   name = each("DAY", "DAY(1)", "DAY(0", "DAY()", "DAY(-9999999999)")
   expect mistake_in_step("read {name}") == "6: {offset_usage("DAY")}"
 }
+
+test "a checkpoint line may be anywhere among its step's lines" {
+  lines = each("checkpoint 59s\nread A", "read A\ncheckpoint 59s")
+  steps = parse("servers a\nfile A 1\njob J\nstep S 1m\n{lines}\nstep T 1m").jobs[0].steps
+  expect steps.map(step => step.checkpoint_every) == [59s, none]
+}
+
+test "a step has one checkpoint line at most, of at least 1s and shorter than the step" {
+  expect mistake_in_step("checkpoint 1s") == "no mistake"
+  expect mistake_in_step("checkpoint {each("999ms", "0s", "-1s", "often")}")
+    .starts_with("6: expected a duration")
+  expect mistake_in_step("checkpoint {each("1m", "2m")}")
+    == "6: a checkpoint's duration has to be shorter than S's"
+  expect mistake_in_step("checkpoint 1s; read A; checkpoint 1s")
+    == "8: S already has a checkpoint line"
+  expect mistake_in_step(each("checkpoint", "checkpoint 1s 2s"))
+    == "6: expected `checkpoint DURATION`"
+  expect mistake_in_step("job K; checkpoint 1s") == "7: a checkpoint has to be in a step"
+  expect mistake_in("checkpoint 1s") == "1: a checkpoint has to be in a step"
+}
+
+test "an unknown statement gets the message that it did before there were checkpoints" {
+  expect mistake_in("pause 1s")
+    == "1: expected servers, window, file, group, job, step, read, create or append"
+}

@@ -45,9 +45,10 @@ pub spec fn Generations.is_pinned(self, job: Job<Reference>, pinned: Job<File>) 
   pinned.name == job.name
     and pinned.steps.size == job.steps.size
     and every index, step in job.steps {
-      Step { name, takes, accesses } = pinned.steps[index]
+      Step { name, takes, accesses, checkpoint_every } = pinned.steps[index]
       name == step.name
         and takes == step.takes
+        and checkpoint_every == step.checkpoint_every
         and accesses.size == step.accesses.size
         and every at, access in step.accesses {
           accesses[at].mode == access.mode and @stands_for(access.file, accesses[at].file)
@@ -99,7 +100,7 @@ pub spec fn lists_pins(pins: Map<Reference, File>, job: Job<Reference>, pinned: 
 
 fn Generations.pin_step(self, step: Step<Reference>) -> Step<File> {
   accesses = step.accesses.map(access => Access { file: @resolve(access.file), mode: access.mode })
-  Step { name: step.name, takes: step.takes, accesses }
+  Step { name: step.name, takes: step.takes, accesses, checkpoint_every: step.checkpoint_every }
 }
 
 test "offsets count from the newest generation, in whatever order they were added" {

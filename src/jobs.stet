@@ -3,7 +3,14 @@
 import ./files { File }
 
 pub data Job<F> { name: Text, steps: List<Step<F>> = [] }
-pub data Step<F> { name: Text, takes: Duration, accesses: List<Access<F>> = [] }
+
+pub data Step<F> {
+  name: Text,
+  takes: Duration,
+  accesses: List<Access<F>> = [],
+  checkpoint_every: Duration? = none,
+}
+
 pub data Access<F> { file: F, mode: Mode }
 
 pub type Mode = read | create(records: Size) | append(records: Size)
