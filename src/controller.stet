@@ -154,7 +154,8 @@ pub fn Controller.receive(edit self, now: Duration, message: Message, edit out: 
   ticket = @ticket
   match message {
     :present(answered, life) => if answered == ticket { @note_present(now, life, edit out) }
-    :heartbeat(running) => if running == ticket and edit @phase is :running(watch) {
+    :heartbeat(running) | :checkpoint(running, _) => if running == ticket
+        and edit @phase is :running(watch) {
       watch.is_acknowledged = true
       watch.last_heard = now
     }

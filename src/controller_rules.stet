@@ -35,6 +35,7 @@ spec fn Assignment.is_next_order(self, order: Order) -> Bool {
 spec fn is_reply_to(message: Message, ticket: Ticket) -> Bool {
   match message {
     :present(answered, _) | :heartbeat(answered) | :finished(answered, _) => answered == ticket
+    :checkpoint(running, _) => running == ticket
     :answer(stamp, _) => stamp.ticket == ticket
     else => false
   }

@@ -1,4 +1,5 @@
 // All that the nodes can say to each other. Any message may be lost, repeated or late.
+import ./checkpoints { Checkpoint }
 import ./events { Event }
 import ./files { File, Lengths, Operation, Outcome }
 import ./jobs { Step }
@@ -28,7 +29,8 @@ pub type Message =
   | present(Ticket, Life)
   | order(Ticket, Order)
   | heartbeat(Ticket)
-  | finished(Ticket, Lengths)  // This is the completion notice, and it's only sent once.
+  | checkpoint(Ticket, Checkpoint)  // This is only sent once, when its records are in the files.
+  | finished(Ticket, Lengths)       // This is the completion notice, and it's only sent once.
   // Between the store and the others:
   | request(Stamp, Operation)
   | answer(Stamp, Outcome)

@@ -127,3 +127,23 @@ test "a long chain of temporary files gets through on a very bad network" {
 
   expect checked_night(text.utf8_lossy(), faults).ending == :finished
 }
+
+// The store needs two or three seconds to write to each of these files once.
+test "checkpoints cost no time, even if the store can't keep up with them" (seed: u8) {
+  outputs = List.filled_by(50, index => "create F{index} 1000").join("; ")
+  plain = run(batch_of("servers a; job J; step S 1m; {outputs}"), Faults { seed })
+  paced = run(batch_of("servers a; job J; step S 1m; {outputs}; checkpoint 1s"), Faults { seed })
+  expect paced.disk.files == plain.disk.files
+  expect (paced.log[1].time - plain.log[1].time).abs() < 1s
+}
+
+test "on a calm night, each line is printed at the same second with checkpoints as without" (
+  seed: u8,
+) {
+  steps = "servers a; file LOG 1; job J; step A 10s; append LOG 9; #; step B 1m; create OUT 7; #"
+  times = ["", "checkpoint 1s", "checkpoint 3s"].map(line => {
+    run(batch_of(steps.replace("#", line)), Faults { seed }).log.map(entry => entry.time.seconds())
+  })
+
+  expect times[1] == times[0] and times[2] == times[0]
+}

@@ -63,7 +63,8 @@ pub fn Server.receive(edit self, now: Duration, message: Message, edit out: Outb
       out.note(:shut_out(@life.server))
       @run = none
     }
-    :present(_, _) | :heartbeat(_) | :finished(_, _) | :request(_, _) => panic("not for a server")
+    :present(_, _) | :heartbeat(_) | :checkpoint(_, _) | :finished(_, _) | :request(_, _) =>
+      panic("not for a server")
   }
 
   @advance(now, edit out)
@@ -81,7 +82,8 @@ spec fn Server.has_sent_what_it_may(self, before: Outbox, after: Outbox) -> Bool
 spec fn Server.may_send(self, letter: Letter) -> Bool {
   match (letter.to, letter.message) {
     (:controller, :present(_, life)) => life == @life
-    (:controller, :heartbeat(ticket) | :finished(ticket, _)) => ticket == @latest_ticket
+    (:controller, :heartbeat(ticket) | :checkpoint(ticket, _) | :finished(ticket, _)) =>
+      ticket == @latest_ticket
     (:store, :request(stamp, _)) => stamp.ticket == @latest_ticket
     else => false
   }
@@ -111,8 +113,11 @@ pub fn Server.tick(edit self, now: Duration, edit out: Outbox) {
   claim @latest_ticket == old @latest_ticket
   claim @has_sent_what_it_may(old out, out)
 
-  if @run is some(run) and run.request is some(operation) {
-    out.send(:store, :request(run.stamp, operation))
+  if edit @run is some(run) {
+    if run.request is some(operation) { out.send(:store, :request(run.stamp, operation)) }
+
+    // Only a tick does this, or the answer to a checkpoint's write could move the step's end.
+    run.work.keep_pace(now)
   }
 
   @advance(now, edit out)
@@ -166,6 +171,10 @@ fn Server.advance(edit self, now: Duration, edit out: Outbox) {
       out.send(:store, :request(run.stamp, operation))
       run.request = operation
     }
+  }
+
+  if run.request is none and run.work.take_checkpoint() is some(checkpoint) {
+    out.send(:controller, :checkpoint(run.stamp.ticket, checkpoint))
   }
 
   if run.request is none and run.work.is_done() and now >= run.ends {

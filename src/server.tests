@@ -63,3 +63,43 @@ test "a partial append to a temporary file is cut back before the step repeats" 
   _ = server.sends(6s, order(3, steps, Map.of_pairs([(scratch, 10)])))
   expect server.sends(10s) == [:finished(3, Map.of_pairs([(scratch, 18)]))]
 }
+
+// Gives the server a message, or else a tick, and describes any checkpoints that it sends word of.
+fn Server.takes(edit self, now: Duration, message: Message? = none) -> List<Text> {
+  @sends(now, message).filter_map(sent => {
+    :checkpoint(_, taken) = sent else return none
+    "{taken.number}: {taken.lengths.map((file, length) => "{file} {length}").join(", ")}"
+  })
+}
+
+fn appended(sequence: Int, length: Size) -> Message {
+  :answer(Stamp { ticket: 1, sequence }, :length(log, length))
+}
+
+test "a step sends word of each checkpoint once, and goes on writing between them" {
+  var server = new_server()
+  _ = server.sends(0s, order(1, "step A 12s; checkpoint 4s; create &&T 25"))
+  var words = List<Text>(), lengths = List<Size>()
+  for second in 1..=13 {
+    words += server.takes(1s * second).map(word => "{second}s, {word}")
+    lengths.push(server.disk.files[scratch].size)
+  }
+
+  expect words == ["4s, 1: &&T 8", "8s, 2: &&T 16"]
+  expect lengths == [2, 4, 6, 8, 10, 12, 14, 16, 18, 20, 22, 25, 25]
+}
+
+test "word of a checkpoint waits for the store, and a step that's behind catches up" {
+  var server = new_server()
+  _ = server.sends(0s, order(1, "step A 20s; checkpoint 4s; append LOG 20"))
+  expect server.takes(4s) == [] and server.takes(13s) == []
+  expect server.takes(13s, appended(0, 14)) == ["1: LOG 14"]
+  expect server.takes(14s) == []
+  expect server.takes(14s, appended(1, 24)) == ["3: LOG 22"]
+}
+
+test "a checkpoint just before a step's end is still taken" {
+  var server = new_server()
+  _ = server.sends(0s, order(1, "step A 1000001us; checkpoint 1s; create &&T 9"))
+  expect server.takes(2s) == ["1: &&T 8"] and server.run is none
+}

@@ -2,18 +2,29 @@
 // spread over the step's time. What it writes depends on all that it read, so a step that's given
 // the wrong generation, or a file that wasn't cut back, leaves different checksums.
 import fnv
+import ./checkpoints { Checkpoint }
 import ./files { File, Lengths, Operation, Outcome }
 import ./jobs { Step }
 
 const parts = 4
 
-type Action = read | create | append(from: Size, to: Size)
+type Action = read | create | append(up_to: Size)
 type Task { due: Duration, file: File, action: Action }
 
 pub type Work {
   tasks: Deque<Task>,
   seed: u64,
+  pace: Pace?,
+  sent: Lengths = Map(),  // This is how many of each output's records have gone to its disk.
   pub readonly lengths: Lengths = Map(),  // These are of the files that it has written.
+}
+
+// A step with checkpoints plans its writes as it goes, so that it can catch up if a disk is slow.
+type Pace {
+  step: Step<File>,
+  began: Duration,
+  planned: Duration = 0s,  // The writes for this much of its work are done, or among the tasks.
+  reported: Int = 0,       // This is the last checkpoint that it has taken.
 }
 
 pub fn Work.new(job: Str, step: Step<File>, now: Duration) -> Work {
@@ -30,20 +41,87 @@ pub fn Work.new(job: Str, step: Step<File>, now: Duration) -> Work {
     }
   }
 
+  seed = fnv.hash_64("{job}.{step.name}")
+  if step.checkpoint_every is not none {
+    return Work { tasks, seed, pace: Pace { step, began: now } }
+  }
+
   for part in 1..=parts {
     due = now + step.takes / parts * part
     for access in step.accesses {
       if access.mode is :create(records) | :append(records) {
-        action = Action.append(records * (part - 1) / parts, records * part / parts)
-        tasks.push_back(Task { due, file: access.file, action })
+        tasks.push_back(Task { due, file: access.file, action: :append(records * part / parts) })
       }
     }
   }
 
-  Work { tasks, seed: fnv.hash_64("{job}.{step.name}") }
+  Work { tasks, seed, pace: none }
 }
 
-pub fn Work.is_done(self) -> Bool { @tasks.is_empty() }
+pub fn Work.is_done(self) -> Bool {
+  @tasks.is_empty() and not (@pace is some(pace) and pace.planned < pace.step.takes)
+}
+
+// Plans the writes that have come due. It waits for the last ones and their checkpoint, except at
+// the step's end, where one write to each output takes the place of any that are left.
+pub fn Work.keep_pace(edit self, now: Duration) {
+  edit pace = @pace else return
+  due = pace.work_due(now)
+  is_behind = not @tasks.is_empty() or pace.checkpoint_due() is not none
+  if due == pace.planned or (is_behind and due < pace.step.takes) { return }
+
+  @tasks.retain(task => task.action is not :append(_))
+  for file, records in records_by(pace.step, due) {
+    @tasks.push_back(Task { due: now, file, action: :append(records) })
+  }
+
+  pace.planned = due
+}
+
+// Returns how much of the work should be written by now. Each stretch from one checkpoint to the
+// next, or to the end, is written in parts.
+fn Pace.work_due(self, now: Duration) -> Duration {
+  worked = now - @began
+  if worked >= @step.takes { return @step.takes }
+  number = checkpoints.last_within(@step, worked)
+  start = checkpoints.work_at(@step, number)
+  stretch = min(checkpoints.work_at(@step, number + 1), @step.takes) - start
+  start + stretch / parts * ((worked - start) * parts / stretch)
+}
+
+fn Pace.checkpoint_due(self) -> Int? {
+  number = checkpoints.last_within(@step, @planned)
+  if number > @reported { number } else { none }
+}
+
+// Returns how many records a step has written to each output, after this much of its work.
+fn records_by(step: Step<File>, worked: Duration) -> Lengths {
+  var written: Lengths = Map()
+  for access in step.accesses {
+    if access.mode is :create(records) | :append(records) {
+      written[access.file] = checkpoints.share(step, records, worked)
+    }
+  }
+
+  written
+}
+
+// Returns the latest checkpoint whose records are all written, if it's new. Call `complete` for the
+// last operation first.
+pub fn Work.take_checkpoint(edit self) -> Checkpoint? {
+  edit pace = @pace else return none
+  if not @tasks.is_empty() { return none }
+  number = try pace.checkpoint_due()
+  pace.reported = number
+
+  // A step that was catching up has already written past the checkpoint.
+  var lengths: Lengths = Map()
+  for file, records in records_by(pace.step, checkpoints.work_at(pace.step, number)) {
+    lengths[file] = @lengths[file] - Size(@sent[file] - records)
+  }
+
+  Checkpoint { number, seed: @seed, lengths }
+}
 
 // Returns the next operation and its file, if it's due. Call `complete` before asking again.
 pub fn Work.start_next(edit self, now: Duration) -> (File, Operation)? {
@@ -52,7 +130,10 @@ pub fn Work.start_next(edit self, now: Duration) -> (File, Operation)? {
   operation: Operation = match action {
     :read => :read(file)
     :create => :create(file)
-    :append(from, to) => :append(file, Frozen.of(files.make_records(file, @seed, from, to)))
+    :append(to) => {
+      from = replace(edit @sent.get_or_insert(file, 0), to)
+      :append(file, Frozen.of(files.make_records(file, @seed, from, to)))
+    }
   }
 
   (file, operation)

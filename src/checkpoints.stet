@@ -1,0 +1,25 @@
+// Where a step's checkpoints fall, and what one has to hold for the step to resume from it.
+import ./files { File, Lengths }
+import ./jobs { Step }
+
+pub data Checkpoint {
+  number: Int,       // They're counted from 1, at the step's beginning.
+  seed: u64,         // This is all that the step's program remembers of what it read.
+  lengths: Lengths,  // Each of the step's outputs was this long.
+}
+
+// Returns the number of the last checkpoint in this much of a step's work, or 0 if there's none.
+pub fn last_within(step: Step<File>, worked: Duration) -> Int {
+  interval = step.checkpoint_every else return 0
+  min(worked, step.takes - 1us) / interval
+}
+
+// Returns how much of a step's work is done by a checkpoint.
+pub fn work_at(step: Step<File>, number: Int) -> Duration {
+  (step.checkpoint_every else panic("the step has no checkpoints")) * number
+}
+
+// Returns how many of an output's records are written by this much of a step's work.
+pub fn share(step: Step<File>, records: Size, worked: Duration) -> Size {
+  records.mul_div(worked.micros(), step.takes.micros(), :floor) else panic("the step has overrun")
+}
