@@ -20,7 +20,13 @@ pub data Order {
   boot: Int,  // It's only for this life of the server.
   job: Text,
   step: Step<File>,
-  temporaries: Lengths,  // These are the recorded lengths of those that it reads or appends to.
+  temporaries: Lengths,  // These are the recorded lengths of those that should exist by now.
+  resumes_from: Checkpoint? = none,
+}
+
+pub fn Order.time_left(self) -> Duration {
+  checkpoint = @resumes_from else return @step.takes
+  @step.takes - checkpoints.work_at(@step, checkpoint.number)
 }
 
 pub type Message =

@@ -118,8 +118,8 @@ fn World.arm_fault(edit self, index: Size, ticket: Ticket, order: Order) {
     fault => fault.job == order.job and fault.step == order.step.name
   ) else return
 
-  // By then the step has written about half of its output.
-  midway = (@now + order.step.takes / 5 * 3).round_down(tick)
+  // By then the step has written about half of the output that was left.
+  midway = (@now + order.time_left() / 5 * 3).round_down(tick)
   match @faults.script.remove(position).kind {
     :crash => @machines[index].crashes_at = midway
     :cut_off => @machines[index].cut_off_at = midway

@@ -27,12 +27,14 @@ type Run {
 pub fn Server.new(life: Life) -> Server { Server { life } }
 
 pub fn Server.receive(edit self, now: Duration, message: Message, edit out: Outbox) {
-  // A step only begins on a new order for this life of the server, and it's that order's step.
-  claim before Work.new(job, step, _) {
+  // A step only begins on a new order for this life of the server, and it's that order's step, from
+  // that order's checkpoint.
+  claim before Work.new(job, step, _, resumes_from) {
     message is :order(ticket, order)
       and is_new(ticket, order, old self)
       and job == order.job
       and step == order.step
+      and resumes_from == order.resumes_from
   }
 
   // Before it touches a file, its temporary files are back at the lengths in the order.
@@ -149,9 +151,9 @@ fn Server.begin(edit self, now: Duration, ticket: Ticket, order: Order) {
   @job = order.job
   @latest_ticket = ticket
   @run = Run {
-    work: Work(order.job, order.step, now),
+    work: Work(order.job, order.step, now, order.resumes_from),
     stamp: Stamp { ticket, sequence: 0 },
-    ends: now + order.step.takes,
+    ends: now + order.time_left(),
     next_heartbeat: now,
   }
 }

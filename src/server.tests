@@ -1,3 +1,4 @@
+import ./checkpoints { Checkpoint }
 import ./files { File, Lengths }
 import ./helpers { job_of }
 
@@ -102,4 +103,39 @@ test "a checkpoint just before a step's end is still taken" {
   var server = new_server()
   _ = server.sends(0s, order(1, "step A 1000001us; checkpoint 1s; create &&T 9"))
   expect server.takes(2s) == ["1: &&T 8"] and server.run is none
+}
+
+// Ticks at each second from `start` until the step ends. Returns its checkpoints, and how long it
+// took.
+fn Server.run_step(edit self, start: Duration) -> (List<Checkpoint>, Duration) {
+  var taken = List<Checkpoint>(), now = start
+  while @run is not none {
+    now += 1s
+    for sent in @sends(now) {
+      if sent is :checkpoint(_, checkpoint) { taken.push(checkpoint) }
+    }
+  }
+
+  (taken, now - start)
+}
+
+test "a resumed step takes the time that's left, and writes the same, even to a file that it reads" {
+  var server = new_server()
+  first = "step A 1s; create &&T 10"
+  _ = server.sends(0s, order(1, first))
+  _ = server.sends(1s)
+  step = job_of("{first}; step B 10s; checkpoint 3s; read &&T; append &&T 7; create &&U 1").steps[1]
+  whole = Order { boot: 1, job: "J", step, temporaries: Map.of_pairs([(scratch, 10)]) }
+  _ = server.sends(1s, :order(2, whole))
+  (taken, _) = server.run_step(1s)
+  expected = server.disk.files
+
+  number = each(1..=3)
+  checkpoint = taken[number - 1]
+  rest = Order { ..whole, temporaries: checkpoint.lengths, resumes_from: checkpoint }
+  _ = server.sends(1m, :order(3, rest))
+  expect server.disk.files[scratch].size == [12, 14, 16][number - 1]
+  (later, took) = server.run_step(1m)
+  expect later == taken[number..] and took == 10s - 3s * number
+  expect server.disk.files == expected
 }

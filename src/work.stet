@@ -22,12 +22,14 @@ pub type Work {
 // A step with checkpoints plans its writes as it goes, so that it can catch up if a disk is slow.
 type Pace {
   step: Step<File>,
-  began: Duration,
+  began: Duration,         // For a resumed step, this is as if it hadn't been interrupted.
   planned: Duration = 0s,  // The writes for this much of its work are done, or among the tasks.
   reported: Int = 0,       // This is the last checkpoint that it has taken.
 }
 
-pub fn Work.new(job: Str, step: Step<File>, now: Duration) -> Work {
+pub fn Work.new(job: Str, step: Step<File>, now: Duration, resumes_from: Checkpoint?) -> Work {
+  if resumes_from is some(checkpoint) { return resume(step, now, checkpoint) }
+
   var tasks = Deque<Task>()
   for access in step.accesses {
     if access.mode is :read {
@@ -56,6 +58,17 @@ pub fn Work.new(job: Str, step: Step<File>, now: Duration) -> Work {
   }
 
   Work { tasks, seed, pace: none }
+}
+
+// It doesn't read its inputs again, since one of them may now end with its own records.
+fn resume(step: Step<File>, now: Duration, checkpoint: Checkpoint) -> Work {
+  worked = checkpoints.work_at(step, checkpoint.number)
+  Work {
+    tasks: Deque(),
+    seed: checkpoint.seed,
+    pace: Pace { step, began: now - worked, planned: worked, reported: checkpoint.number },
+    sent: records_by(step, worked),
+  }
 }
 
 pub fn Work.is_done(self) -> Bool {
