@@ -1,5 +1,6 @@
-// The controller's record of one job: its pinned files, which steps have finished, and how long
-// each of those left the files that it wrote.
+// The controller's record of one job: its pinned files, which steps have finished, how long
+// each of those left the files that it wrote, and the checkpoints that others can resume from.
+import ./checkpoints { Checkpoint }
 import ./files { File, Lengths, Restores }
 import ./jobs { Job, Step }
 import ./restart { Reason }
@@ -8,8 +9,9 @@ pub type Journal {
   pub readonly job: Job<File>,
   pub readonly opening: Lengths,         // These are the job's files that existed before it.
   pub readonly reports: List<Lengths?>,  // A step has one while it counts as finished.
+  pub readonly held: List<Checkpoint?>,  // A step has one while it's to resume.
 }
-  claim @reports.size == @job.steps.size
+  claim @reports.size == @job.steps.size and @held.size == @job.steps.size
   // A step only counts as finished if no earlier step that it depends on is left to run.
   claim every running in 0..@reports.size {
     every later in running + 1..@reports.size {
@@ -22,7 +24,12 @@ pub type Journal {
   claim every method { @job == old @job and @opening == old @opening }
 
 // What a restart does with one step.
-pub type Verdict = keep | run | repeat(Reason)
+pub type Verdict =
+  | keep
+  | run
+  | repeat(Reason)
+  | resume(checkpoint: Int, total: Int)
+  | start_over(File)  // Its checkpoint has fallen, because of this file.
 
 pub data Plan { verdicts: List<Verdict>, restores: Restores }
 
@@ -36,7 +43,8 @@ pub fn Journal.new(job: Job<File>, catalog: Lengths) -> Journal {
     }
   }
 
-  Journal { job, opening, reports: List.filled(job.steps.size, none) }
+  size = job.steps.size
+  Journal { job, opening, reports: List.filled(size, none), held: List.filled(size, none) }
 }
 
 // Whether no step has finished, and each of the job's files opens with its length in the catalog.
@@ -63,6 +71,13 @@ pub fn Journal.finish_step(edit self, take report: Lengths) {
 
   step = @next_step() else panic("a step finished, but none was left to run")
   @reports[step] = report
+  @held[step] = none
+}
+
+// Records a checkpoint of the step that was running.
+pub fn Journal.hold(edit self, take checkpoint: Checkpoint) {
+  step = @next_step() else panic("a step took a checkpoint, but none was left to run")
+  @held[step] = checkpoint
 }
 
 // Whether the step that was running now has this report, and every other is as it was.
@@ -229,6 +244,7 @@ pub spec fn Plan.describes(self, before: Journal, after: Journal) -> Bool {
     and every index, verdict in @verdicts {
       match verdict {
         :keep => after.reports[index] is not none
+        :resume(_, _) | :start_over(_) => after.reports[index] is none
         :run => after.reports[index] is none and not has_run(before, index)
         :repeat(why) => after.reports[index] is none
           and has_run(before, index)
@@ -243,14 +259,15 @@ pub spec fn Plan.describes(self, before: Journal, after: Journal) -> Bool {
     }
 }
 
-// Whether a step has finished, or is the one that was interrupted.
+// Whether a step has finished, holds a checkpoint, or is the one that was interrupted.
 spec fn has_run(journal: Journal, index: Int) -> Bool {
   require 0 <= index < journal.reports.size
 
-  journal.reports[index] is not none or journal.is_next(index)
+  journal.reports[index] is not none or journal.held[index] is not none or journal.is_next(index)
 }
 
-// Forgets the steps that have to repeat, and says how to undo what they did to the shared files.
+// Forgets the steps that have to repeat and the checkpoints that fall, and says how to undo the
+// work that's lost.
 pub fn Journal.restart(edit self, temporaries_lost: Bool) -> Plan {
   // A step is either kept just as it was, or counts as unfinished.
   claim every index in 0..@reports.size {
@@ -290,14 +307,32 @@ pub fn Journal.restart(edit self, temporaries_lost: Bool) -> Plan {
   reasons = @reasons(temporaries_lost)
   interrupted = @next_step()
   verdicts = List.filled_by(reasons.size, index => {
-    verdict(reasons[index], has_run: @reports[index] is not none or index == interrupted)
+    @verdict(index, reasons, is_interrupted: index == interrupted, temporaries_lost)
   })
 
   for index in 0..reasons.size {
     if reasons[index] is not none { @reports[index] = none }
+    if verdicts[index] is :start_over(_) { @held[index] = none }
   }
 
-  Plan { restores: @restores_for(verdicts), verdicts }
+  // A step that was already waiting to resume hasn't written anything since its files were cut.
+  var restores = @restores_for(List.filled_by(verdicts.size, index => {
+    index == interrupted or verdicts[index] is :repeat(_) | :start_over(_)
+  }))
+
+  if interrupted is some(index) and @held[index] is some(checkpoint) {
+    cut_to(checkpoint, @job.steps[index], edit restores)
+  }
+
+  Plan { verdicts, restores }
+}
+
+fn cut_to(checkpoint: Checkpoint, step: Step<File>, edit restores: Restores) {
+  for access in step.accesses {
+    if access.mode.changes_file() and access.file is not :temporary(_) {
+      restores[access.file] = checkpoint.lengths[access.file]
+    }
+  }
 }
 
 // Whether a cleanup undoes just the steps that have run, and don't count as finished afterward.
@@ -330,29 +365,43 @@ spec fn is_covered(step: Step<File>, restores: Restores) -> Bool {
   }
 }
 
-// Whether this is a shared file that a repeated step writes.
-spec fn is_repeated_output(file: File, steps: [Step<File>], verdicts: [Verdict]) -> Bool {
+// Whether this is a shared file that one of the chosen steps writes.
+spec fn is_output(file: File, steps: [Step<File>], chosen: [Bool]) -> Bool {
   file is not :temporary(_) and any index in 0..steps.size {
-    index < verdicts.size and verdicts[index] is :repeat(_) and restart.writes(steps[index], file)
+    index < chosen.size and chosen[index] and restart.writes(steps[index], file)
   }
 }
 
-fn verdict(reason: Reason?, has_run: Bool) -> Verdict {
-  why = reason else return :keep
-  if has_run { :repeat(why) } else { :run }
+fn Journal.verdict(
+  self,
+  index: Size,
+  reasons: [Reason?],
+  is_interrupted: Bool,
+  temporaries_lost: Bool,
+) -> Verdict {
+  why = reasons[index] else return :keep
+  if @held[index] is some(checkpoint) {
+    cause = restart.undermining_file(@job.steps, reasons, index, temporaries_lost)
+    if cause is some(file) { return :start_over(file) }
+    step = @job.steps[index]
+    return :resume(checkpoint.number, checkpoints.last_within(step, step.takes))
+  }
+
+  if is_interrupted or @reports[index] is not none { :repeat(why) } else { :run }
 }
 
-fn Journal.restores_for(self, verdicts: [Verdict]) -> Restores {
-  require verdicts.size == @job.steps.size
+// Says how to wholly undo what the chosen steps did to the shared files.
+fn Journal.restores_for(self, chosen: [Bool]) -> Restores {
+  require chosen.size == @job.steps.size
   claim every file, length in result { is_recorded(self, file, length) }
-  claim every file, _ in result { is_repeated_output(file, @job.steps, verdicts) }
+  claim every file, _ in result { is_output(file, @job.steps, chosen) }
   claim every index, step in @job.steps {
-    if verdicts[index] is :repeat(_) { is_covered(step, result) }
+    if chosen[index] { is_covered(step, result) }
   }
 
   var restores: Restores = Map()
   for index, step in @job.steps {
-    if verdicts[index] is :repeat(_) { @add_restores(step, edit restores) }
+    if chosen[index] { @add_restores(step, edit restores) }
   }
 
   restores

@@ -51,3 +51,64 @@ test "if the first step fails, a file goes back to its length before the job" {
   var journal = Journal(job_of("step A 1m; append LOG 2"), Map.of_pairs([(log, 10)]))
   expect journal.restart(temporaries_lost: true).restores == Map.of_pairs([(log, 10)])
 }
+
+fn checkpoint_with(lengths: List<(File, Size)>) -> Checkpoint {
+  Checkpoint { number: 2, seed: 0, lengths: Map.of_pairs(lengths) }
+}
+
+// A has finished, and B is past its second checkpoint. If &&T is lost, A has to repeat for C.
+fn journal_in_b(a_uses: Str, b_uses: Str) -> Journal {
+  job = job_of("""
+    step A 1m; create &&T 4; {a_uses}
+    step B 1m; checkpoint 10s; {b_uses}; create DAY(+1) 6
+    step C 1m; read &&T
+    """)
+
+  var journal = Journal(job, Map.of_pairs([(log, 10)]))
+  journal.finish_step(Map.of_pairs([(scratch, 4)]))
+  journal.hold(checkpoint_with([(log, 11), (new_day, 2)]))
+  journal
+}
+
+test "a step's outputs are cut back to its checkpoint, each time that it's interrupted" {
+  var journal = journal_in_b("", "append LOG 3")
+  for _ in 0..2 {
+    plan = journal.restart(temporaries_lost: false)
+    expect plan.verdicts == [:keep, :resume(2, 5), :run]
+    expect plan.restores.map((file, length) => (file, length)) == [(log, 11), (new_day, 2)]
+  }
+}
+
+test "a checkpoint falls for the first file that's lost, or shared with a step that repeats" {
+  (a_uses, b_uses, expected) = each(
+    ("read LOG", "read LOG", Verdict.resume(2, 5)),
+    ("", "read &&T", :start_over(scratch)),
+    ("", "create &&U 1; append &&T 1", :start_over(:temporary("U"))),
+    ("read LOG", "append LOG 1", :start_over(log)),
+    ("append LOG 1", "read DAY(0); read LOG; read &&T", :start_over(log)),
+    ("read LOG", "read LOG; read &&T; append LOG 1", :start_over(log)),
+  )
+
+  var journal = journal_in_b(a_uses, b_uses)
+  expect journal.restart(temporaries_lost: false).verdicts[1] == :resume(2, 5)
+  plan = journal.restart(temporaries_lost: true)
+  expect plan.verdicts[1] == expected
+  expect plan.restores[new_day] == if expected is :resume(_, _) { 2 } else { none }
+  expect (journal.held[1] is not none) == (expected is :resume(_, _))
+}
+
+test "a waiting step keeps its checkpoint, and its files aren't listed again" {
+  var journal = journal_in_b("create OUT 1", "append LOG 3")
+  _ = journal.restart(temporaries_lost: true)
+  expect journal.restart(temporaries_lost: true) == Plan {
+    verdicts: [:repeat(:unfinished), :resume(2, 5), :run],
+    restores: Map.of_pairs([(:plain("OUT"), none)]),
+  }
+}
+
+test "a step that has finished has no checkpoint to go back to" {
+  var journal = journal_in_b("read LOG", "append LOG 3")
+  journal.finish_step(Map.of_pairs([(log, 13), (new_day, 6)]))
+  expect journal.restart(temporaries_lost: true).verdicts[1] == :repeat(:follows(0, log))
+  expect journal.held == [none, none, none]
+}

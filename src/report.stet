@@ -68,6 +68,8 @@ fn verdict_line(step: Str, verdict: Verdict, steps: [Text]) -> Text {
   match verdict {
     :keep => "keep   {step}"
     :run => "run    {step}"
+    :resume(checkpoint, total) => "resume {step} from checkpoint {checkpoint} of {total}"
+    :start_over(file) => "repeat {step}: its checkpoint depends on {file}"
     :repeat(:unfinished) => "repeat {step}: no completion notice came"
     :repeat(:recreates(later, file)) => "repeat {step}: {steps[later]} needs {file}"
     :repeat(:follows(earlier, file)) => "repeat {step}: it used {file} after {steps[earlier]}"

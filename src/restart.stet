@@ -234,3 +234,29 @@ spec fn is_needed(
     }
   }
 }
+
+// Returns the first file that a step lists which makes its checkpoint fall, given the reasons from
+// `plan`.
+pub fn undermining_file(
+  steps: [Step<File>],
+  reasons: [Reason?],
+  index: Size,
+  temporaries_lost: Bool,
+) -> File? {
+  require reasons.size == steps.size, index < steps.size
+
+  step = steps[index]
+  for access in step.accesses {
+    file = access.file
+    is_written = step.accesses.any(other => other.file == file and other.mode.changes_file())
+    if temporaries_lost and file is :temporary(_) and is_written { return file }
+    for earlier in 0..index {
+      if reasons[earlier] is none { continue }
+      for other in steps[earlier].accesses {
+        if other.file == file and (is_written or other.mode.changes_file()) { return file }
+      }
+    }
+  }
+
+  none
+}
