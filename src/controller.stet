@@ -186,7 +186,7 @@ pub fn Controller.tick(edit self, now: Duration, edit out: Outbox) {
 
   claim old @phase is :calling_roll(_) or @has_same_holder(old self)
 
-  // Once the window has closed, the step that was running is undone, and nothing else.
+  // Once the window has closed, each step that has begun but not finished is undone, and no other.
   claim if now >= old @window and old @phase is :calling_roll(_) | :running(_) {
     @has_closed(old self, out)
   } else {
@@ -326,19 +326,20 @@ fn RollCall.next_after(self, last: Size?) -> Life {
   Life { server, boot: @boots[server] }
 }
 
-// Only the step that was running is undone, so the files hold whole steps and nothing else.
+// The step that was running is undone, and so is each that's waiting to resume. That leaves whole
+// steps in the files, and nothing else.
 fn Controller.close_window(edit self, edit out: Outbox) {
   claim @has_closed(old self, out)
 
   edit journal = @assignment().journal
-  plan = journal.restart(temporaries_lost: false)
+  restores = journal.abandon()
   var unfinished = List<Text>()
   for index, step in journal.job.steps {
-    if plan.verdicts[index] is not :keep { unfinished.push(step.name) }
+    if journal.reports[index] is none { unfinished.push(step.name) }
   }
 
-  out.note(:window_closed(journal.job.name, unfinished, plan.restores))
-  @enter(:closing(plan.restores))
+  out.note(:window_closed(journal.job.name, unfinished, restores))
+  @enter(:closing(restores))
 }
 
 fn Controller.finish_cleanup(edit self, now: Duration, edit out: Outbox) {

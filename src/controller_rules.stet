@@ -153,7 +153,7 @@ spec fn Controller.has_recovered(
     and reported.new_server == chosen.server
 }
 
-// Whether the last cleanup, as it's reported, undoes the running step and keeps each finished one.
+// Whether the last cleanup, as it's reported, keeps each finished step and wholly undoes the rest.
 spec fn Controller.has_closed(self, earlier: Controller, out: Outbox) -> Bool {
   before = earlier.current else return false
   after = @current else return false

@@ -335,6 +335,17 @@ fn cut_to(checkpoint: Checkpoint, step: Step<File>, edit restores: Restores) {
   }
 }
 
+// Gives up every checkpoint, and says how to leave just the finished steps' output.
+pub fn Journal.abandon(edit self) -> Restores {
+  claim @reports == old @reports
+  claim is_cleanup(result, old self, self)
+
+  interrupted = @next_step()
+  begun = List.filled_by(@held.size, index => index == interrupted or @held[index] is not none)
+  @held = List.filled(@held.size, none)
+  @restores_for(begun)
+}
+
 // Whether a cleanup undoes just the steps that have run, and don't count as finished afterward.
 pub spec fn is_cleanup(restores: Restores, before: Journal, after: Journal) -> Bool {
   steps = before.job.steps

@@ -112,3 +112,14 @@ test "a step that has finished has no checkpoint to go back to" {
   expect journal.restart(temporaries_lost: true).verdicts[1] == :repeat(:follows(0, log))
   expect journal.held == [none, none, none]
 }
+
+test "giving up wholly undoes the interrupted step and each that's waiting, in their order" {
+  var journal = journal_in_b("create OUT 1", "append LOG 3")
+  var expected: List<(File, Size?)> = [(log, 10), (new_day, none)]
+  if each(false, true) {
+    _ = journal.restart(temporaries_lost: true)
+    expected.insert(0, (:plain("OUT"), none))
+  }
+
+  expect journal.abandon().map((file, length) => (file, length)) == expected
+}
