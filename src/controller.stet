@@ -6,6 +6,7 @@
 part controller_rules
 
 import ./batch { Batch }
+import ./checkpoints { Checkpoint }
 import ./events { Fate, Pins, Recovery }
 import ./files { File, Lengths, Restores }
 import ./generations { Generations }
@@ -79,7 +80,8 @@ type Phase =
 // `boots` has the latest life that each server has answered from.
 type RollCall { ends: Duration, boots: Map<Size, Int> = Map() }
 
-type Watch { last_heard: Duration, is_acknowledged: Bool = false }
+// `highest` is the highest checkpoint that's been heard of in this run of the step.
+type Watch { last_heard: Duration, is_acknowledged: Bool = false, highest: Checkpoint? = none }
 
 pub fn Controller.new(batch: Batch) -> Controller {
   claim result.catalog == batch.lengths
@@ -158,6 +160,7 @@ pub fn Controller.receive(edit self, now: Duration, message: Message, edit out: 
         and edit @phase is :running(watch) {
       watch.is_acknowledged = true
       watch.last_heard = now
+      if message is :checkpoint(_, taken) { watch.note_checkpoint(taken) }
     }
     :finished(ended, lengths) => if ended == ticket { @finish_step(now, lengths, edit out) }
     :answer(stamp, _) => if stamp.ticket == ticket { @finish_cleanup(now, edit out) }
@@ -199,16 +202,21 @@ pub fn Controller.tick(edit self, now: Duration, edit out: Outbox) {
       @assign(now, roll, edit out)
     }
     :running(watch) => if now - watch.last_heard >= silence_limit {
-      assignment = @assignment()
+      edit assignment = @assignment()
       out.note(
         :silence(assignment.journal.job.name, assignment.step().name, assignment.life().server)
       )
+      if watch.highest is some(checkpoint) { assignment.journal.hold(checkpoint) }
       @call_roll(until: now + recovery_wait)
     }
     :cleaning_up(_) | :closing(_) | :stopped(_) => {}
   }
 
   @send_unanswered(edit out)
+}
+
+fn Watch.note_checkpoint(edit self, taken: Checkpoint) {
+  if not (@highest is some(highest) and highest.number >= taken.number) { @highest = taken }
 }
 
 fn Controller.enter(edit self, take phase: Phase) {
@@ -238,20 +246,23 @@ fn Controller.assignment(self) -> edit Assignment { @current else panic("no job 
 
 fn Assignment.life(self) -> Life { @holder else panic("the job has no server") }
 
-fn Assignment.step(self) -> read Step<File> {
-  @journal.job.steps[@journal.next_step() else panic("no step is left to run")]
-}
+fn Assignment.position(self) -> Size { @journal.next_step() else panic("no step is left to run") }
+
+fn Assignment.step(self) -> read Step<File> { @journal.job.steps[@position()] }
 
 // An order is made from the journal each time that it's sent, so the two can't disagree.
 fn Assignment.order(self) -> Order {
   claim @is_next_order(result)
 
-  step = @step()
+  position = @position()
+  step = @journal.job.steps[position]
+  resumes_from = @journal.held[position]
   Order {
     boot: @life().boot,
     job: @journal.job.name,
     step,
-    temporaries: @journal.temporaries_for(step),
+    temporaries: @journal.temporaries_for(step, resumes_from),
+    resumes_from,
   }
 }
 

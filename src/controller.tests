@@ -7,7 +7,8 @@ fn Controller.sends(edit self, now: Duration, message: Message? = none) -> List<
   out.letters.map(letter => match (letter.to, letter.message) {
     (:server(server), :roll_call(_)) => "call {server}"
     (:server(server), :order(_, order)) => {
-      "{order.step.name} on {server}: {order.step.accesses.map(access => "{access.file}").join(" ")}"
+      from = if order.resumes_from is some(checkpoint) { " from {checkpoint.number}" } else { "" }
+      "{order.step.name}{from} on {server}: {order.step.accesses.map(access => "{access.file}").join(" ")}"
     }
     (:store, :request(_, :restore(restores))) => {
       restores
@@ -203,4 +204,42 @@ test "nor is a roll call or a step, if the window closes between two ticks" {
   expect controller.all_present(2009ms) == ["A on 0: "]
   expect controller.sends(2010ms, :finished(controller.ticket, Map())) == []
   expect controller.sends(3s) == ["no OUT"]
+}
+
+// A is running on the first server. It writes one record of this file between checkpoints.
+fn running_with_checkpoints(output: Str) -> Controller {
+  var controller =
+    Controller(batch_of("servers a b; job J; step A 9m; checkpoint 1m; create {output} 9"))
+  _ = controller.all_present(0s)
+  controller
+}
+
+fn word(ticket: Ticket, number: Size, output: File = :plain("OUT")) -> Message {
+  :checkpoint(ticket, Checkpoint { number, seed: 0, lengths: Map.of_pairs([(output, number)]) })
+}
+
+test "a step resumes from the highest checkpoint that was heard of before the silence" {
+  var controller = running_with_checkpoints("OUT")
+  ticket = controller.ticket
+  for number in [1, 3, 2, 1] { _ = controller.sends(30s, word(ticket, number)) }
+  expect controller.sends(89s) == []
+  expect controller.sends(90s) == ["call 0", "call 1"]
+  expect controller.sends(90s, word(ticket, 4)) == []
+  expect controller.all_present(90s) == ["OUT to 3"]
+  expect controller.cleaned_up(90s) == ["A from 3 on 1: OUT"]
+
+  // The first run's later records are gone, so word of them doesn't count for the second.
+  expect controller.sends(2m, word(ticket, 5)) == []
+  _ = controller.sends(3m)
+  expect controller.all_present(3m) == ["OUT to 3"]
+  expect controller.cleaned_up(3m) == ["A from 3 on 0: OUT"]
+}
+
+test "a job stays for a checkpoint in a temporary file, unless its server has rebooted" {
+  var controller = running_with_checkpoints("&&T")
+  _ = controller.sends(0s, word(controller.ticket, 2, :temporary("T")))
+  _ = controller.sends(1m)
+  (first_boot, expected) = each((0, "A from 2 on 0: &&T"), (1, "A on 1: &&T"))
+  _ = controller.all_present(1m, first_boot)
+  expect controller.cleaned_up(1m) == [expected]
 }

@@ -25,11 +25,14 @@ spec fn has_ordered_nothing(before: Outbox, after: Outbox) -> Bool {
   }
 }
 
-// Whether an order has the first unfinished step as it was pinned, and the recorded lengths.
+// Whether an order has the first unfinished step as it was pinned, with the checkpoint that it
+// holds and the recorded lengths.
 spec fn Assignment.is_next_order(self, order: Order) -> Bool {
   order.job == @journal.job.name
-    and @journal.lists_temporaries(order.temporaries, order.step)
-    and any index, step in @journal.job.steps { @journal.is_next(index) and order.step == step }
+    and @journal.lists_temporaries(order.temporaries, order.step, order.resumes_from)
+    and any index, step in @journal.job.steps {
+      @journal.is_next(index) and order.step == step and order.resumes_from == @journal.held[index]
+    }
 }
 
 spec fn is_reply_to(message: Message, ticket: Ticket) -> Bool {

@@ -124,13 +124,16 @@ pub spec fn is_recorded(journal: Journal, file: File, length: Size?) -> Bool {
 
 spec fn reported(report: Lengths?, file: File) -> Size? { (try report).get(file) }
 
-// Returns the recorded length of each temporary file that a step reads or appends to.
-pub fn Journal.temporaries_for(self, step: Step<File>) -> Lengths {
-  claim @lists_temporaries(result, step)
+// Returns the length of each temporary file that a step should find, as it begins or resumes.
+pub fn Journal.temporaries_for(self, step: Step<File>, checkpoint: Checkpoint?) -> Lengths {
+  claim @lists_temporaries(result, step, checkpoint)
 
   var lengths: Lengths = Map()
   for access in step.accesses {
-    if access.file is :temporary(_) and access.mode is not :create(_) {
+    if access.file is not :temporary(_) { continue }
+    if length_at(checkpoint, access.file) is some(length) {
+      lengths[access.file] = length
+    } else if access.mode is not :create(_) {
       lengths[access.file] = @recorded_length(access.file) else panic("no step has created it")
     }
   }
@@ -138,13 +141,30 @@ pub fn Journal.temporaries_for(self, step: Step<File>) -> Lengths {
   lengths
 }
 
-// Whether these are recorded lengths, for just the temporary files that a step reads or appends to.
-pub spec fn Journal.lists_temporaries(self, lengths: Lengths, step: Step<File>) -> Bool {
+fn length_at(checkpoint: Checkpoint?, file: File) -> Size? { (try checkpoint).lengths.get(file) }
+
+// Whether these are just the step's temporary files that its checkpoint has, at those lengths, and
+// the others that it reads or appends to, at their recorded lengths.
+pub spec fn Journal.lists_temporaries(
+  self,
+  lengths: Lengths,
+  step: Step<File>,
+  checkpoint: Checkpoint?,
+) -> Bool {
   (every access in step.accesses {
-    if access.file is :temporary(_) and access.mode is not :create(_) { lengths.has(access.file) }
+    is_begun = checkpoint is some(taken) and taken.lengths.has(access.file)
+    if access.file is :temporary(_) and (is_begun or access.mode is not :create(_)) {
+      lengths.has(access.file)
+    }
   })
     and every file, length in lengths {
-      file is :temporary(_) and restart.uses_file(step, file) and is_recorded(self, file, length)
+      file is :temporary(_)
+        and restart.uses_file(step, file)
+        and if checkpoint is some(taken) and taken.lengths.has(file) {
+          length == taken.lengths[file]
+        } else {
+          is_recorded(self, file, length)
+        }
     }
 }
 
@@ -196,13 +216,17 @@ pub spec fn Journal.outlives_job(self, file: File) -> Bool {
   file is not :temporary(_) and any report in @reports { reported(report, file) is not none }
 }
 
-// Whether moving to another server would mean repeating a finished step.
+// Whether moving to another server would mean repeating a finished step, or losing a checkpoint.
 pub fn Journal.needs_its_temporaries(self) -> Bool {
-  claim result == @counts_on_temporaries()
+  claim result == (@counts_on_temporaries() or @has_checkpoint_on_server())
 
   written = restart.temporaries_written(@job.steps, @reports.map(report => report is not none))
   for index, step in @job.steps {
     if @reports[index] is none and step.accesses.any(access => written.has(access.file)) {
+      return true
+    }
+
+    if @held[index] is not none and step.accesses.any(access => access.file is :temporary(_)) {
       return true
     }
   }
@@ -218,6 +242,13 @@ pub spec fn Journal.counts_on_temporaries(self) -> Bool {
         access.file is :temporary(_) and restart.writes(@job.steps[done], access.file)
       }
     }
+  }
+}
+
+// Whether a step that holds a checkpoint uses a temporary file.
+pub spec fn Journal.has_checkpoint_on_server(self) -> Bool {
+  any index, step in @job.steps {
+    @held[index] is not none and any access in step.accesses { access.file is :temporary(_) }
   }
 }
 
