@@ -1,6 +1,6 @@
 // Follows a night letter by letter. It checks that each plan repeats a finished step only if it
-// must, and that what's printed is what's then done. It keeps its own list of the steps that stand,
-// and takes the files that they should leave from the model.
+// must, and that what's printed is what's then done. It keeps its own list of the steps and the
+// checkpoints that stand, and takes the files that they should leave from the model.
 import ./events { Entry }
 import ./files { Disk }
 import ./keeping
@@ -14,11 +14,14 @@ pub type Audit {
   entries_read: Size = 0,
   jobs_done: Size = 0,
   stands: List<Bool> = [],  // This has one for each of the current job's steps.
+  held: List<Int> = [],  // So does this. It's the checkpoint to resume from, or 0.
+  heard: Int = 0,  // This is the highest checkpoint that's been heard of in this run of a step.
   stage: Stage = :between_jobs,
-  holder: Life? = none,     // The job's steps run here.
-  awaited: Ticket? = none,  // The running step's order has arrived with this.
-  spent: Ticket = 0,        // Anything up to this has been finished or cleaned up after.
-  last_order: Ticket = 0,   // No order with a later ticket has arrived.
+  holder: Life? = none,       // The job's steps run here.
+  awaited: Ticket? = none,    // The running step's order has arrived with this.
+  ordered_at: Duration = 0s,  // This is when it first did.
+  spent: Ticket = 0,          // Anything up to this has been finished or cleaned up after.
+  last_order: Ticket = 0,     // No order with a later ticket has arrived.
   now: Duration = 0s,
   waiting_since: Duration = 0s,  // This is when the roll call or the step's silence began.
   answers: List<(Ticket, Life)> = [],
@@ -45,6 +48,7 @@ pub fn Audit.follow(edit self, now: Duration, delivered: Letter?, log: [Entry], 
   match letter.message {
     :order(ticket, order) => @check_order(ticket, order, letter)
     :heartbeat(ticket) => if @awaited == ticket { @waiting_since = now }
+    :checkpoint(ticket, checkpoint) => if @awaited == ticket { @check_word(checkpoint.number) }
     :finished(ticket, _) => { expect @awaited != ticket }  // A notice that's in time has to count.
     :request(stamp, :restore(_)) => if stamp.ticket > @spent { @check_cleanup(stamp.ticket, disk) }
     else => {}
@@ -63,6 +67,7 @@ fn Audit.open_job(edit self) {
   @stage = :between_jobs
   @waiting_since = @now
   @stands = List.filled(@model.jobs.get(@jobs_done)?.steps.size else 0, false)
+  @held = @stands.map(_ => 0)
 }
 
 fn Audit.job(self) -> read ModelJob { @model.jobs[@jobs_done] }
@@ -70,7 +75,16 @@ fn Audit.job(self) -> read ModelJob { @model.jobs[@jobs_done] }
 fn Audit.next_step(self) -> Size { @stands.find(false) else panic("every step stands") }
 
 fn Audit.standing_files(self) -> Contents {
-  @model.files_after((job, step) => job < @jobs_done or (job == @jobs_done and @stands[step]))
+  @model.files_after((job, index) => {
+    step = @model.jobs[job].steps[index]
+    if job > @jobs_done { return 0s }
+    if job < @jobs_done or @stands[index] { step.takes } else { step.interval * @held[index] }
+  })
+}
+
+// Returns the most work that the running step can have done.
+fn Audit.most_worked(self) -> Duration {
+  @job().steps[@next_step()].interval * @held[@next_step()] + (@now - @ordered_at)
 }
 
 fn Audit.read_log(edit self, log: [Entry], letter: Letter?, disk: Disk) {
@@ -131,7 +145,21 @@ fn Audit.check_order(edit self, ticket: Ticket, order: Order, letter: Letter) {
   step = @job().steps[@next_step()]
   expect order.job == @job().name and order.step.name == step.name
   expect order.step.accesses.map(access => access.file) == step.used.map(use => use.file)
+  expect (order.resumes_from?.number else 0) == @held[@next_step()]
+  if @awaited is none {
+    @ordered_at = @now
+    @heard = 0
+  }
+
   @awaited = ticket
+}
+
+fn Audit.check_word(edit self, number: Int) {
+  step = @job().steps[@next_step()]
+  expect step.interval > 0s and @held[@next_step()] < number <= step.checkpoint_count()
+  expect step.interval * number <= @most_worked()
+  @heard = max(@heard, number)
+  @waiting_since = @now
 }
 
 // A step stands from when its own notice arrives, and all of its output is there by then.
@@ -139,6 +167,8 @@ fn Audit.check_notice(edit self, letter: Letter, printed: Str, disk: Disk) {
   :finished(ticket, _) = letter.message else panic("a step finished without a notice")
   expect @awaited == ticket
   expect printed == "{@job().name}.{@job().steps[@next_step()].name} finished"
+  expect @job().steps[@next_step()].takes <= @most_worked()
+  @held[@next_step()] = 0
   @stands[@next_step()] = true
   @awaited = none
   @spent = ticket
@@ -157,6 +187,7 @@ fn Audit.check_silence(edit self, printed: Str) {
   step = @job().steps[@next_step()]
   expect @stage == :working and @now - @waiting_since >= 1m
   expect printed == "no word of {@job().name}.{step.name} from {@holder_name()}"
+  if @awaited is not none { @held[@next_step()] = max(@held[@next_step()], @heard) }
   @awaited = none
   @stage = :silent
   @waiting_since = @now
@@ -173,7 +204,13 @@ fn Audit.check_plan(edit self, lines: [Text]) {
   stood = @stands
   interrupted = @next_step()
   @stands = keeping.most_kept(steps, stood, temporaries_lost: not present.has(holder))
-  if keeping.can_keep(steps, @stands, temporaries_lost: true) { @holder = @next_in_turn(present) }
+  had = @held
+  @held = @checkpoints_left(temporaries_lost: not present.has(holder))
+  if keeping.can_keep(steps, @stands, temporaries_lost: true)
+      and @checkpoints_left(temporaries_lost: true) == @held {
+    @holder = @next_in_turn(present)
+  }
+
   expect lines[2] == "restart at {steps[@next_step()].name} on {@holder_name()}"
 
   var undone = List<ModelStep>()
@@ -181,6 +218,15 @@ fn Audit.check_plan(edit self, lines: [Text]) {
     line = lines[3 + index]
     if @stands[index] {
       expect line == "keep   {step.name}"
+    } else if @held[index] > 0 {
+      expect line
+        == "resume {step.name} from checkpoint {@held[index]} of {step.checkpoint_count()}"
+      if index == interrupted { undone.push(step) }
+    } else if had[index] > 0 {
+      file = keeping.checkpoint_depends_on(steps, @stands, index, temporaries_lost: true)
+        else panic("the checkpoint could have stood")
+      expect line == "repeat {step.name}: its checkpoint depends on {file}"
+      undone.push(step)
     } else if stood[index] {
       reasons = keeping.reasons_to_repeat(steps, @stands, index)
       expect reasons.map(reason => "repeat {step.name}: {reason}").has(line)
@@ -197,6 +243,13 @@ fn Audit.check_plan(edit self, lines: [Text]) {
   @stage = :planned
 }
 
+fn Audit.checkpoints_left(self, temporaries_lost: Bool) -> List<Int> {
+  List.filled_by(@held.size, index => {
+    cause = keeping.checkpoint_depends_on(@job().steps, @stands, index, temporaries_lost)
+    if cause is none { @held[index] } else { 0 }
+  })
+}
+
 fn fate_text(holder: Life, present: [Life]) -> Str {
   match present.first_where(life => life.server == holder.server) {
     none => "doesn't answer, so its temporary files count as lost"
@@ -205,17 +258,19 @@ fn fate_text(holder: Life, present: [Life]) -> Str {
   }
 }
 
-// Every step that stands is kept, whatever the program says.
+// Every step that stands is kept, and no checkpoint is, whatever the program says.
 fn Audit.check_closing(edit self, lines: [Text]) {
   expect @stage is :between_jobs | :working | :silent
   var expected: List<Text> = ["the batch window closes, so the chain stops in {@job().name}"]
+  var undone = List<ModelStep>()
   for index, step in @job().steps {
-    if not @stands[index] { expected.push("{step.name} hasn't finished") }
+    if @stands[index] { continue }
+    expected.push("{step.name} hasn't finished")
+    if index == @next_step() or @held[index] > 0 { undone.push(step) }
   }
 
-  // A job may have no steps at all.
-  if @stands.find(false) is some(running) { expected += @cleanup_lines([@job().steps[running]]) }
-  expect lines == expected
+  @held = @stands.map(_ => 0)
+  expect lines == expected + @cleanup_lines(undone)
   @awaited = none
   @stage = :closing
 }

@@ -65,6 +65,26 @@ pub fn reasons_to_repeat(steps: [ModelStep], kept: [Bool], repeated: Size) -> Li
   reasons
 }
 
+// Returns the first file that a step lists which would make its checkpoint fall.
+pub fn checkpoint_depends_on(
+  steps: [ModelStep],
+  kept: [Bool],
+  holder: Size,
+  temporaries_lost: Bool,
+) -> File? {
+  listed = steps[holder].used.map(use => use.file)
+  listed.first_where(file => {
+    writers = writers_of(file, steps)
+    is_shared = List.filled_by(holder, index => index).any(earlier => {
+      not kept[earlier]
+        and steps[earlier].used.any(use => use.file == file)
+        and (writers.has(earlier) or writers.has(holder))
+    })
+
+    is_shared or (temporaries_lost and file is :temporary(_) and writers.has(holder))
+  })
+}
+
 const bank: [u8] = embed "../examples/bank.batch"
 
 test "if the example's UPDATE fails, FEES can be kept, and the rest only with &&SORTED" {

@@ -1,11 +1,12 @@
 // Reads a batch file, and works out what one machine that never fails would make of it. All that it
 // shares with the program is how a step's records are made from what it reads.
 import fnv
+import time
 import ./files { File, Record }
 
 // `word` is how the batch file names the file.
 pub data Use { verb: Text, word: Text, file: File, records: Size }
-pub data ModelStep { name: Text, used: List<Use> = [] }
+pub data ModelStep { name: Text, takes: Duration, interval: Duration = 0s, used: List<Use> = [] }
 pub data ModelJob { name: Text, steps: List<ModelStep> = [] }
 
 pub type Contents = Map<File, List<Record>>
@@ -29,12 +30,14 @@ pub fn Model.new(text: Str) -> Model {
         model.jobs.push(ModelJob { name })
         made_before_job = made
       }
-      ["step", name, _] => model.last_job().steps.push(ModelStep { name })
+      ["step", name, takes] =>
+        model.last_job().steps.push(ModelStep { name, takes: duration(takes) })
+      ["checkpoint", interval] => model.last_step().interval = duration(interval)
       [verb, word, ..] => {
         file = file_named(word, made_before_job)
         if verb == "create" { made.push(file) }
-        edit step = model.last_job().steps.last() else panic("there's no step")
-        step.used.push(Use { verb, word, file, records: number(words.get(2) else "0") })
+        model.last_step().used
+          .push(Use { verb, word, file, records: number(words.get(2) else "0") })
       }
       else => panic("the model can't read {line}")
     }
@@ -49,6 +52,14 @@ fn Model.add_file(edit self, file: File, length: Str) {
 
 fn Model.last_job(self) -> edit ModelJob { @jobs.last() else panic("there's no job") }
 
+fn Model.last_step(self) -> edit ModelStep {
+  @last_job().steps.last() else panic("there's no step")
+}
+
+fn duration(word: Str) -> Duration {
+  time.parse_duration(word) else panic("{word} isn't a duration")
+}
+
 fn number(word: Str) -> Int { word.to_int() else panic("{word} isn't a number") }
 
 fn file_named(word: Str, made: [File]) -> File {
@@ -58,13 +69,21 @@ fn file_named(word: Str, made: [File]) -> File {
   :generation(group, count + number(offset.trim_suffix(")")))
 }
 
-// Returns the files that are left after the steps that `has_run` accepts, given the positions of
-// a job and a step.
-pub fn Model.files_after(self, has_run: fn(Size, Size) -> Bool) -> Contents {
+// The step has to have a checkpoint line.
+pub fn ModelStep.checkpoint_count(self) -> Int {
+  var count = 0
+  while @interval * (count + 1) < @takes { count += 1 }
+  count
+}
+
+// Returns the files that are left once each step has done as much work as `work_done` says, given
+// the positions of its job and itself.
+pub fn Model.files_after(self, work_done: fn(Size, Size) -> Duration) -> Contents {
   var disk = copy @start
   for position, job in @jobs {
     for index, step in job.steps {
-      if has_run(position, index) { run_step(job.name, step, edit disk) }
+      worked = work_done(position, index)
+      if worked > 0s { run_step(job.name, step, worked, edit disk) }
     }
 
     disk.retain((file, _) => file is not :temporary(_))
@@ -73,7 +92,11 @@ pub fn Model.files_after(self, has_run: fn(Size, Size) -> Bool) -> Contents {
   disk
 }
 
-fn run_step(job: Str, step: ModelStep, edit disk: Contents) {
+pub fn Model.final_files(self) -> Contents {
+  @files_after((job, step) => @jobs[job].steps[step].takes)
+}
+
+fn run_step(job: Str, step: ModelStep, worked: Duration, edit disk: Contents) {
   var seed = fnv.hash_64("{job}.{step.name}")
   for use in step.used {
     if use.verb == "read" {
@@ -82,7 +105,8 @@ fn run_step(job: Str, step: ModelStep, edit disk: Contents) {
   }
 
   for use in step.used {
-    records = files.make_records(use.file, seed, 0, use.records)
+    records =
+      files.make_records(use.file, seed, 0, use.records * worked.micros() / step.takes.micros())
     if use.verb == "create" {
       disk[use.file] = records
     } else if use.verb == "append" {

@@ -29,7 +29,7 @@ fn checked_night(text: Str, faults: Faults, window: Duration = 1000h) -> Night {
   })
 
   audit.check_ending(night)
-  if night.ending is :finished { expect night.disk.files == model.files_after((_, _) => true) }
+  if night.ending is :finished { expect night.disk.files == model.final_files() }
   night
 }
 
@@ -146,4 +146,81 @@ test "on a calm night, each line is printed at the same second with checkpoints 
   })
 
   expect times[1] == times[0] and times[2] == times[0]
+}
+
+fn night_with_checkpoints(seed: Int, window: Duration) -> Night {
+  var rng = random.new(seed)
+  plain = if rng.chance(0.8) {
+    samples.batch_text(edit rng)
+  } else {
+    samples.accepted_text(edit rng)
+  }
+
+  text = samples.with_checkpoints(plain, edit rng)
+  night = checked_night(text, samples.faults_for(batch_of(text), edit rng), window)
+  if night.ending is :finished { expect night.disk.files == Model(plain).final_files() }
+  night
+}
+
+test "whatever fails, a batch finishes with the same files with checkpoints as without" (
+  seed: Int,
+) {
+  set_time_limit(120s)
+  expect night_with_checkpoints(seed, window: 1000h).ending == :finished
+}
+
+test "whenever the window closes, no checkpoint's records are left" (seed: Int, seconds: u16) {
+  set_time_limit(120s)
+  _ = night_with_checkpoints(seed, window: 1s * (1 + Int(seconds) % 1800))
+}
+
+// In each of these, a crash in WAIT sends the job back to FIRST, and WAIT keeps its checkpoint.
+fn night_with_a_wait(seed: Int, window: Duration) -> Night {
+  text = """
+    servers a b; file LOG 3; file TOTALS 2
+    job J
+    step FIRST 4m; checkpoint 50s; create &&T 8; append TOTALS 9
+    step NEXT 4m; checkpoint 1m; read TOTALS; create OUT 7
+    step WAIT 5m; checkpoint 40s; append LOG 20; read LOG; create NEW 5
+    step LAST 1m; read &&T; read NEW; append LOG 1
+    """
+  faults = Faults {
+    script: script_of("crash:J.WAIT"),
+    reboot: 30s,
+    crash_every: 20m,
+    flaws: Flaws { loss: 30, duplicates: 20, late: 10 },
+    seed,
+  }
+
+  checked_night(text.replace(";", "\n"), faults, window)
+}
+
+test "a step waits to resume, whatever befalls the earlier ones" (seed: Int, minutes: u8) {
+  set_time_limit(120s)
+  expect night_with_a_wait(seed, window: 1000h).ending == :finished
+  _ = night_with_a_wait(seed, window: 1m * (10 + Int(minutes) % 30))
+}
+
+test "the made-up nights reach each thing that can become of a checkpoint" {
+  set_time_limit(120s)
+  var seen = Set<Text>()
+  for seed in 0..100 {
+    for entry in night_with_checkpoints(seed, 1h).log + night_with_a_wait(seed, 1h).log {
+      :recovery(recovery) = entry.event else continue
+      verdicts = recovery.plan.verdicts
+      if verdicts.count(verdict => verdict is :resume(_, _)) > 1 { seen.add("two are held") }
+      for index, verdict in verdicts {
+        if verdict is :start_over(file) {
+          seen.add(if file is :temporary(_) { "falls, temporary" } else { "falls, permanent" })
+        }
+
+        if verdict is not :resume(_, _) { continue }
+        seen.add(if recovery.old_server == recovery.new_server { "stays" } else { "moves" })
+        if verdicts[..index].has(:repeat(:unfinished)) { seen.add("waits again") }
+      }
+    }
+  }
+
+  expect seen.keys().sorted()
+    == ["falls, permanent", "falls, temporary", "moves", "stays", "two are held", "waits again"]
 }

@@ -107,6 +107,23 @@ pub fn accepted_text(edit rng: random.Rng) -> Text {
   text
 }
 
+// Gives most of a batch's steps a checkpoint line.
+pub fn with_checkpoints(text: Str, edit rng: random.Rng) -> Text {
+  var changed = ""
+  for line in text.lines() {
+    changed.add("{line}\n")
+    ["step", _, takes] = line.words().list() else continue
+    ms = 1000 * (takes.trim_suffix("s").to_int() else panic("{takes} isn't in seconds"))
+    if ms == 1000 or rng.chance(0.2) { continue }
+
+    // Some divide the step's time evenly, and some are as short or as long as they can be.
+    interval = [ms / rng.between(2, 8), rng.below(ms / 2), 1000, ms - 1][rng.below(4)]
+    changed.add("checkpoint {max(interval, 1000)}ms\n")
+  }
+
+  changed
+}
+
 pub fn faults_for(work: Batch, edit rng: random.Rng) -> Faults {
   var script = List<Fault>()
   for job in work.jobs {
