@@ -58,6 +58,7 @@ pub type Controller {
         and @current is some(after) {
       has_moved = before.holder is not none and after.holder != before.holder
       (not has_moved or not after.journal.counts_on_temporaries())
+        and (not has_moved or not after.journal.has_checkpoint_on_server())
         and ((has_moved and before.journal.counts_on_temporaries())
           or keeps_finished_steps(before.journal, after.journal))
     }
@@ -149,6 +150,13 @@ pub fn Controller.receive(edit self, now: Duration, message: Message, edit out: 
     }
   }
 
+  // A run's checkpoint is the highest that has come under its own ticket.
+  claim if old @phase is :running(before) and @ticket == old @ticket {
+    @phase is :running(after) and after.highest == highest_heard(before, message, @ticket)
+  }
+
+  claim @holds_no_new_checkpoint(old self)
+
   // A job only changes servers at the end of a roll call, which after a silence means a recovery.
   claim old @phase is :calling_roll(_) or @has_same_holder(old self)
   claim @follows_roll_call(old self, answer_in(message, old @ticket), out)
@@ -188,6 +196,15 @@ pub fn Controller.tick(edit self, now: Duration, edit out: Outbox) {
   }
 
   claim old @phase is :calling_roll(_) or @has_same_holder(old self)
+
+  // A step gets its checkpoint when the controller gives up on its run, and in no other way.
+  claim if old @phase is :running(watch) and @phase is :calling_roll(_) {
+    old @current is some(before)
+      and @current is some(after)
+      and after.journal.has_held(before.journal, watch.highest)
+  } else {
+    @holds_no_new_checkpoint(old self)
+  }
 
   // Once the window has closed, each step that has begun but not finished is undone, and no other.
   claim if now >= old @window and old @phase is :calling_roll(_) | :running(_) {

@@ -53,15 +53,16 @@ spec fn Controller.is_still_waiting(self, before: Controller) -> Bool {
   }
 }
 
-// Whether a new phase may come after the last one. A roll call starts with no answers, a cleanup is
-// only for a recovery or a closed window, and the night ends the way that it really went.
+// Whether a new phase may come after the last one. A roll call starts with no answers and a run
+// with no checkpoints, a cleanup is only for a recovery or a closed window, and the night ends the
+// way that it really went.
 spec fn Controller.may_follow(self, before: Controller, now: Duration) -> Bool {
   match (before.phase, @phase) {
     (:closing(_), :stopped(:out_of_time)) => true
     (:closing(_) | :stopped(_), _) | (_, :stopped(:out_of_time)) => false
     (_, :stopped(:finished)) => @current is none and @waiting_jobs.is_empty()
     (_, :calling_roll(roll)) => roll.boots.is_empty()
-    (_, :running(_)) => true
+    (_, :running(watch)) => watch.highest is none
     (:calling_roll(_), :cleaning_up(_)) => before.current?.holder is not none
     (_, :cleaning_up(_)) => false
     (_, :closing(_)) => now >= @window
@@ -81,6 +82,27 @@ spec fn latest_boot(roll: RollCall, answer: Life?, server: Size) -> Int? {
     earlier
   } else {
     life.boot
+  }
+}
+
+// The highest checkpoint that a run has sent word of, counting a message that has just come.
+spec fn highest_heard(watch: Watch, message: Message, ticket: Ticket) -> Checkpoint? {
+  :checkpoint(running, taken) = message else return watch.highest
+  is_higher =
+    watch.highest is none or (watch.highest is some(earlier) and earlier.number < taken.number)
+  if running == ticket and is_higher { taken } else { watch.highest }
+}
+
+// Whether each checkpoint that a step holds is one that it held before, in the same job.
+spec fn Controller.holds_no_new_checkpoint(self, before: Controller) -> Bool {
+  if @current is some(after) {
+    every index, checkpoint in after.journal.held {
+      checkpoint is none
+        or (@waiting_jobs.size == before.waiting_jobs.size
+          and before.current is some(assignment)
+          and index < assignment.journal.held.size
+          and assignment.journal.held[index] == checkpoint)
+    }
   }
 }
 
@@ -132,8 +154,8 @@ spec fn Controller.follows_roll_call(self, before: Controller, answer: Life?, ou
   }
 }
 
-// Whether the job has gone to a server that's present, keeping every finished step if its old one
-// is, and the plan that's reported is the one that's being carried out.
+// Whether the job has gone to a server that's present, keeping every finished step and
+// checkpoint if its old one is, and the plan that's reported is the one that's being carried out.
 spec fn Controller.has_recovered(
   self,
   before: Assignment,
@@ -149,7 +171,9 @@ spec fn Controller.has_recovered(
   is_holder_present = latest_boot(roll, answer, holder.server) == holder.boot
   latest_boot(roll, answer, chosen.server) == chosen.boot
     and (not is_holder_present or keeps_finished_steps(before.journal, after.journal))
+    and (not is_holder_present or after.journal.held == before.journal.held)
     and journal.is_cleanup(restores, before.journal, after.journal)
+    and after.journal.spares_checkpoints(restores)
     and reported.plan.describes(before.journal, after.journal)
     and identical(reported.plan.restores, restores)
     and identical(reported.pins, before.pins)
@@ -163,6 +187,7 @@ spec fn Controller.has_closed(self, earlier: Controller, out: Outbox) -> Bool {
   :closing(restores) = @phase else return false
   some(:window_closed(_, _, reported)) = out.events.last() else return false
   after.journal.reports == before.journal.reports
+    and (every checkpoint in after.journal.held { checkpoint is none })
     and journal.is_cleanup(restores, before.journal, after.journal)
     and identical(reported, restores)
 }

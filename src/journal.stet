@@ -20,6 +20,14 @@ pub type Journal {
       }
     }
   }
+  // The same goes for a checkpoint, so nothing that its step has read or written is made again.
+  claim every holder in 0..@held.size {
+    if @held[holder] is not none {
+      @reports[holder] is none and every running in 0..holder {
+        @reports[running] is not none or not restart.forces(@job.steps, running, holder, false)
+      }
+    }
+  }
   // The job's generations, and the lengths that it found, are the same in every attempt.
   claim every method { @job == old @job and @opening == old @opening }
 
@@ -47,11 +55,13 @@ pub fn Journal.new(job: Job<File>, catalog: Lengths) -> Journal {
   Journal { job, opening, reports: List.filled(size, none), held: List.filled(size, none) }
 }
 
-// Whether no step has finished, and each of the job's files opens with its length in the catalog.
+// Whether no step has begun, and each of the job's files opens with its length in the catalog.
 pub spec fn Journal.is_fresh(self, catalog: Lengths) -> Bool {
-  (every report in @reports { report is none }) and every step in @job.steps {
-    every access in step.accesses { @opening.get(access.file) == catalog.get(access.file) }
-  }
+  (every report in @reports { report is none })
+    and (every checkpoint in @held { checkpoint is none })
+    and every step in @job.steps {
+      every access in step.accesses { @opening.get(access.file) == catalog.get(access.file) }
+    }
 }
 
 // Steps run in order, so this is also the only unfinished step that can have written anything.
@@ -76,17 +86,33 @@ pub fn Journal.finish_step(edit self, take report: Lengths) {
 
 // Records a checkpoint of the step that was running.
 pub fn Journal.hold(edit self, take checkpoint: Checkpoint) {
+  claim @reports == old @reports and @has_held(old self, checkpoint)
+
   step = @next_step() else panic("a step took a checkpoint, but none was left to run")
   @held[step] = checkpoint
 }
 
-// Whether the step that was running now has this report, and every other is as it was.
+// Whether the step that was running now holds this checkpoint, if there is one, and every other
+// holds what it did.
+pub spec fn Journal.has_held(self, before: Journal, checkpoint: Checkpoint?) -> Bool {
+  @held.size == before.held.size and every index in 0..@held.size {
+    @held[index]
+      == if before.is_next(index) and checkpoint is not none {
+        checkpoint
+      } else {
+        before.held[index]
+      }
+  }
+}
+
+// Whether the step that was running now has this report and no checkpoint, and every other is as it
+// was.
 pub spec fn Journal.has_recorded(self, before: Journal, report: Lengths) -> Bool {
   @reports.size == before.reports.size and every index in 0..@reports.size {
     if before.is_next(index) {
-      @reports[index] == report
+      @reports[index] == report and @held[index] is none
     } else {
-      @reports[index] == before.reports[index]
+      @reports[index] == before.reports[index] and @held[index] == before.held[index]
     }
   }
 }
@@ -226,7 +252,10 @@ pub fn Journal.needs_its_temporaries(self) -> Bool {
       return true
     }
 
-    if @held[index] is not none and step.accesses.any(access => access.file is :temporary(_)) {
+    if @held[index] is not none
+        and step.accesses.any(
+          access => access.file is :temporary(_) and access.mode.changes_file()
+        ) {
       return true
     }
   }
@@ -245,10 +274,11 @@ pub spec fn Journal.counts_on_temporaries(self) -> Bool {
   }
 }
 
-// Whether a step that holds a checkpoint uses a temporary file.
+// Whether a step that holds a checkpoint writes a temporary file.
 pub spec fn Journal.has_checkpoint_on_server(self) -> Bool {
   any index, step in @job.steps {
-    @held[index] is not none and any access in step.accesses { access.file is :temporary(_) }
+    @held[index] is not none
+      and any access in step.accesses { access.file is :temporary(_) and access.mode is not :read }
   }
 }
 
@@ -273,9 +303,11 @@ pub spec fn Plan.describes(self, before: Journal, after: Journal) -> Bool {
   @verdicts.size == steps.size
     and after.reports.size == steps.size
     and every index, verdict in @verdicts {
-      match verdict {
+      had_checkpoint = before.held[index] is not none
+      had_checkpoint == (verdict is :resume(_, _) | :start_over(_)) and match verdict {
         :keep => after.reports[index] is not none
-        :resume(_, _) | :start_over(_) => after.reports[index] is none
+        :resume(number, _) => after.held[index] is some(checkpoint) and checkpoint.number == number
+        :start_over(_) => after.reports[index] is none and after.held[index] is none
         :run => after.reports[index] is none and not has_run(before, index)
         :repeat(why) => after.reports[index] is none
           and has_run(before, index)
@@ -332,21 +364,121 @@ pub fn Journal.restart(edit self, temporaries_lost: Bool) -> Plan {
     @reports == old @reports
   }
 
-  claim is_cleanup(result.restores, old self, self)
-  claim result.describes(old self, self)
-
-  reasons = @reasons(temporaries_lost)
-  interrupted = @next_step()
-  verdicts = List.filled_by(reasons.size, index => {
-    @verdict(index, reasons, is_interrupted: index == interrupted, temporaries_lost)
-  })
-
-  for index in 0..reasons.size {
-    if reasons[index] is not none { @reports[index] = none }
-    if verdicts[index] is :start_over(_) { @held[index] = none }
+  // A checkpoint is kept as it was unless a file makes it fall, and then the plan names the first.
+  claim every index, checkpoint in old @held {
+    cause: File? = if result.verdicts[index] is :start_over(file) { file } else { none }
+    runs = @reports.map(report => report is none)
+    @held[index] == (if cause is none { checkpoint } else { none })
+      and (checkpoint is none
+        or restart.is_first_undermining(cause, @job.steps, runs, index, temporaries_lost))
   }
 
-  // A step that was already waiting to resume hasn't written anything since its files were cut.
+  // No step will resume without a temporary file, and no checkpoint falls unless they're lost.
+  claim if temporaries_lost { not @has_checkpoint_on_server() } else { @held == old @held }
+
+  claim is_cleanup(result.restores, old self, self)
+  claim @spares_checkpoints(result.restores)
+  claim result.describes(old self, self)
+
+  spec before = self
+  reasons = @reasons(temporaries_lost)
+  runs = reasons.map(reason => reason is not none)
+  causes = @undermining_files(runs, temporaries_lost)
+  interrupted = @next_step()
+  verdicts = @verdicts(reasons, causes)
+  @forget(runs, causes)
+  prove runs == @reports.map(report => report is none)
+  prove every index in 0..runs.size { (@reports[index] is none) == (reasons[index] is not none) }
+  prove if not temporaries_lost {
+    every cause in causes { cause is none }
+  }
+
+  restores = @cleanup_for(verdicts, interrupted)
+  proof is_the_cleanup(restores, verdicts, interrupted, before, self)
+  proof spares(restores, before, self)
+  Plan { verdicts, restores }
+}
+
+// Returns, for each step whose checkpoint falls, the file that makes it.
+fn Journal.undermining_files(self, runs: [Bool], temporaries_lost: Bool) -> List<File?> {
+  require runs.size == @held.size
+  claim result.size == @held.size and every index in 0..@held.size {
+    if @held[index] is none {
+      result[index] is none
+    } else {
+      restart.is_first_undermining(result[index], @job.steps, runs, index, temporaries_lost)
+    }
+  }
+
+  List.filled_by(@held.size, index => {
+    if @held[index] is none { return none }
+    restart.undermining_file(@job.steps, runs, index, temporaries_lost)
+  })
+}
+
+fn Journal.verdicts(self, reasons: [Reason?], causes: [File?]) -> List<Verdict> {
+  require reasons.size == @held.size, causes.size == @held.size
+  claim result.size == @held.size and every index, verdict in result {
+    (verdict is :keep) == (reasons[index] is none) and match verdict {
+      :keep => true
+      :run => not has_run(self, index)
+      :repeat(why) => reasons[index] == why and @held[index] is none and has_run(self, index)
+      :resume(number, _) => causes[index] is none and @held[index]?.number == number
+      :start_over(file) => causes[index] == file and @held[index] is not none
+    }
+  }
+
+  interrupted = @next_step()
+  List.filled_by(reasons.size, index => {
+    why = reasons[index] else return :keep
+    if @held[index] is some(checkpoint) {
+      if causes[index] is some(file) { return :start_over(file) }
+      step = @job.steps[index]
+      return :resume(checkpoint.number, checkpoints.last_within(step, step.takes))
+    }
+
+    if @reports[index] is not none or index == interrupted { :repeat(why) } else { :run }
+  })
+}
+
+// Forgets the reports of the steps that have to run, and the checkpoints that have a cause to fall.
+fn Journal.forget(edit self, runs: [Bool], causes: [File?]) {
+  require runs.size == @held.size, causes.size == @held.size
+  proved require every index in 0..runs.size { runs[index] or @reports[index] is not none }
+  proved require every running in 0..runs.size {
+    every later in running + 1..runs.size {
+      if runs[running] and restart.forces(@job.steps, running, later, false) {
+        runs[later] and (@held[later] is none or causes[later] is not none)
+      }
+    }
+  }
+
+  claim every index in 0..runs.size {
+    @reports[index] == (if runs[index] { none } else { (old @reports)[index] })
+      and @held[index] == (if causes[index] is none { (old @held)[index] } else { none })
+  }
+
+  for index in 0..runs.size {
+    if runs[index] { @reports[index] = none }
+    if causes[index] is not none { @held[index] = none }
+  }
+}
+
+// A step that's to resume shares no changed file with one that's undone or cut back.
+proof fn spares(restores: Restores, before: Journal, after: Journal) {
+  require after.job == before.job, is_cleanup(restores, before, after)
+  require every index in 0..after.held.size {
+    after.held[index] is none or before.held[index] is not none
+  }
+
+  claim after.spares_checkpoints(restores)
+}
+
+// A step that was already waiting to resume hasn't written anything since its files were cut.
+fn Journal.cleanup_for(self, verdicts: [Verdict], interrupted: Size?) -> Restores {
+  require verdicts.size == @held.size, (interrupted else -1) < @held.size
+  claim @is_cleanup_for(result, verdicts, interrupted)
+
   var restores = @restores_for(List.filled_by(verdicts.size, index => {
     index == interrupted or verdicts[index] is :repeat(_) | :start_over(_)
   }))
@@ -355,10 +487,62 @@ pub fn Journal.restart(edit self, temporaries_lost: Bool) -> Plan {
     cut_to(checkpoint, @job.steps[index], edit restores)
   }
 
-  Plan { verdicts, restores }
+  restores
+}
+
+spec fn Journal.is_cleanup_for(
+  self,
+  restores: Restores,
+  verdicts: [Verdict],
+  interrupted: Size?,
+) -> Bool {
+  require verdicts.size == @held.size
+
+  (every index, step in @job.steps {
+    if index == interrupted or verdicts[index] is :repeat(_) | :start_over(_) {
+      is_covered(step, restores)
+    }
+  })
+    and every file, length in restores {
+      file is not :temporary(_) and any index, step in @job.steps {
+        restart.writes(step, file)
+          and if index == interrupted and @held[index] is some(checkpoint) {
+            length is some(kept) and checkpoint.lengths.get(file) == kept
+          } else {
+            (index == interrupted or verdicts[index] is :repeat(_) | :start_over(_))
+              and is_recorded(self, file, length)
+          }
+      }
+    }
+}
+
+proof fn is_the_cleanup(
+  restores: Restores,
+  verdicts: [Verdict],
+  interrupted: Size?,
+  before: Journal,
+  after: Journal,
+) {
+  require after.job == before.job, verdicts.size == after.held.size
+  require after.is_cleanup_for(restores, verdicts, interrupted)
+  require every index in 0..verdicts.size {
+    before.is_next(index) == (index == interrupted)
+      and is_undone(index, before, after) == (verdicts[index] is :repeat(_) | :start_over(_))
+      and (index != interrupted or is_undone(index, before, after) or after.held[index] is not none)
+  }
+
+  claim is_cleanup(restores, before, after)
 }
 
 fn cut_to(checkpoint: Checkpoint, step: Step<File>, edit restores: Restores) {
+  claim every file: File {
+    if file is not :temporary(_) and restart.writes(step, file) {
+      restores.get(file) is some(some(kept)) and checkpoint.lengths.get(file) == kept
+    } else {
+      restores.get(file) == (old restores).get(file)
+    }
+  }
+
   for access in step.accesses {
     if access.mode.changes_file() and access.file is not :temporary(_) {
       restores[access.file] = checkpoint.lengths[access.file]
@@ -368,7 +552,7 @@ fn cut_to(checkpoint: Checkpoint, step: Step<File>, edit restores: Restores) {
 
 // Gives up every checkpoint, and says how to leave just the finished steps' output.
 pub fn Journal.abandon(edit self) -> Restores {
-  claim @reports == old @reports
+  claim @reports == old @reports and every checkpoint in @held { checkpoint is none }
   claim is_cleanup(result, old self, self)
 
   interrupted = @next_step()
@@ -377,19 +561,47 @@ pub fn Journal.abandon(edit self) -> Restores {
   @restores_for(begun)
 }
 
-// Whether a cleanup undoes just the steps that have run, and don't count as finished afterward.
+// Whether a cleanup undoes just the steps that have run, and afterward neither count as finished
+// nor hold a checkpoint, and cuts the interrupted step back to any that it holds.
 pub spec fn is_cleanup(restores: Restores, before: Journal, after: Journal) -> Bool {
   steps = before.job.steps
 
   // It has each shared file that those steps write.
   has_enough = every index, step in steps {
-    if is_undone(index, before, after) { is_covered(step, restores) }
+    if is_undone(index, before, after) or cut_point(index, before, after) is not none {
+      is_covered(step, restores)
+    }
   }
 
-  // It has no other, and each goes back to the length that the kept steps left it at.
+  // It has no other, and each goes back to its length at that checkpoint, or else to the length
+  // that the kept steps left it at.
   has_enough and every file, length in restores {
-    is_recorded(after, file, length) and file is not :temporary(_) and any index, step in steps {
-      is_undone(index, before, after) and restart.writes(step, file)
+    file is not :temporary(_) and any index, step in steps {
+      restart.writes(step, file) and match cut_point(index, before, after) {
+        some(checkpoint) => length is some(kept) and checkpoint.lengths.get(file) == kept
+        none => is_undone(index, before, after) and is_recorded(after, file, length)
+      }
+    }
+  }
+}
+
+// The checkpoint that a step is cut back to, if it's the one that was interrupted.
+spec fn cut_point(index: Int, before: Journal, after: Journal) -> Checkpoint? {
+  if before.is_next(index) and index < after.held.size { after.held[index] } else { none }
+}
+
+// Whether a cleanup leaves alone each file of a step that's to resume, except to cut an output to
+// just its length at the checkpoint.
+pub spec fn Journal.spares_checkpoints(self, restores: Restores) -> Bool {
+  every index, step in @job.steps {
+    if @held[index] is some(checkpoint) {
+      every file, length in restores {
+        if restart.uses_file(step, file) {
+          restart.writes(step, file)
+            and length is some(kept)
+            and checkpoint.lengths.get(file) == kept
+        }
+      }
     }
   }
 }
@@ -399,6 +611,7 @@ spec fn is_undone(index: Int, before: Journal, after: Journal) -> Bool {
     and index < after.reports.size
     and has_run(before, index)
     and after.reports[index] is none
+    and after.held[index] is none
 }
 
 spec fn is_covered(step: Step<File>, restores: Restores) -> Bool {
@@ -412,24 +625,6 @@ spec fn is_output(file: File, steps: [Step<File>], chosen: [Bool]) -> Bool {
   file is not :temporary(_) and any index in 0..steps.size {
     index < chosen.size and chosen[index] and restart.writes(steps[index], file)
   }
-}
-
-fn Journal.verdict(
-  self,
-  index: Size,
-  reasons: [Reason?],
-  is_interrupted: Bool,
-  temporaries_lost: Bool,
-) -> Verdict {
-  why = reasons[index] else return :keep
-  if @held[index] is some(checkpoint) {
-    cause = restart.undermining_file(@job.steps, reasons, index, temporaries_lost)
-    if cause is some(file) { return :start_over(file) }
-    step = @job.steps[index]
-    return :resume(checkpoint.number, checkpoints.last_within(step, step.takes))
-  }
-
-  if is_interrupted or @reports[index] is not none { :repeat(why) } else { :run }
 }
 
 // Says how to wholly undo what the chosen steps did to the shared files.

@@ -235,15 +235,56 @@ spec fn is_needed(
   }
 }
 
-// Returns the first file that a step lists which makes its checkpoint fall, given the reasons from
-// `plan`.
+// Whether one of a step's files makes its checkpoint fall: the step writes it and it's lost, or an
+// earlier step that has to run uses it too, and either of them changes it.
+pub spec fn undermines(
+  file: File,
+  steps: [Step<File>],
+  runs: [Bool],
+  index: Int,
+  temporaries_lost: Bool,
+) -> Bool {
+  require runs.size == steps.size, 0 <= index < steps.size
+
+  (temporaries_lost and file is :temporary(_) and writes(steps[index], file))
+    or any earlier in 0..index {
+      runs[earlier]
+        and uses_file(steps[earlier], file)
+        and (writes(steps[earlier], file) or writes(steps[index], file))
+    }
+}
+
+// Whether this is the first such file that the step lists, or none if there isn't one.
+pub spec fn is_first_undermining(
+  found: File?,
+  steps: [Step<File>],
+  runs: [Bool],
+  index: Int,
+  temporaries_lost: Bool,
+) -> Bool {
+  require runs.size == steps.size, 0 <= index < steps.size
+
+  accesses = steps[index].accesses
+  file = found else return every access in accesses {
+    not undermines(access.file, steps, runs, index, temporaries_lost)
+  }
+
+  undermines(file, steps, runs, index, temporaries_lost) and any first in 0..accesses.size {
+    accesses[first].file == file and every at in 0..first {
+      not undermines(accesses[at].file, steps, runs, index, temporaries_lost)
+    }
+  }
+}
+
+// Returns the first file that a step lists which makes its checkpoint fall.
 pub fn undermining_file(
   steps: [Step<File>],
-  reasons: [Reason?],
+  runs: [Bool],
   index: Size,
   temporaries_lost: Bool,
 ) -> File? {
-  require reasons.size == steps.size, index < steps.size
+  require runs.size == steps.size, index < steps.size
+  claim is_first_undermining(result, steps, runs, index, temporaries_lost)
 
   step = steps[index]
   for access in step.accesses {
@@ -251,7 +292,7 @@ pub fn undermining_file(
     is_written = step.accesses.any(other => other.file == file and other.mode.changes_file())
     if temporaries_lost and file is :temporary(_) and is_written { return file }
     for earlier in 0..index {
-      if reasons[earlier] is none { continue }
+      if not runs[earlier] { continue }
       for other in steps[earlier].accesses {
         if other.file == file and (is_written or other.mode.changes_file()) { return file }
       }
