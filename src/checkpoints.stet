@@ -10,8 +10,17 @@ pub data Checkpoint {
 
 // Returns the number of the last checkpoint in this much of a step's work, or 0 if there's none.
 pub fn last_within(step: Step<File>, worked: Duration) -> Int {
+  claim if step.checkpoint_every is some(interval) and 0s < interval < step.takes and worked >= 0s {
+    is_taken_by(result, interval, step.takes, worked)
+      and not is_taken_by(result + 1, interval, step.takes, worked)
+  }
+
   interval = step.checkpoint_every else return 0
   min(worked, step.takes - 1us) / interval
+}
+
+spec fn is_taken_by(number: Int, interval: Duration, takes: Duration, worked: Duration) -> Bool {
+  number * interval.micros() <= worked.micros() and number * interval.micros() < takes.micros()
 }
 
 // Returns how much of a step's work is done by a checkpoint.
@@ -21,5 +30,9 @@ pub fn work_at(step: Step<File>, number: Int) -> Duration {
 
 // Returns how many of an output's records are written by this much of a step's work.
 pub fn share(step: Step<File>, records: Size, worked: Duration) -> Size {
+  claim if step.takes > 0s {
+    result * step.takes.micros() <= records * worked.micros() < (result + 1) * step.takes.micros()
+  }
+
   records.mul_div(worked.micros(), step.takes.micros(), :floor) else panic("the step has overrun")
 }
