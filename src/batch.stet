@@ -22,6 +22,7 @@ type Reader {
   has_window: Bool = false,
   groups: Set<Text> = Set(),
   job_names: Set<Text> = Set(),
+  step_names: Set<Text> = Set(),             // These are the current job's.
   generations: Generations = Generations(),  // This is as the current job will find it.
   earlier_files: Set<File> = Set(),          // These will exist when the current job starts.
   created_files: Set<File> = Set(),          // The current job has created these so far.
@@ -128,6 +129,7 @@ fn Reader.add_job(edit self, name: Str) {
   }
 
   @job_names.add(name)
+  @step_names = Set()
   @batch.jobs.push(Job { name })
   for file in replace(edit @created_files, Set()) {
     if file is not :temporary(_) { @keep(file) }
@@ -136,10 +138,11 @@ fn Reader.add_job(edit self, name: Str) {
 
 fn Reader.add_step(edit self, name: Str, takes: Duration) {
   edit job = @batch.jobs.last() else fail Refusal { message: "a step has to be in a job" }
-  if job.steps.any(step => step.name == name) {
+  if @step_names.has(name) {
     fail Refusal { message: "{job.name} already has a step named {name}" }
   }
 
+  @step_names.add(name)
   job.steps.push(Step { name, takes })
 }
 
