@@ -29,6 +29,22 @@ END
 expect_recovery large-files crash:POSTING.UPDATE cut-off:POSTING.UPDATE lose-notice:POSTING.UPDATE
 grep -q '^AUDIT  *2,000,000 ' actual
 
+cat > many-checkpoints <<'END'
+servers alpha beta
+window 201h
+file LEDGER 1000000
+job INTEREST
+  step ACCRUE 200h
+    checkpoint 1s
+    read LEDGER
+    append LEDGER 10000000
+    create TOTALS 7
+END
+expect_recovery many-checkpoints crash:INTEREST.ACCRUE cut-off:INTEREST.ACCRUE lose-notice:INTEREST.ACCRUE
+grep -q 'resume ACCRUE from checkpoint 719999 of 719999' stormy
+grep -v checkpoint many-checkpoints > no-checkpoints
+"$PROGRAM" no-checkpoints | cmp - calm
+
 awk 'BEGIN {
   print "window 100h\nfile AUDIT 0\ngroup MASTER 1000"
   for (i = 0; i < 50; i++) print "servers s" i
