@@ -1,6 +1,6 @@
 # overnight
 
-Simulates a bank's overnight chain of jobs on servers that fail. When a server crashes or a completion notice is lost, the controller works out which steps must repeat, removes their output and reassigns the job. The command prints each recovery plan, and then the final file catalog.
+Simulates a bank's overnight chain of jobs on servers that fail. When a server crashes or a completion notice is lost, the controller works out which steps must repeat or can resume from a checkpoint, removes partial output and reassigns the job. The command prints each recovery plan, and then the final file catalog.
 
 ## Running it
 Build it with `stet build`, and then:
@@ -30,9 +30,9 @@ All four end with the same catalog, checksums included. The second prints this o
 
 | Fault | What happens |
 |-|-|
-| `crash:JOB.STEP` | The server crashes partway through the step, and reboots with an empty disk after `--reboot` (5m). |
+| `crash:JOB.STEP` | The server crashes three fifths of the way through the time that the step has left, and reboots with an empty disk after `--reboot` (5m). |
 | `lose-notice:JOB.STEP` | The step finishes, but the controller never hears so. |
-| `cut-off:JOB.STEP` | Partway through, the server's messages are held up for 3 minutes, while it carries on. |
+| `cut-off:JOB.STEP` | At that same point, the server's messages are held up for 3 minutes, while it carries on. |
 
 Name a step again to strike its next run too. `--help` lists the random faults. The exit code is 0 if the chain finished, 1 if its window closed first, 2 for a mistake in the command or the batch file, and 3 if output was lost. A closed pipe, as with `| head`, ends it quietly with 141.
 
@@ -48,17 +48,49 @@ It has one statement on each line, and `#` starts a comment. See [examples/bank.
 | `job NAME` | The next job in the chain. |
 | `step NAME DURATION` | That job's next step, and how long it takes. |
 | `read FILE`, `create FILE RECORDS`, `append FILE RECORDS` | What that step does. |
+| `checkpoint DURATION` | How often that step takes a [checkpoint](#checkpoints). A step may have one such line, anywhere among its lines. It's at least 1s, and shorter than the step. |
 
 FILE is a plain name, a temporary file such as `&&SORTED`, or a generation. `MASTER(0)` is the newest when the job first starts, `MASTER(-1)` is the one before, and `MASTER(+1)` is a new one. A temporary file is on its server's own disk, and lasts for one job.
 
 Records are held in memory, at 8 bytes each, and a server holds a job's temporary files until it starts another. The report is held there too, until the night ends. If the system refuses the memory, the exit code is 102.
 
-A night with 10,000 jobs, or with files of 100 million records, takes a few seconds, and so does a simulated year on three servers. The time for one job grows with the square of its steps: 12,000 take half a second, and 48,000 take 11 s.
+A night with 10,000 jobs, or with files of 100 million records, takes a few seconds, and so does a simulated year on three servers. The time for one job grows with the square of its steps: 12,000 take half a second, and 48,000 take 7 s. A million checkpoints take about a second.
+
+## Checkpoints
+An interrupted step starts again from nothing, unless it has taken a checkpoint. In [examples/checkpoints.batch](examples/checkpoints.batch), a four-hour step takes one every half hour:
+
+    step UPDATE 4h
+      checkpoint 30m
+      read SORTED
+      read MASTER(0)
+      create MASTER(+1) 10050
+      append AUDIT 2400
+
+Crash it, and the night still meets its six-hour window:
+
+    tmp/main examples/checkpoints.batch crash:POSTING.UPDATE
+
+    02:45:58  Recovery plan for POSTING, attempt 2
+                alpha doesn't answer, so its temporary files count as lost
+                restart at UPDATE on beta
+                keep   SORT
+                resume UPDATE from checkpoint 4 of 7
+                cut    MASTER.G0004 back to 5,025 records
+                cut    AUDIT back to 6,200 records
+                TRANS(0) is still TRANS.G0002
+                MASTER(0) is still MASTER.G0003
+                MASTER(+1) is still MASTER.G0004
+
+A step takes none at its very end, so this one has 7. By each, it has written the same fraction of each output as it has used of its time, rounded down. Taking one costs no time and prints nothing. The step resumes from the highest that the controller heard of, takes only the time that's left, and leaves the same records as if it had never stopped.
+
+**A step that relies on temporary files loses its checkpoint with its server.** If the example used `&&SORTED`, the plan would say `repeat UPDATE: its checkpoint depends on &&SORTED`, and UPDATE would start from its beginning. So give a long step permanent files. A checkpoint also falls if an earlier step has to repeat, and the two share a file that either changes. Otherwise it's kept while earlier steps repeat. A job stays on a server that's still up if moving would cost it a checkpoint.
+
+When the window closes, a step that hasn't finished is wholly undone, whatever checkpoint it has.
 
 ## The nodes
 They share nothing but [messages](src/messages.stet), which [night](src/night.stet) carries over a simulated [network](src/network.stet).
-- The [controller](src/controller.stet) pins a job's generations, orders one step at a time, and records lengths in a [journal](src/journal.stet). After a minute's silence it calls the roll, [plans a restart](src/restart.stet), has the store clean up, and reassigns the job.
-- Each [server](src/server.stet) runs a step, sends heartbeats, and then sends one completion notice.
+- The [controller](src/controller.stet) pins a job's generations, orders one step at a time, and records lengths and checkpoints in a [journal](src/journal.stet). After a minute's silence it calls the roll, [plans a restart](src/restart.stet), has the store clean up, and reassigns the job.
+- Each [server](src/server.stet) runs a step, sends heartbeats and word of its [checkpoints](src/checkpoints.stet), and then sends one completion notice.
 - The [store](src/store.stet) holds the permanent files. Once it has done a cleanup, it refuses every older order's requests.
 
 ## What's proved
@@ -73,33 +105,44 @@ Each proof is about one node, for any message that it could get, and for calls t
 **Lengths**
 - A disk creates, appends, cuts back and removes exactly as it's asked, changes no other file, and answers a write with the length that it left.
 - The controller's catalog starts with the batch's lengths, and a job opens with the catalog's. A step only finishes on its own notice, whose lengths are recorded. A job only ends once all have, and then the last length recorded for each permanent file goes in the catalog.
-- A cleanup lists just the permanent files that the interrupted step or a repeated one writes, each with the length that the kept steps recorded, or for removal if there's none. The controller sends no other cleanup, and orders nothing until the store has answered it.
-- An order has the recorded length of each temporary file that its step reads or appends to, and the server cuts them back before the step touches any file.
+- A cleanup lists just the permanent files that the interrupted step or a repeated one writes, each with the length that the kept steps recorded, or for removal if there's none. If the interrupted step is to resume, its files have their lengths in its checkpoint instead. The controller sends no other cleanup, and orders nothing until the store has answered it.
+- An order has the recorded length of each temporary file that its step reads or appends to, or the length in its checkpoint for one that a resumed step writes. The server cuts them back before the step touches any file.
 
 **Which steps repeat**
 - A restart never keeps a step that wrote a lost temporary file which is still needed. Nor does it keep one that comes after a step that has to run, if they share a file that either changes. It picks the fewest steps that meet those two rules.
 - A roll call starts with no answers. A recovery gives the job to the latest life in which a server answered that roll call. If that isn't where it was running, no step that's left to run counts on a temporary file from before.
 - A finished step is only undone if the job's server didn't answer from the same life, and a step that's left to run counted on a temporary file. Closing the window undoes none.
-- The plan that's reported has the cleanup that's sent, and the server that's chosen. It says "keep" for just the steps that still count as finished, and "repeat" for just the others that have run. Each reason for repeating a finished step names a file that it really shares with another step that runs.
+- The plan that's reported has the cleanup that's sent, and the server that's chosen. It says "keep" for just the steps that still count as finished, "resume" for just those that still hold a checkpoint, with its number, and "repeat" for just the others that have run. Each reason for repeating a finished step names a file that it really shares with another step that runs.
+
+**Checkpoints**
+- A step only gets a checkpoint when the controller gives up on its run, and it's the highest that came under that run's ticket. A step that finishes gives it up.
+- A step never holds a checkpoint while an earlier step is left to run, if they share a file that either changes.
+- A restart drops a checkpoint for just that reason, or because its step writes a temporary file and those are lost. The plan names the first such file that the step lists. Every other checkpoint is kept as it was, and all are if the job's server answered from the same life.
+- A recovery's cleanup touches no file of a step that's to resume, except to cut an output to its length in the checkpoint.
+- An order has the checkpoint that its step holds, and the server begins the step with that one.
+- The arithmetic for which checkpoint is due, and for how many records are written by then, is exact. That a running step follows them is only tested.
 
 **The window**
 - The controller orders no step once the window has closed, and doesn't close it early.
+- The closing cleanup wholly undoes the interrupted step and each one that holds a checkpoint. The order of its lines is only tested.
 - It only ends the night as finished if no job is open or waiting, and as out of time after the closing cleanup.
 
 **Late messages**
 - The controller ignores a reply to any roll call, order or cleanup but the current one.
-- A server's requests, heartbeats and notices carry the ticket of the last order that it began, which only a newer order changes. It answers a roll call with its present life.
+- A server's requests, heartbeats, checkpoints and notices carry the ticket of the last order that it began, which only a newer order changes. It answers a roll call with its present life.
 - The store carries out a new request exactly. A repeated one, or one that's older than one it has served, changes nothing.
 
 ## What's only tested
-- That the nodes add up to a correct night. Made-up batches run through crashes, cut-offs and lost, repeated and late messages, some until their window closes. An [audit](src/audit.tests) follows each night letter by letter:
+- That the nodes add up to a correct night. Made-up batches, with and without checkpoints, run through crashes, cut-offs and lost, repeated and late messages, some until their window closes. An [audit](src/audit.tests) follows each night letter by letter:
   - It works out each plan for itself, by [trying every choice](src/keeping.tests) of steps to keep, and compares that with the printed lines.
   - It checks that the orders and the cleanup that follow are what was printed.
   - After each step and each cleanup, it compares every record in the store with a [model](src/model.tests) of one machine that never fails.
 - That a running step uses just the files in its order, and that its notice has the lengths that the disks gave.
+- That word of a checkpoint is only sent once its records are in the files, and has their lengths. That a resumed step takes the time that's left, and writes what an uninterrupted one would.
+- That a batch with no `checkpoint` line prints what it did before there were checkpoints.
 - That a server which was given up on is shut out. Each node's part is proved: the server keeps its old ticket, the cleanup has a newer one, and the store then refuses the old.
 - That jobs open in the batch's order, which server's turn it is, and how long the controller waits.
-- Reading the batch file, the simulated network, and putting the report into words, including what it says of the old server and of the steps that a closed window left unfinished.
+- Reading the batch file, the simulated network, and putting the report into words, including how many checkpoints a step has, and what it says of the old server and of the steps that a closed window left unfinished.
 - That the nodes keep sending what they should, so that the chain finishes. With enough faults, its window closes first.
 
-It's checked on every call that a file exists when it's read or appended to, and is long enough when it's cut back. So is that a notice with the current ticket comes during a step, and a store's answer during a cleanup.
+It's checked on every call that a file exists when it's read or appended to, and is long enough when it's cut back. That includes cutting it back to a checkpoint. It's also checked that a notice with the current ticket comes during a step, and a store's answer during a cleanup.
