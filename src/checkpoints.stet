@@ -25,6 +25,11 @@ spec fn is_taken_by(number: Int, interval: Duration, takes: Duration, worked: Du
 
 // Returns how much of a step's work is done by a checkpoint.
 pub fn work_at(step: Step<File>, number: Int) -> Duration {
+  claim if step.checkpoint_every is some(interval)
+      and 0 <= number * interval.micros() < step.takes.micros() {
+    result.micros() == number * interval.micros()
+  }
+
   (step.checkpoint_every else panic("the step has no checkpoints")) * number
 }
 
