@@ -105,7 +105,7 @@ Each proof is about one node, for any message that it could get, and for calls t
 **Lengths**
 - A disk creates, appends, cuts back and removes exactly as it's asked, changes no other file, and answers a write with the length that it left.
 - The controller's catalog starts with the batch's lengths, and a job opens with the catalog's. A step only finishes on its own notice, whose lengths are recorded. A job only ends once all have, and then the last length recorded for each permanent file goes in the catalog.
-- A cleanup lists just the permanent files that the interrupted step or a repeated one writes, each with the length that the kept steps recorded, or for removal if there's none. If the interrupted step is to resume, its files have their lengths in its checkpoint instead. The controller sends no other cleanup, and orders nothing until the store has answered it.
+- A recovery's cleanup lists just the permanent files that the interrupted step or a repeated one writes, each with the length that the kept steps recorded, or for removal if there's none. If the interrupted step is to resume, its files have their lengths in its checkpoint instead. The controller sends no other cleanup but the closing one, and orders nothing until the store has answered it.
 - An order has the recorded length of each temporary file that its step reads or appends to, or the length in its checkpoint for one that a resumed step writes. The server cuts them back before the step touches any file.
 
 **Which steps repeat**
