@@ -1,7 +1,8 @@
 # Notes
 
 ## Open questions about the spec
-- **Should the message for an unknown statement list `checkpoint`?** It lists every other keyword. But a batch with no `checkpoint` line has to print just what it did before, so the message is unchanged.
+- **May a generation roll off late, if a restart could still need it?** The ticket removes it as soon as a step leaves its group over the limit. But a lost temporary file can send the job back to a finished step that read it, so that would break rules 1, 3 and 6. Just those generations stay until no restart could need them. The other choice is to refuse such a batch.
+- **Should a generation also stay while the step that displaced it could repeat?** For now it doesn't, as the ticket says. So if a restart removes the new generation, and the window closes before it's made again, the group is left short. With a limit of 1, it can be left empty.
 
 ## Rules that must always hold
 1. A restarted job reads the same generations as its first attempt.
@@ -12,7 +13,8 @@
 6. Whatever fails, a batch that finishes leaves the same files as a night with no failures.
 7. A resumed step writes exactly the records that an uninterrupted one would, even if it reads a file that it also appends to. So a finished night's catalog is the same with checkpoints as without.
 8. A step never resumes from a checkpoint unless all of that checkpoint's records are in its files, and nothing that it read has been made again since.
-9. Checkpoints change nothing that's printed for a batch with no `checkpoint` line.
+9. Checkpoints change nothing that's printed for a batch with no `checkpoint` line, and limits change nothing for one with no `limit` line. The exception is the message for an unknown statement, which lists every keyword.
+10. When a night finishes, a group with a limit has its newest generations, as many as the limit allows, and no others.
 
 ## Other rules
 - The controller and the store never crash, though any message to or from them may be lost.
@@ -27,11 +29,11 @@
 - A plan lists all of the interrupted step's permanent outputs, whether or not it got as far as writing them.
 - When the window closes, finished steps' output stays, even from a job that isn't complete, and no more steps are ordered. The interrupted step and each one that's waiting to resume are wholly undone, and their files are listed in the order of the steps. The last cleanup may go on past the window.
 - An unfinished night may leave a gap in a group, if a restart removed (+1) and kept a later step's (+2).
-- The closing is reported on a whole second, once the window has ended and no cleanup is under way. A notice that comes before then still counts.
+- The closing is reported on a whole second, once the window has ended and no cleanup or rolling off is under way. A notice that comes before then still counts.
 - A batch is refused before it starts if a step would use a file that doesn't exist, create one that does, or create (+2) before (+1).
 - A step names a file once, except that it may both read it and append to it. It reads before it writes.
 - A line ends with LF or CR LF. A CR alone counts as a space.
-- Files and groups are declared before the first job. Generations are numbered from G0001, and never expire.
+- Files and groups are declared before the first job. Generations are numbered from G0001, and only roll off if their group has a limit.
 - Names are case-sensitive, and made of letters, digits, `_` and `-`. A permanent file's may also have dots, but can't end like a generation's, as in `.G0001`.
 
 ### Checkpoints
@@ -40,3 +42,11 @@
 - A checkpoint falls if its step writes a temporary file that's lost, or shares a file with an earlier step that has to repeat, and either of them changes it. The plan names the first such file that the step lists. A file that's listed twice counts from its first line.
 - A step that's interrupted again before its next checkpoint resumes from the same one. A finished step that has to repeat starts from its beginning.
 - A checkpoint that stands is kept while earlier steps repeat. If one of those is interrupted, the plan shows the waiting step's `resume` line again, and none of its files.
+
+### Limits
+- A limit is written in digits, and has to fit in a signed 64-bit number.
+- A generation counts from when the step that creates it finishes, until it rolls off or a restart removes it.
+- A restart needs a generation if it would run a step that reads or appends to it, without creating it again first. One that stays for that reason doesn't hold up the others, so an unfinished night may leave a group over its limit, or with a gap.
+- A batch may not use a generation after the step that displaces it, even if it would stay for a restart. Nor may it create that generation a second time.
+- If a repeated step creates a generation that had rolled off, it rolls off again, with another line. A plan lists a job's generations as usual, even those that have rolled off.
+- The store removes the generations before the next step is ordered or the job is complete, even if that goes on past the window.
