@@ -4,11 +4,13 @@ import time
 import ./files { File, Lengths }
 import ./generations { Generations }
 import ./jobs { Access, Job, Mode, Reference, Step }
+import ./limits { Limit, Limits }
 
 pub data Batch {
   servers: List<Text> = [],
   window: Duration = 12h,    // The batch has to stop after this long.
   lengths: Lengths = Map(),  // These are the files that exist when the night begins.
+  limits: Limits = Limits(),
   jobs: List<Job<Reference>> = [],
 }
 
@@ -51,6 +53,7 @@ fn Reader.add_statement(edit self, words: [Str]) {
     ["window", duration] => @set_window(parse_duration(duration))
     ["file", name, length] => @add_file(:plain(@new_file_name(name)), parse_length(length))
     ["group", name, ..] => @add_group(name, words[2..])
+    ["limit", group, limit] => @set_limit(parse_file_name(group), parse_limit(limit))
     ["job", name] => @add_job(parse_name(name))
     ["step", name, takes] => @add_step(parse_name(name), parse_duration(takes))
     ["checkpoint", interval] => @set_checkpoints(parse_duration(interval))
@@ -61,19 +64,19 @@ fn Reader.add_statement(edit self, words: [Str]) {
   }
 }
 
-// The last message leaves out `checkpoint`, since what a batch without one prints mustn't change.
 table usage(keyword: Str) -> Str {
   "servers"    => "expected `servers NAME...`"
   "window"     => "expected `window DURATION`"
   "file"       => "expected `file NAME RECORDS`"
   "group"      => "expected `group NAME [RECORDS...]`"
+  "limit"      => "expected `limit GROUP N`"
   "job"        => "expected `job NAME`"
   "step"       => "expected `step NAME DURATION`"
   "checkpoint" => "expected `checkpoint DURATION`"
   "read"       => "expected `read FILE`"
   "create"     => "expected `create FILE RECORDS`"
   "append"     => "expected `append FILE RECORDS`"
-  else         => "expected servers, window, file, group, job, step, read, create or append"
+  else         => "expected servers, window, file, group, limit, job, step, checkpoint, read, create or append"
 }
 
 fn Reader.add_server(edit self, word: Str) {
@@ -98,6 +101,21 @@ fn Reader.add_group(edit self, word: Str, lengths: [Str]) {
   }
 
   @groups.add(group)
+}
+
+fn Reader.set_limit(edit self, group: Str, limit: Limit) {
+  if not @batch.jobs.is_empty() {
+    fail Refusal { message: "limits have to come before the first job" }
+  }
+
+  if not @groups.has(group) { fail Refusal { message: "there's no group named {group}" } }
+  if @batch.limits.covers(group) { fail Refusal { message: "{group} already has a limit" } }
+  count = Size(@generations.newest_of(group))
+  if limit < count {
+    fail Refusal { message: "{group} starts with {count} generations, so its limit can't be lower" }
+  }
+
+  @batch.limits.set(group, limit, count)
 }
 
 fn Reader.add_file(edit self, file: File, length: Size) {
@@ -250,6 +268,12 @@ fn parse_length(word: Str) -> Size {
   refusal = Refusal { message: "`{word}` isn't a number of records" }
   number = word.parse_digits(10) else fail refusal
   Size.of(number) else fail refusal
+}
+
+fn parse_limit(word: Str) -> Limit {
+  refusal = Refusal { message: "`{word}` isn't a number of generations, of at least 1" }
+  number = word.parse_digits(10) else fail refusal
+  Limit.of(number) else fail refusal
 }
 
 fn parse_duration(word: Str) -> Duration {

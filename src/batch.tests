@@ -94,7 +94,29 @@ test "a step has one checkpoint line at most, of at least 1s and shorter than th
   expect mistake_in("checkpoint 1s") == "1: a checkpoint has to be in a step"
 }
 
-test "an unknown statement gets the message that it did before there were checkpoints" {
+test "an unknown statement gets a message that lists every keyword" {
   expect mistake_in("pause 1s")
-    == "1: expected servers, window, file, group, job, step, read, create or append"
+    == "1: expected servers, window, file, group, limit, job, step, checkpoint, read, create or append"
+}
+
+test "a group has one limit at most, after its own line and before the first job" {
+  expect mistake_in("group A\ngroup B\nlimit A 1\nlimit B 1\nservers a") == "no mistake"
+  expect mistake_in("limit A 1\ngroup A") == "1: there's no group named A"
+  expect mistake_in("file A 1\nlimit A 1") == "2: there's no group named A"
+  expect mistake_in("group A\nlimit A 2\nlimit A {each(2, 3)}") == "3: A already has a limit"
+  expect mistake_in("group A\njob J\nlimit A 1") == "3: limits have to come before the first job"
+}
+
+test "a limit is a whole number, at least 1, and at least what the group starts with" {
+  expect mistake_in("servers a\ngroup A 5 5\nlimit A {each(2, 3, Int.max_value())}") == "no mistake"
+  expect mistake_in("group A 5 5\nlimit A 1")
+    == "2: A starts with 2 generations, so its limit can't be lower"
+  for word in ["0", "-1", "+1", "1.5", "few", "9223372036854775808"] {
+    expect mistake_in("group A\nlimit A {word}")
+      == "2: `{word}` isn't a number of generations, of at least 1"
+  }
+
+  for line in ["limit", "limit A", "limit A 1 2"] {
+    expect mistake_in("group A\n{line}") == "2: expected `limit GROUP N`"
+  }
 }

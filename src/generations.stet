@@ -23,7 +23,7 @@ pub fn Generations.add(edit self, file: File) {
 }
 
 // A group's generations are numbered from 1, so it's 0 if there are none yet.
-fn Generations.newest_of(self, group: Str) -> Int { @newest.get(group) else 0 }
+pub fn Generations.newest_of(self, group: Str) -> Int { @newest.get(group) else 0 }
 
 pub fn Generations.resolve(self, reference: Reference) -> File {
   match reference {
