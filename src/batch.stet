@@ -24,10 +24,12 @@ type Reader {
   has_window: Bool = false,
   groups: Set<Text> = Set(),
   job_names: Set<Text> = Set(),
-  step_names: Set<Text> = Set(),             // These are the current job's.
+  step_names: Set<Text> = Set(),  // These are the current job's.
   generations: Generations = Generations(),  // This is as the current job will find it.
-  earlier_files: Set<File> = Set(),          // These will exist when the current job starts.
-  created_files: Set<File> = Set(),          // The current job has created these so far.
+  earlier_files: Set<File> = Set(),  // These are from before the current job.
+  created_files: Set<File> = Set(),  // The current job has created these so far.
+  limits: Limits = Limits(),  // These count the generations that have been created so far.
+  rolled_off: Set<File> = Set(),  // These were created, but will be gone before the current step.
 }
 
 pub fn parse(text: Str) -> Batch {
@@ -116,6 +118,7 @@ fn Reader.set_limit(edit self, group: Str, limit: Limit) {
   }
 
   @batch.limits.set(group, limit, count)
+  @limits.set(group, limit, count)
 }
 
 fn Reader.add_file(edit self, file: File, length: Size) {
@@ -162,6 +165,12 @@ fn Reader.add_step(edit self, name: Str, takes: Duration) {
 
   @step_names.add(name)
   job.steps.push(Step { name, takes })
+
+  // The step before this one will have finished.
+  for file in @limits.surplus() {
+    @limits.remove(file)
+    @rolled_off.add(file)
+  }
 }
 
 fn Reader.set_checkpoints(edit self, interval: Duration) {
@@ -195,6 +204,7 @@ fn Reader.add_access(edit self, word: Str, mode: Mode) {
   if mode is :create(_) {
     @check_can_create(reference, file)
     @created_files.add(file)
+    @limits.add(file)
   } else if not @exists(file) {
     fail Refusal { message: "{reference} won't exist when this step runs" }
   }
@@ -204,13 +214,19 @@ fn can_combine(first: Mode, second: Mode) -> Bool {
   (first, second) is (:read, :append(_)) | (:append(_), :read)
 }
 
-fn Reader.exists(self, file: File) -> Bool { @earlier_files.has(file) or @created_files.has(file) }
+fn Reader.exists(self, file: File) -> Bool {
+  (@earlier_files.has(file) or @created_files.has(file)) and not @rolled_off.has(file)
+}
 
 fn Reader.check_can_create(self, reference: Reference, file: File) {
   if @exists(file) { fail Refusal { message: "{reference} will already exist" } }
   :relative(group, offset) = reference else return
   if offset < 1 {
     fail Refusal { message: "a new generation is named {group}(+1)" }
+  }
+
+  if @rolled_off.has(file) {
+    fail Refusal { message: "{reference} will already have rolled off" }
   }
 
   // With no gaps in the numbers, (-1) is always the generation before (0).

@@ -120,3 +120,29 @@ test "a limit is a whole number, at least 1, and at least what the group starts 
     expect mistake_in("group A\n{line}") == "2: expected `limit GROUP N`"
   }
 }
+
+// The same as `mistake_in_step`, but DAY keeps two generations.
+fn mistake_with_limit(lines: Str) -> Text {
+  mistake_in("servers a\ngroup DAY 1 1\nlimit DAY 2\njob J\nstep S 1m\n" + lines.replace(";", "\n"))
+}
+
+test "a generation can be used until the step that displaces it has finished" {
+  expect mistake_with_limit("create DAY(+1) 1; read DAY(-1)") == "no mistake"
+  expect mistake_with_limit("create DAY(+1) 1; step T 1m; read DAY(0)") == "no mistake"
+  expect mistake_with_limit(
+    "create DAY(+1) 1; step T 1m; {each("read DAY(-1)", "append DAY(-1) 1")}"
+  ) == "8: DAY(-1) won't exist when this step runs"
+  expect mistake_with_limit("create DAY(+1) 1; job K; step T 1m; read DAY(-1)") == "no mistake"
+  expect mistake_with_limit("create DAY(+1) 1; job K; job L; step T 1m; read DAY(-2)")
+    == "10: DAY(-2) won't exist when this step runs"
+}
+
+test "a job's own generation can roll off, and can't be created again" {
+  three = "create DAY(+1) 1; create DAY(+2) 1; create DAY(+3) 1; step T 1m"
+  expect mistake_with_limit("{three}; read DAY(+2); create DAY(+4) 1") == "no mistake"
+  expect mistake_with_limit("{three}; read DAY(+1)")
+    == "10: DAY(+1) won't exist when this step runs"
+  expect mistake_with_limit("{three}; create DAY(+1) 1")
+    == "10: DAY(+1) will already have rolled off"
+  expect mistake_with_limit("{three}; create DAY(0) 1") == "10: a new generation is named DAY(+1)"
+}
