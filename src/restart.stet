@@ -235,6 +235,34 @@ spec fn is_needed(
   }
 }
 
+// Returns, for each step, the last one whose failure could make it run. That may be the step
+// itself. Once that one has finished, the step is never repeated.
+pub fn last_to_force(steps: [Step<File>]) -> List<Size> {
+  var lasts = List.filled_by(steps.size, index => Size(index))
+  for last in reverse 0..steps.size {
+    if lasts[last] == last { draw_in(steps, last, edit lasts) }
+  }
+
+  lasts
+}
+
+// Marks each earlier step that `last` could make run, unless a later one could too.
+fn draw_in(steps: [Step<File>], last: Size, edit lasts: List<Size>) {
+  require last < steps.size, lasts.size == steps.size
+
+  var to_visit: List<Size> = [last]
+  while to_visit.pop() is some(running) {
+    looks_back = steps[running].accesses.any(access => access.file is :temporary(_))
+    start = if looks_back { 0 } else { running }
+    for other in start..last {
+      if lasts[other] == other and forced_by(steps, running, other, true) is not none {
+        lasts[other] = last
+        to_visit.push(other)
+      }
+    }
+  }
+}
+
 // Whether one of a step's files makes its checkpoint fall: the step writes it and it's lost, or an
 // earlier step that has to run uses it too, and either of them changes it.
 pub spec fn undermines(
