@@ -93,7 +93,8 @@ fn Audit.read_log(edit self, log: [Entry], letter: Letter?, disk: Disk) {
     lines: List<Text> = printed.lines().map(line => "{line.trim()}")
     match entry.event {
       :job_started(_, _, _) => @check_start(lines)
-      :step_finished(_, _) => @check_notice(letter else panic("nothing has arrived"), printed, disk)
+      :step_finished(_, _, _) =>
+        @check_notice(letter else panic("nothing has arrived"), printed, disk)
       :job_finished(_) => @check_completion(printed)
       :silence(_, _, _) => @check_silence(printed)
       :recovery(_) => @check_plan(lines)

@@ -12,7 +12,9 @@ import ./files { File, Lengths, Restores }
 import ./generations { Generations }
 import ./jobs { Job, Reference, Step }
 import ./journal { Journal }
+import ./limits { Limits }
 import ./messages { Letter, Life, Message, Order, Outbox, Stamp, Ticket }
+import ./needs { Needs }
 
 const silence_limit = 1m
 
@@ -27,8 +29,11 @@ pub type Controller {
   server_count: Size,
   window: Duration,
   waiting_jobs: Deque<Job<Reference>>,
-  catalog: Lengths,  // This and `generations` are as the finished jobs left them.
+  // These two are as the finished jobs left them. The catalog still lists the generations that have
+  // rolled off, which no later job can name.
+  catalog: Lengths,
   generations: Generations,
+  limits: Limits,  // These count the generations that the finished steps have left.
   last_server: Size? = none,
   current: Assignment? = none,
   ticket: Ticket = 0,  // Each phase has its own, and replies to any other are ignored.
@@ -67,6 +72,7 @@ pub type Controller {
 type Assignment {
   journal: Journal,
   pins: Pins,
+  needs: Needs,
   attempt: Int = 1,
   holder: Life? = none,  // The job runs here, and has its temporary files here.
 }
@@ -75,6 +81,7 @@ type Phase =
   | calling_roll(RollCall)
   | cleaning_up(Restores)
   | running(Watch)
+  | rolling_off(Restores)
   | closing(Restores)
   | stopped(Ending)
 
@@ -96,6 +103,7 @@ pub fn Controller.new(batch: Batch) -> Controller {
     waiting_jobs,
     catalog: batch.lengths,
     generations,
+    limits: batch.limits,
   }
 
   controller.open_next_job(0s)
@@ -122,8 +130,8 @@ pub fn Controller.receive(edit self, now: Duration, message: Message, edit out: 
   // Only a tick closes the window.
   claim @phase is not :closing(_) or old @phase is :closing(_)
 
-  // A cleanup ends when the store answers it, and no sooner.
-  claim if old @phase is :cleaning_up(_) | :closing(_) {
+  // A cleanup or a rolling off ends when the store answers it, and no sooner.
+  claim if old @phase is :cleaning_up(_) | :rolling_off(_) | :closing(_) {
     (@ticket != old @ticket) == (message is :answer(stamp, _) and stamp.ticket == old @ticket)
   }
 
@@ -189,8 +197,12 @@ pub fn Controller.tick(edit self, now: Duration, edit out: Outbox) {
   claim @has_only_finished(old self, is_notified: false)
   claim never uses Controller.open_next_job except [Controller.finish_job]
 
-  // Time alone never ends a cleanup, or lets a step that was running be ordered again.
-  claim if old @phase is :cleaning_up(_) | :closing(_) { identical(self, old self) }
+  // Time alone never ends a cleanup or a rolling off, or lets a step that was running be ordered
+  // again.
+  claim if old @phase is :cleaning_up(_) | :rolling_off(_) | :closing(_) {
+    identical(self, old self)
+  }
+
   claim if old @phase is :running(_) and @ticket != old @ticket {
     @phase is :calling_roll(_) | :closing(_) and identical(@waiting_jobs, old @waiting_jobs)
   }
@@ -226,7 +238,7 @@ pub fn Controller.tick(edit self, now: Duration, edit out: Outbox) {
       if watch.highest is some(checkpoint) { assignment.journal.hold(checkpoint) }
       @call_roll(until: now + recovery_wait)
     }
-    :cleaning_up(_) | :closing(_) | :stopped(_) => {}
+    :cleaning_up(_) | :rolling_off(_) | :closing(_) | :stopped(_) => {}
   }
 
   @send_unanswered(edit out)
@@ -252,7 +264,7 @@ fn Controller.send_unanswered(self, edit out: Outbox) {
       assignment = @assignment()
       out.send(:server(assignment.life().server), :order(@ticket, assignment.order()))
     }
-    :cleaning_up(restores) | :closing(restores) => {
+    :cleaning_up(restores) | :rolling_off(restores) | :closing(restores) => {
       out.send(:store, :request(Stamp { ticket: @ticket, sequence: 0 }, :restore(restores)))
     }
     :stopped(_) => {}
@@ -290,7 +302,10 @@ fn Controller.open_next_job(edit self, now: Duration) {
 
   job = @waiting_jobs.pop_front() else return @enter(:stopped(:finished))
   journal = Journal(@generations.pin(job), @catalog)
-  @current = Assignment { journal, pins: @generations.pins(job) }
+
+  // Needs take a while to work out for a long job, and only matter if something can roll off.
+  needs = if @limits.is_empty() { Needs([]) } else { Needs(journal.job.steps) }
+  @current = Assignment { journal, pins: @generations.pins(job), needs }
   @call_roll(until: now + opening_wait)
 }
 
@@ -337,6 +352,8 @@ fn Controller.recover(edit self, holder: Life, roll: RollCall, edit out: Outbox)
     pins: assignment.pins,
   }))
 
+  @limits.follow(plan.restores)
+
   // This goes to the store even if there's nothing to undo, since it shuts out the old order.
   @enter(:cleaning_up(plan.restores))
   @last_server = chosen.server
@@ -372,7 +389,7 @@ fn Controller.close_window(edit self, edit out: Outbox) {
 
 fn Controller.finish_cleanup(edit self, now: Duration, edit out: Outbox) {
   match @phase {
-    :cleaning_up(_) => @run_next_step(now, edit out)
+    :cleaning_up(_) | :rolling_off(_) => @run_next_step(now, edit out)
     :closing(_) => @enter(:stopped(:out_of_time))
     else => panic("the store's answer has the ticket of something other than a cleanup")
   }
@@ -386,9 +403,24 @@ fn Controller.run_next_step(edit self, now: Duration, edit out: Outbox) {
 fn Controller.finish_step(edit self, now: Duration, lengths: Lengths, edit out: Outbox) {
   :running(_) = @phase else panic("a notice has the ticket of something other than an order")
   edit assignment = @assignment()
-  out.note(:step_finished(assignment.journal.job.name, assignment.step().name))
+  step = copy assignment.step()
   assignment.journal.finish_step(lengths)
-  @run_next_step(now, edit out)
+  @limits.add_created(step)
+  removals = assignment.removals(@limits)
+  @limits.follow(removals)
+  out.note(:step_finished(assignment.journal.job.name, step.name, removals))
+  if removals.is_empty() { return @run_next_step(now, edit out) }
+  @enter(:rolling_off(removals))
+}
+
+// A generation that's over its group's limit only stays while a restart could need it.
+fn Assignment.removals(self, limits: Limits) -> Restores {
+  var removals: Restores = Map()
+  for file in limits.surplus() {
+    if not @needs.include(file, @journal.reports) { removals[file] = none }
+  }
+
+  removals
 }
 
 fn Controller.finish_job(edit self, now: Duration, edit out: Outbox) {

@@ -243,3 +243,45 @@ test "a job stays for a checkpoint in a temporary file, unless its server has re
   _ = controller.all_present(1m, first_boot)
   expect controller.cleaned_up(1m) == [expected]
 }
+
+// A is running. It replaces the only generation of DAY, and leaves a temporary file.
+fn replacing_a_generation(later_steps: Str) -> Controller {
+  var controller = Controller(batch_of("""
+    servers a b; window 1h; group DAY 1; limit DAY 1
+    job J; step A 1m; read DAY(0); create DAY(+1) 1; create &&T 1; {later_steps}
+    """))
+  _ = controller.all_present(0s)
+  controller
+}
+
+fn Controller.notice_of_a(edit self, now: Duration) -> List<Text> {
+  @sends(now, :finished(@ticket, Map.of_pairs([(:generation("DAY", 2), 1), (:temporary("T"), 1)])))
+}
+
+test "the store is asked to roll a generation off until it answers, and no step is ordered" {
+  var controller = replacing_a_generation("step B 1m; read DAY(+1)")
+  expect controller.notice_of_a(1m) == ["no DAY.G0001"]
+  expect controller.sends(10m) == ["no DAY.G0001"]
+  expect controller.cleaned_up(10m) == ["B on 0: DAY.G0002"]
+}
+
+test "rolling off goes on past the window, and only a last step's finishes the night" {
+  (later_steps, ending) = each(("", Ending.finished), ("step B 1m", :out_of_time))
+  var controller = replacing_a_generation(later_steps)
+  _ = controller.notice_of_a(59m)
+  expect controller.sends(1h) == ["no DAY.G0001"] and controller.ending() is none
+  expect controller.cleaned_up(1h) == []
+  _ = controller.sends(61m)
+  if ending is :out_of_time { _ = controller.cleaned_up(61m) }
+  expect controller.ending() == ending
+}
+
+test "a generation stays until no restart could go back to the step that read it" {
+  var controller = replacing_a_generation("step B 1m; read &&T; step C 1m")
+  expect controller.notice_of_a(0s) == ["B on 0: &&T"]
+  _ = controller.sends(1m)
+  expect controller.all_present(1m, first_boot: 1) == ["no DAY.G0002"]
+  expect controller.cleaned_up(1m) == ["A on 1: DAY.G0001 DAY.G0002 &&T"]
+  expect controller.notice_of_a(2m) == ["B on 1: &&T"]
+  expect controller.sends(3m, :finished(controller.ticket, Map())) == ["no DAY.G0001"]
+}

@@ -13,8 +13,11 @@ spec fn Controller.may_send(self, letter: Letter) -> Bool {
       and @current is some(assignment)
       and assignment.holder == Life { server, boot: order.boot }
       and assignment.is_next_order(order)
-    (:cleaning_up(planned) | :closing(planned), :store, :request(stamp, :restore(restores))) =>
-      stamp.ticket == @ticket and restores == planned
+    (
+      :cleaning_up(planned) | :rolling_off(planned) | :closing(planned),
+      :store,
+      :request(stamp, :restore(restores)),
+    ) => stamp.ticket == @ticket and restores == planned
     else => false
   }
 }
@@ -49,13 +52,13 @@ spec fn Controller.is_still_waiting(self, before: Controller) -> Bool {
   @ticket == before.ticket and identical(@current, before.current) and match before.phase {
     :calling_roll(_) => @phase is :calling_roll(_)
     :running(_) => @phase is :running(_)
-    :cleaning_up(_) | :closing(_) | :stopped(_) => identical(@phase, before.phase)
+    :cleaning_up(_) | :rolling_off(_) | :closing(_) | :stopped(_) => identical(@phase, before.phase)
   }
 }
 
 // Whether a new phase may come after the last one. A roll call starts with no answers and a run
-// with no checkpoints, a cleanup is only for a recovery or a closed window, and the night ends the
-// way that it really went.
+// with no checkpoints, a cleanup is only for a recovery or a closed window, generations only roll
+// off after a step, and the night ends the way that it really went.
 spec fn Controller.may_follow(self, before: Controller, now: Duration) -> Bool {
   match (before.phase, @phase) {
     (:closing(_), :stopped(:out_of_time)) => true
@@ -64,7 +67,8 @@ spec fn Controller.may_follow(self, before: Controller, now: Duration) -> Bool {
     (_, :calling_roll(roll)) => roll.boots.is_empty()
     (_, :running(watch)) => watch.highest is none
     (:calling_roll(_), :cleaning_up(_)) => before.current?.holder is not none
-    (_, :cleaning_up(_)) => false
+    (:running(_), :rolling_off(_)) => true
+    (_, :cleaning_up(_) | :rolling_off(_)) => false
     (_, :closing(_)) => now >= @window
   }
 }

@@ -1,5 +1,6 @@
 // The groups that have a limit, and the generations that count toward it.
-import ./files { File }
+import ./files { File, Restores }
+import ./jobs { Step }
 
 pub type Limit = Int where it >= 1
 
@@ -9,6 +10,8 @@ pub type Limits { groups: Map<Text, Group> = Map() }
 type Group { limit: Limit, numbers: List<Int> }
 
 pub fn Limits.new() -> Limits { Limits {} }
+
+pub fn Limits.is_empty(self) -> Bool { @groups.is_empty() }
 
 pub fn Limits.covers(self, group: Str) -> Bool { @groups.has(group) }
 
@@ -28,10 +31,23 @@ pub fn Limits.add(edit self, file: File) {
   group.numbers.insert(position, number)
 }
 
+pub fn Limits.add_created(edit self, step: Step<File>) {
+  for access in step.accesses {
+    if access.mode is :create(_) { @add(access.file) }
+  }
+}
+
 pub fn Limits.remove(edit self, file: File) {
   :generation(name, number) = file else return
   edit group = @groups.get(name) else return
   if group.numbers.find(number) is some(position) { _ = group.numbers.remove(position) }
+}
+
+// Stops counting the generations that the store is told to remove.
+pub fn Limits.follow(edit self, restores: Restores) {
+  for file, length in restores {
+    if length is none { @remove(file) }
+  }
 }
 
 // Returns the oldest generations of each group that's over its limit, as many as it's over by.

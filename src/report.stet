@@ -27,7 +27,10 @@ pub fn describe(event: Event, servers: [Text]) -> Text {
   match event {
     :job_started(job, server, pins) =>
       "{job} starts on {servers[server]}" + details(pin_lines(pins, "is"))
-    :step_finished(job, step) => "{job}.{step} finished"
+    :step_finished(job, step, rolled_off) => {
+      lines = rolled_off.keys().sorted_by(catalog_order).map(file => "roll off {file}")
+      "{job}.{step} finished" + details(lines)
+    }
     :job_finished(job) => "{job} is complete"
     :silence(job, step, server) => "no word of {job}.{step} from {servers[server]}"
     :window_closed(job, unfinished, restores) => {
