@@ -2,7 +2,7 @@
 // must, and that what's printed is what's then done. It keeps its own list of the steps and the
 // checkpoints that stand, and takes the files that they should leave from the model.
 import ./events { Entry }
-import ./files { Disk }
+import ./files { Disk, File }
 import ./keeping
 import ./messages { Letter, Life, Order, Ticket }
 import ./model { Contents, Model, ModelJob, ModelStep }
@@ -16,6 +16,7 @@ pub type Audit {
   stands: List<Bool> = [],  // This has one for each of the current job's steps.
   held: List<Int> = [],  // So does this. It's the checkpoint to resume from, or 0.
   heard: Int = 0,  // This is the highest checkpoint that's been heard of in this run of a step.
+  rolled_off: Set<File> = Set(),
   stage: Stage = :between_jobs,
   holder: Life? = none,       // The job's steps run here.
   awaited: Ticket? = none,    // The running step's order has arrived with this.
@@ -28,7 +29,7 @@ pub type Audit {
   last_roll_call: Ticket = 0,  // This is the last one that's over.
 }
 
-type Stage = between_jobs | working | silent | planned | closing | closed
+type Stage = between_jobs | working | rolling_off | silent | planned | closing | closed
 
 pub fn Audit.new(model: Model) -> Audit {
   var audit = Audit { model }
@@ -75,11 +76,14 @@ fn Audit.job(self) -> read ModelJob { @model.jobs[@jobs_done] }
 fn Audit.next_step(self) -> Size { @stands.find(false) else panic("every step stands") }
 
 fn Audit.standing_files(self) -> Contents {
-  @model.files_after((job, index) => {
+  var standing = @model.files_after((job, index) => {
     step = @model.jobs[job].steps[index]
     if job > @jobs_done { return 0s }
     if job < @jobs_done or @stands[index] { step.takes } else { step.interval * @held[index] }
   })
+
+  standing.retain((file, _) => not @rolled_off.has(file))
+  standing
 }
 
 // Returns the most work that the running step can have done.
@@ -94,7 +98,7 @@ fn Audit.read_log(edit self, log: [Entry], letter: Letter?, disk: Disk) {
     match entry.event {
       :job_started(_, _, _) => @check_start(lines)
       :step_finished(_, _, _) =>
-        @check_notice(letter else panic("nothing has arrived"), printed, disk)
+        @check_notice(letter else panic("nothing has arrived"), lines, disk)
       :job_finished(_) => @check_completion(printed)
       :silence(_, _, _) => @check_silence(printed)
       :recovery(_) => @check_plan(lines)
@@ -164,10 +168,10 @@ fn Audit.check_word(edit self, number: Int) {
 }
 
 // A step stands from when its own notice arrives, and all of its output is there by then.
-fn Audit.check_notice(edit self, letter: Letter, printed: Str, disk: Disk) {
+fn Audit.check_notice(edit self, letter: Letter, lines: [Text], disk: Disk) {
   :finished(ticket, _) = letter.message else panic("a step finished without a notice")
   expect @awaited == ticket
-  expect printed == "{@job().name}.{@job().steps[@next_step()].name} finished"
+  expect lines[0] == "{@job().name}.{@job().steps[@next_step()].name} finished"
   expect @job().steps[@next_step()].takes <= @most_worked()
   @held[@next_step()] = 0
   @stands[@next_step()] = true
@@ -175,6 +179,29 @@ fn Audit.check_notice(edit self, letter: Letter, printed: Str, disk: Disk) {
   @spent = ticket
   @waiting_since = @now
   expect disk.files == @standing_files()
+  @check_roll_off(lines[1..])
+}
+
+// A generation goes as soon as enough newer ones stand, unless a restart could need it.
+fn Audit.check_roll_off(edit self, lines: [Text]) {
+  unfinished = @left_to_create()
+  counted = @standing_files().keys().filter(file => not unfinished.has(file))
+  going =
+    @model.too_old(counted).filter(file => not keeping.could_need(file, @job().steps, @stands))
+  expect lines == going.map(file => "roll off {file}")
+  @rolled_off.extend(going)
+  if not going.is_empty() { @stage = :rolling_off }
+}
+
+fn Audit.left_to_create(self) -> Set<File> {
+  var left = Set<File>()
+  for index, step in @job().steps {
+    for use in step.used {
+      if use.verb == "create" and not @stands[index] { left.add(use.file) }
+    }
+  }
+
+  left
 }
 
 fn Audit.check_completion(edit self, printed: Str) {
@@ -205,6 +232,7 @@ fn Audit.check_plan(edit self, lines: [Text]) {
   stood = @stands
   interrupted = @next_step()
   @stands = keeping.most_kept(steps, stood, temporaries_lost: not present.has(holder))
+  @rolled_off = @rolled_off.difference(@left_to_create())
   had = @held
   @held = @checkpoints_left(temporaries_lost: not present.has(holder))
   if keeping.can_keep(steps, @stands, temporaries_lost: true)
@@ -278,7 +306,7 @@ fn Audit.check_closing(edit self, lines: [Text]) {
 
 // The store gets a cleanup before any later order goes out, and it leaves just what stands.
 fn Audit.check_cleanup(edit self, ticket: Ticket, disk: Disk) {
-  expect @stage is :planned | :closing and @last_order < ticket
+  expect @stage is :planned | :rolling_off | :closing and @last_order < ticket
   expect disk.files == @standing_files()
   @spent = ticket
   @waiting_since = @now

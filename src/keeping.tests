@@ -1,7 +1,7 @@
 // Says which of a job's finished steps can be kept. It doesn't use the program's rules. It plays
 // the rest of the job out, and tries every choice.
 import ./files { File }
-import ./model { Model, ModelStep }
+import ./model { Model, ModelStep, Use }
 
 // Whether the steps that are kept saw only output that's kept too, and each of the others will find
 // just what it would on a night with no failures.
@@ -83,6 +83,28 @@ pub fn checkpoint_depends_on(
 
     is_shared or (temporaries_lost and file is :temporary(_) and writers.has(holder))
   })
+}
+
+// Whether the rest of the job would look for a file, with no crash or with one in any step.
+pub fn could_need(file: File, steps: [ModelStep], finished: [Bool]) -> Bool {
+  var stands = copy finished
+  while stands.find(false) is some(crashing) {
+    if looks_for(file, steps, most_kept(steps, stands, temporaries_lost: true)) { return true }
+    stands[crashing] = true
+  }
+
+  looks_for(file, steps, finished)
+}
+
+// Whether the steps that aren't kept use a file without creating it first.
+fn looks_for(file: File, steps: [ModelStep], kept: [Bool]) -> Bool {
+  for index, step in steps {
+    if not kept[index] and step.used.first_where(use => use.file == file) is some(first) {
+      return first.verb != "create"
+    }
+  }
+
+  false
 }
 
 const bank: [u8] = embed "../examples/bank.batch"

@@ -11,7 +11,12 @@ pub data ModelJob { name: Text, steps: List<ModelStep> = [] }
 
 pub type Contents = Map<File, List<Record>>
 
-pub data Model { servers: List<Text> = [], start: Contents = Map(), jobs: List<ModelJob> = [] }
+pub data Model {
+  servers: List<Text> = [],
+  start: Contents = Map(),
+  limits: Map<Text, Int> = Map(),
+  jobs: List<ModelJob> = [],
+}
 
 // The text has to be a valid batch.
 pub fn Model.new(text: Str) -> Model {
@@ -26,6 +31,7 @@ pub fn Model.new(text: Str) -> Model {
         model.add_file(:generation(name, index + 1), length)
         made.push(:generation(name, index + 1))
       }
+      ["limit", group, limit] => model.limits[group] = number(limit)
       ["job", name] => {
         model.jobs.push(ModelJob { name })
         made_before_job = made
@@ -77,7 +83,7 @@ pub fn ModelStep.checkpoint_count(self) -> Int {
 }
 
 // Returns the files that are left once each step has done as much work as `work_done` says, given
-// the positions of its job and itself.
+// the positions of its job and itself. Nothing rolls off.
 pub fn Model.files_after(self, work_done: fn(Size, Size) -> Duration) -> Contents {
   var disk = copy @start
   for position, job in @jobs {
@@ -93,7 +99,35 @@ pub fn Model.files_after(self, work_done: fn(Size, Size) -> Duration) -> Content
 }
 
 pub fn Model.final_files(self) -> Contents {
-  @files_after((job, step) => @jobs[job].steps[step].takes)
+  var disk = @files_after((job, step) => @jobs[job].steps[step].takes)
+  for file in @too_old(disk.keys()) { disk.swap_remove(file) }
+  disk
+}
+
+// Returns those of these files that aren't among the newest that their group may keep, by name.
+pub fn Model.too_old(self, present: [File]) -> List<File> {
+  displaced = present.filter(file => {
+    :generation(group, own) = file else return false
+    newer =
+      present.count(other => other is :generation(name, later) and name == group and later > own)
+    @limits.get(group) is some(limit) and newer >= limit
+  })
+
+  displaced.sorted_by(file => "{file}")
+}
+
+// Whether a step uses a generation that the steps before it have displaced.
+pub fn Model.uses_one_too_old(self) -> Bool {
+  var made = @start.keys()
+  for step in @jobs.flat_map(job => job.steps) {
+    gone = @too_old(made)
+    for use in step.used {
+      if gone.has(use.file) { return true }
+      if use.verb == "create" { made.push(use.file) }
+    }
+  }
+
+  false
 }
 
 fn run_step(job: Str, step: ModelStep, worked: Duration, edit disk: Contents) {

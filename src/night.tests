@@ -224,3 +224,50 @@ test "the made-up nights reach each thing that can become of a checkpoint" {
   expect seen.keys().sorted()
     == ["falls, permanent", "falls, temporary", "moves", "stays", "two are held", "waits again"]
 }
+
+fn night_with_limits(seed: Int, window: Duration) -> Night {
+  var rng = random.new(seed)
+  plain = samples.limited_text(edit rng)
+  text = if rng.chance(0.5) { samples.with_checkpoints(plain, edit rng) } else { plain }
+  checked_night(text, samples.faults_for(batch_of(text), edit rng), window)
+}
+
+test "whatever fails, each group finishes with just the newest generations that it may keep" (
+  seed: Int,
+) {
+  set_time_limit(120s)
+  expect night_with_limits(seed, window: 1000h).ending == :finished
+}
+
+test "whenever the window closes, just the generations that were reported have rolled off" (
+  seed: Int,
+  seconds: u16,
+) {
+  set_time_limit(120s)
+  _ = night_with_limits(seed, window: 1s * (1 + Int(seconds) % 900))
+}
+
+test "the made-up nights reach each way for a generation to roll off" {
+  set_time_limit(120s)
+  var seen = Set<Text>()
+  for seed in 0..100 {
+    var gone = Set<Text>()
+    for entry in night_with_limits(seed, window: 1h).log {
+      if entry.event is :recovery(recovery) {
+        if recovery.plan.restores.any((file, _) => gone.has("{file}")) { seen.add("undone") }
+        if not gone.is_empty() and recovery.plan.verdicts.any(verdict => verdict is :resume(_, _)) {
+          seen.add("before a step resumes")
+        }
+      }
+
+      :step_finished(_, _, rolled_off) = entry.event else continue
+      if rolled_off.size > 3 { seen.add("late") }  // No step creates more than three.
+      for file, _ in rolled_off {
+        if gone.has("{file}") { seen.add("again") }
+        gone.add("{file}")
+      }
+    }
+  }
+
+  expect seen.keys().sorted() == ["again", "before a step resumes", "late", "undone"]
+}

@@ -3,6 +3,7 @@ import random
 import ./batch { Batch }
 import ./faults { Fault, Faults, Kind }
 import ./helpers { batch_of }
+import ./model { Model }
 import ./network { Flaws }
 
 // A generation group, with how many it had when the current job began, and how many that has added.
@@ -122,6 +123,44 @@ pub fn with_checkpoints(text: Str, edit rng: random.Rng) -> Text {
   }
 
   changed
+}
+
+// Tries lines at random for groups with small limits, and keeps each one that the program accepts.
+// The model has to agree on which of them use a generation that has rolled off.
+pub fn limited_text(edit rng: random.Rng) -> Text {
+  var text = "servers s0 s1\nfile LOG 2\n"
+  for group in ["WEEK", "DAY"] {
+    limit = rng.between(1, 3)
+    text.add("group {group}{" 3".repeat(rng.between(limit - 1, limit))}\nlimit {group} {limit}\n")
+  }
+
+  for job in 0..rng.between(1, 2) {
+    text.add("job J{job}\n")
+    var usable: List<Text> = ["LOG", "DAY(-2)", "DAY(-1)", "DAY(0)", "WEEK(-1)", "WEEK(0)"]
+    for step in 0..rng.between(1, 6) {
+      text.add("step S{step} {rng.between(1, 60)}s\n")
+      for line in uses_of(usable, edit rng) {
+        if not is_accepted(text.replace("limit", "#") + line) { continue }
+        expect is_accepted(text + line) == not Model(text + line).uses_one_too_old()
+        if is_accepted(text + line) { text.add(line) }
+      }
+
+      for prefix in ["&&T", "DAY(+", "DAY(+", "WEEK(+"] {
+        if rng.chance(0.5) { continue }
+        number = usable.count(name => name.starts_with(prefix)) + 1
+        name = if prefix == "&&T" { "{prefix}{number}" } else { "{prefix}{number})" }
+        text.add("create {name} {rng.below(9)}\n")
+        usable.push(name)
+      }
+    }
+  }
+
+  text
+}
+
+fn is_accepted(text: Str) -> Bool {
+  _ = batch.parse(text) catch _ { return false }
+  true
 }
 
 pub fn faults_for(work: Batch, edit rng: random.Rng) -> Faults {
