@@ -49,6 +49,10 @@ pub spec fn writes(step: Step<File>, file: File) -> Bool {
   any access in step.accesses { access.file == file and access.mode is not :read }
 }
 
+pub spec fn creates(step: Step<File>, file: File) -> Bool {
+  any access in step.accesses { access.file == file and access.mode is :create(_) }
+}
+
 // Whether what a reason says about the two steps and their file is so.
 pub spec fn explains(reason: Reason, steps: [Step<File>], index: Int) -> Bool {
   0 <= index < steps.size and match reason {
