@@ -7,29 +7,166 @@ import ./restart
 pub type Needs { awaited: Map<File, List<Size>> = Map() }
 
 pub fn Needs.new(steps: [Step<File>]) -> Needs {
-  lasts = restart.last_to_force(steps)
-  var awaited = Map<File, List<Size>>(), creators = Map<File, Size>()
-  for index, step in steps {
-    for access in step.accesses {
-      if access.file is not :generation(_, _) { continue }
-      if access.mode is :create(_) {
-        creators[access.file] = index
-        continue
-      }
+  claim result.are_for(steps)
 
-      // If the two steps can only repeat together, the generation will be created again in time.
-      is_remade = creators.get(access.file) is some(creator) and lasts[creator] == lasts[index]
-      edit positions = awaited.get_or_insert(access.file, [])
-      positions.push(index)
-      if not is_remade { positions.push(lasts[index]) }
+  lasts = restart.last_to_force(steps)
+  var needs = Needs {}, made = Set<(File, Size)>()
+  for index, step in steps {
+    invariant needs.cover(steps, lasts, index)
+    invariant every file: File {
+      every last: Size {
+        made.has((file, last)) == is_made(file, last, steps, lasts, index)
+      }
+    }
+
+    needs.add_inputs(step, index, lasts[index], made)
+    add_made(step, lasts[index], edit made)
+  }
+
+  needs
+}
+
+fn add_made(step: Step<File>, last: Size, edit made: Set<(File, Size)>) {
+  claim every file: File {
+    every other: Size {
+      made.has((file, other))
+        == ((old made).has((file, other)) or (other == last and restart.creates(step, file)))
     }
   }
 
-  Needs { awaited }
+  for at, access in step.accesses {
+    invariant every file: File {
+      is_created = any done in step.accesses[..at] { done.file == file and done.mode is :create(_) }
+      every other: Size {
+        made.has((file, other)) == ((old made).has((file, other)) or (other == last and is_created))
+      }
+    }
+
+    if access.mode is :create(_) { made.add((access.file, last)) }
+  }
+}
+
+// `last` is the last step that could make this one run. `made` pairs each file that an earlier step
+// creates with the same for that step. If they match, the two steps only ever repeat together, so
+// the file will be created again in time.
+fn Needs.add_inputs(edit self, step: Step<File>, index: Size, last: Size, made: Set<(File, Size)>) {
+  claim every file: File {
+    every other: Size {
+      is_added = other == index or (other == last and not made.has((file, last)))
+      @awaits(file, other)
+        == ((old self).awaits(file, other) or (is_input(file, step) and is_added))
+    }
+  }
+
+  for at, access in step.accesses {
+    invariant every file: File {
+      is_used = file is :generation(_, _)
+        and any done in step.accesses[..at] { done.file == file and done.mode is not :create(_) }
+      every other: Size {
+        is_added = other == index or (other == last and not made.has((file, last)))
+        @awaits(file, other) == ((old self).awaits(file, other) or (is_used and is_added))
+      }
+    }
+
+    if access.file is not :generation(_, _) or access.mode is :create(_) { continue }
+    @add(access.file, index)
+    if not made.has((access.file, last)) { @add(access.file, last) }
+  }
+}
+
+fn Needs.add(edit self, file: File, step: Size) {
+  claim every other: File {
+    every position: Size {
+      @awaits(other, position)
+        == ((old self).awaits(other, position) or (other == file and position == step))
+    }
+  }
+
+  @awaited.get_or_insert(file, []).push(step)
+}
+
+spec fn Needs.awaits(self, file: File, step: Int) -> Bool {
+  @awaited.get(file) is some(positions) and any position in positions { position == step }
+}
+
+// Whether this is a generation that a step reads or appends to.
+spec fn is_input(file: File, step: Step<File>) -> Bool {
+  file is :generation(_, _)
+    and any access in step.accesses { access.file == file and access.mode is not :create(_) }
+}
+
+// Whether a step before `end` creates a file, and `last` is the last that could make that step run.
+spec fn is_made(file: File, last: Size, steps: [Step<File>], lasts: [Size], end: Int) -> Bool {
+  require lasts.size == steps.size, end <= steps.size
+
+  any index in 0..end { lasts[index] == last and restart.creates(steps[index], file) }
+}
+
+pub spec fn Needs.are_for(self, steps: [Step<File>]) -> Bool {
+  @cover(steps, restart.last_to_force(steps), steps.size)
+}
+
+// Whether these are just the needs of the steps before `end`.
+spec fn Needs.cover(self, steps: [Step<File>], lasts: [Size], end: Int) -> Bool {
+  lasts.size == steps.size and end <= steps.size and every file: File {
+    every other: Size {
+      @awaits(file, other) == any index in 0..end {
+        is_input(file, steps[index])
+          and (other == index
+            or (other == lasts[index] and not is_made(file, other, steps, lasts, index)))
+      }
+    }
+  }
 }
 
 // Whether a step could yet read or append to this generation, without its being created again
 // first. The steps that have finished are those with a report.
 pub fn Needs.include(self, file: File, reports: [Lengths?]) -> Bool {
+  claim result == @hold(file, reports)
+
   @awaited.get(file) is some(positions) and positions.any(step => reports[step] is none)
+}
+
+pub spec fn Needs.hold(self, file: File, reports: [Lengths?]) -> Bool {
+  any step in 0..reports.size { @awaits(file, step) and reports[step] is none }
+}
+
+// A generation that a step is still to use is needed, and none is once the job is complete.
+pub proof fn lasts_just_for_the_job(
+  needs: Needs,
+  steps: [Step<File>],
+  reports: [Lengths?],
+  file: File,
+) {
+  require needs.are_for(steps), reports.size == steps.size
+  claim every index, step in steps {
+    if reports[index] is none and is_input(file, step) { needs.hold(file, reports) }
+  }
+
+  claim if not reports.has(none) { not needs.hold(file, reports) }
+}
+
+// If a generation isn't needed now, no crash from here on makes a step use it, unless an earlier
+// step creates it again.
+pub proof fn is_never_missed(
+  needs: Needs,
+  steps: [Step<File>],
+  reports: [Lengths?],
+  file: File,
+  finished_at_crash: [Bool],
+  furthest: Int,
+) {
+  require needs.are_for(steps), reports.size == steps.size, not needs.hold(file, reports)
+  require restart.has_reached(steps, finished_at_crash, furthest)
+  require every index, report in reports { report is none or index < furthest }
+  claim every index, step in steps {
+    reasons = restart.plan(steps, finished_at_crash, true)
+    if reasons[index] is not none and is_input(file, step) {
+      any earlier in 0..index {
+        reasons[earlier] is not none and restart.creates(steps[earlier], file)
+      }
+    }
+  }
+
+  restart.runs_after_crash(steps, finished_at_crash, furthest)
 }

@@ -242,23 +242,104 @@ spec fn is_needed(
 // Returns, for each step, the last one whose failure could make it run. That may be the step
 // itself. Once that one has finished, the step is never repeated.
 pub fn last_to_force(steps: [Step<File>]) -> List<Size> {
+  claim are_last_to_force(result, steps, from: 0)
+
   var lasts = List.filled_by(steps.size, index => Size(index))
   for last in reverse 0..steps.size {
+    invariant are_last_to_force(lasts, steps, from: last)
+
     if lasts[last] == last { draw_in(steps, last, edit lasts) }
   }
 
   lasts
 }
 
+// Whether each step is marked with the last one that could make it run, of those from `from` on, or
+// else with itself.
+pub spec fn are_last_to_force(lasts: [Size], steps: [Step<File>], from: Int) -> Bool {
+  are_forcing(lasts, steps, from) and every running in 0..steps.size {
+    lasts[running] < from or is_passed_on(lasts, steps, running, steps.size)
+  }
+}
+
+// Whether each step is marked with itself, or with a later one that can't run without it.
+spec fn are_forcing(lasts: [Size], steps: [Step<File>], from: Int) -> Bool {
+  lasts.size == steps.size
+    and (every index, last in lasts {
+      index <= last < steps.size and (last == index or last >= from)
+    })
+    and every chosen: List<Bool> {
+      if is_closed(steps, chosen) {
+        every index, last in lasts { chosen[index] or not chosen[last] }
+      }
+    }
+}
+
+// Whether the chosen steps force no others, even if the temporary files are lost.
+spec fn is_closed(steps: [Step<File>], chosen: [Bool]) -> Bool {
+  chosen.size == steps.size and every running in 0..steps.size {
+    every other in 0..steps.size {
+      if chosen[running] and forces(steps, running, other, true) { chosen[other] }
+    }
+  }
+}
+
+// Whether each step before `end` that `running` forces has a mark that's at least as late.
+spec fn is_passed_on(lasts: [Size], steps: [Step<File>], running: Int, end: Int) -> Bool {
+  require 0 <= running < steps.size, end <= steps.size, lasts.size == steps.size
+
+  every other in 0..end {
+    if forces(steps, running, other, true) { lasts[other] >= lasts[running] }
+  }
+}
+
+// Whether a job has got as far as this step, which has never finished. Only a restart leaves an
+// earlier one unfinished.
+pub spec fn has_reached(steps: [Step<File>], finished: [Bool], furthest: Int) -> Bool {
+  lasts = last_to_force(steps)
+  finished.size == steps.size and every index in 0..steps.size {
+    if finished[index] { index < furthest } else { lasts[index] >= furthest }
+  }
+}
+
+// A crash makes just the steps run whose marks the job hasn't got past.
+pub proof fn runs_after_crash(steps: [Step<File>], finished: [Bool], furthest: Int) {
+  require has_reached(steps, finished, furthest)
+  claim every index in 0..steps.size {
+    (plan(steps, finished, true)[index] is not none) == (last_to_force(steps)[index] >= furthest)
+  }
+
+  prove is_safe(steps, finished, true, last_to_force(steps).map(last => last >= furthest))
+  prove is_closed(steps, plan(steps, finished, true).map(reason => reason is not none))
+}
+
 // Marks each earlier step that `last` could make run, unless a later one could too.
 fn draw_in(steps: [Step<File>], last: Size, edit lasts: List<Size>) {
   require last < steps.size, lasts.size == steps.size
+  proved require are_last_to_force(lasts, steps, from: last + 1) and lasts[last] == last
+  claim are_last_to_force(lasts, steps, from: last)
 
   var to_visit: List<Size> = [last]
   while to_visit.pop() is some(running) {
+    invariant are_forcing(lasts, steps, last)
+    invariant every at in to_visit { at <= last and lasts[at] == last }
+    invariant every at in 0..steps.size {
+      lasts[at] < last or to_visit.has(at) or is_passed_on(lasts, steps, at, steps.size)
+    }
+
     looks_back = steps[running].accesses.any(access => access.file is :temporary(_))
     start = if looks_back { 0 } else { running }
     for other in start..last {
+      invariant are_forcing(lasts, steps, last) and lasts[running] == last
+      invariant every at in to_visit { at <= last and lasts[at] == last }
+      invariant is_passed_on(lasts, steps, running, other)
+      invariant every at in 0..steps.size {
+        at == running
+          or lasts[at] < last
+          or to_visit.has(at)
+          or is_passed_on(lasts, steps, at, steps.size)
+      }
+
       if lasts[other] == other and forced_by(steps, running, other, true) is not none {
         lasts[other] = last
         to_visit.push(other)
