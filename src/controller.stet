@@ -52,6 +52,7 @@ pub type Controller {
         and after.journal.job == before.journal.job
         and after.journal.opening == before.journal.opening
         and identical(after.pins, before.pins)
+        and identical(after.needs, before.needs)
         and identical(@catalog, old @catalog)
     }
   }
@@ -93,6 +94,7 @@ type Watch { last_heard: Duration, is_acknowledged: Bool = false, highest: Check
 
 pub fn Controller.new(batch: Batch) -> Controller {
   claim result.catalog == batch.lengths
+  claim identical(result.limits, batch.limits)
 
   var generations = Generations(), waiting_jobs = Deque<Job<Reference>>()
   for file, _ in batch.lengths { generations.add(file) }
@@ -299,6 +301,9 @@ fn Assignment.order(self) -> Order {
 fn Controller.open_next_job(edit self, now: Duration) {
   claim identical(@catalog, old @catalog)
   claim if (old @waiting_jobs).first() is some(job) { @has_opened(job) }
+  claim if not (old @waiting_jobs).is_empty() and not @limits.is_empty() {
+    @current is some(opened) and opened.needs.are_for(opened.journal.job.steps)
+  }
 
   job = @waiting_jobs.pop_front() else return @enter(:stopped(:finished))
   journal = Journal(@generations.pin(job), @catalog)
@@ -320,6 +325,9 @@ fn Controller.note_present(edit self, now: Duration, life: Life, edit out: Outbo
 }
 
 fn Controller.assign(edit self, now: Duration, roll: RollCall, edit out: Outbox) {
+  claim if old @phase is :calling_roll(_) { @may_follow(old self, now) }
+  claim @phase is not :closing(_) and @holds_no_new_checkpoint(old self)
+
   if @assignment().holder is some(holder) { return @recover(holder, roll, edit out) }
   chosen = roll.next_after(@last_server)
   @last_server = chosen.server
@@ -333,6 +341,10 @@ fn Controller.assign(edit self, now: Duration, roll: RollCall, edit out: Outbox)
 fn Controller.recover(edit self, holder: Life, roll: RollCall, edit out: Outbox) {
   proved require @current is some(assignment) and assignment.holder == holder
   claim old @current is some(before) and @has_recovered(before, roll, none, out)
+  claim @holds_no_new_checkpoint(old self)
+
+  // A generation that the cleanup removes no longer counts toward a limit.
+  claim @phase is :cleaning_up(restores) and @limits.has_followed(old @limits, restores)
 
   edit assignment = @assignment()
   fate = roll.fate_of(holder)
@@ -388,6 +400,9 @@ fn Controller.close_window(edit self, edit out: Outbox) {
 }
 
 fn Controller.finish_cleanup(edit self, now: Duration, edit out: Outbox) {
+  claim @may_follow(old self, now) and @phase is not :closing(_)
+  claim @holds_no_new_checkpoint(old self) and @has_same_holder(old self)
+
   match @phase {
     :cleaning_up(_) | :rolling_off(_) => @run_next_step(now, edit out)
     :closing(_) => @enter(:stopped(:out_of_time))
@@ -401,6 +416,18 @@ fn Controller.run_next_step(edit self, now: Duration, edit out: Outbox) {
 }
 
 fn Controller.finish_step(edit self, now: Duration, lengths: Lengths, edit out: Outbox) {
+  claim @may_follow(old self, now) and @phase is not :closing(_)
+  claim @holds_no_new_checkpoint(old self) and @has_same_holder(old self)
+
+  // What rolls off is worked out with this step finished, and its new generations counted.
+  claim before Assignment.removals(after, counted) {
+    old @current is some(before) and after.has_counted(before, lengths, old @limits, counted)
+  }
+
+  claim any Assignment.removals(_, counted) returned removed {
+    @is_rolling_off(removed, counted, out)
+  }
+
   :running(_) = @phase else panic("a notice has the ticket of something other than an order")
   edit assignment = @assignment()
   step = copy assignment.step()
@@ -415,6 +442,12 @@ fn Controller.finish_step(edit self, now: Duration, lengths: Lengths, edit out: 
 
 // A generation that's over its group's limit only stays while a restart could need it.
 fn Assignment.removals(self, limits: Limits) -> Restores {
+  claim every file: File {
+    result.has(file) == (limits.is_displaced(file) and not @needs.hold(file, @journal.reports))
+  }
+
+  claim every _, length in result { length is none }
+
   var removals: Restores = Map()
   for file in limits.surplus() {
     if not @needs.include(file, @journal.reports) { removals[file] = none }

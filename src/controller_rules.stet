@@ -122,6 +122,34 @@ spec fn Controller.has_recorded_notice(self, before: Controller, lengths: Length
   }
 }
 
+// Whether the step that was running has finished, and the generations that it created now count.
+spec fn Assignment.has_counted(
+  self,
+  before: Assignment,
+  lengths: Lengths,
+  earlier: Limits,
+  counted: Limits,
+) -> Bool {
+  @journal.has_recorded(before.journal, lengths)
+    and identical(@needs, before.needs)
+    and any index, step in before.journal.job.steps {
+      before.journal.is_next(index) and counted.has_added(earlier, step)
+    }
+}
+
+// Whether just these generations have stopped counting, are reported, and are for the store to
+// remove.
+spec fn Controller.is_rolling_off(self, removals: Restores, counted: Limits, out: Outbox) -> Bool {
+  @limits.has_followed(counted, removals)
+    and if @phase is :rolling_off(sent) {
+      identical(sent, removals)
+        and out.events.last() is some(:step_finished(_, _, reported))
+        and identical(reported, removals)
+    } else {
+      removals.is_empty()
+    }
+}
+
 spec fn is_notice(message: Message, ticket: Ticket) -> Bool {
   message is :finished(ended, _) and ended == ticket
 }

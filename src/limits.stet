@@ -113,6 +113,13 @@ pub spec fn Limits.has_followed(self, before: Limits, restores: Restores) -> Boo
 pub fn Limits.surplus(self) -> List<File> {
   claim every file: File { result.has(file) == @is_displaced(file) }
 
+  // It never has a group's newest generation, or any file that has no limit.
+  claim every file in result {
+    file is :generation(name, number)
+      and @groups.get(name) is some(group)
+      and any newer in group.numbers { newer > number }
+  }
+
   var surplus = List<File>()
   for name, group in @groups {
     invariant every file: File {
