@@ -56,6 +56,13 @@ awk 'BEGIN {
 expect_recovery many-jobs --crash-every 1h --loss 10 --duplicates 10 --late 5
 grep -q '^MASTER.G2001 ' actual
 
+# With a limit, the same night leaves just the newest of those generations.
+grep '^MASTER' actual | tail -n 500 > newest
+awk '{ print } /^group/ { print "limit MASTER 500" }' many-jobs > limited
+expect_recovery limited --crash-every 1h --loss 10 --duplicates 10 --late 5
+grep '^MASTER' actual | cmp - newest
+test "$(grep -c 'roll off' stormy)" = 1501
+
 awk 'BEGIN {
   print "servers alpha beta\nfile AUDIT 0\njob J\nstep S0 1s\ncreate &&T0 10"
   for (i = 1; i < 3000; i++) {
@@ -64,6 +71,13 @@ awk 'BEGIN {
 }' > many-steps
 expect_recovery many-steps crash:J.S2999
 grep -q 'restart at S0 on beta' stormy
+
+# The first of those steps displaces a generation that it has to read again, 3,000 steps later.
+awk '{ print }
+  /^file/ { print "group DAY 10\nlimit DAY 1" }
+  /^step S0 / { print "read DAY(0)\ncreate DAY(+1) 10" }' many-steps > long-need
+expect_recovery long-need crash:J.S2999
+grep -A 1 'J.S2999 finished' stormy | grep -q 'roll off DAY.G0001'
 
 # Checks the exit code of a run of this batch, whose output goes to $3.
 expect_exit_code() {
