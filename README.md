@@ -45,6 +45,7 @@ It has one statement on each line, and `#` starts a comment. See [examples/bank.
 | `window DURATION` | How long the batch may take. It's 12h if left out. |
 | `file NAME RECORDS` | A file that exists at the start. |
 | `group NAME [RECORDS...]` | A generation group, and the size of each generation so far, oldest first. |
+| `limit GROUP N` | How many generations that group [keeps](#limits). A group may have one such line, after its own and before the first job. N is at least 1, and at least as many as the group starts with. |
 | `job NAME` | The next job in the chain. |
 | `step NAME DURATION` | That job's next step, and how long it takes. |
 | `read FILE`, `create FILE RECORDS`, `append FILE RECORDS` | What that step does. |
@@ -54,7 +55,7 @@ FILE is a plain name, a temporary file such as `&&SORTED`, or a generation. `MAS
 
 Records are held in memory, at 8 bytes each, and a server holds a job's temporary files until it starts another. The report is held there too, until the night ends. If the system refuses the memory, the exit code is 102.
 
-A night with 10,000 jobs, or with files of 100 million records, takes a few seconds, and so does a simulated year on three servers. The time for one job grows with the square of its steps: 12,000 take half a second, and 48,000 take 7 s. A million checkpoints take about a second.
+A night with 10,000 jobs, or with files of 100 million records, takes a few seconds, and so does a simulated year on three servers. The time for one job grows with the square of its steps: 12,000 take half a second, and 48,000 take 7 s, or about five times as long in a batch with a limit. A million checkpoints take about a second.
 
 ## Checkpoints
 An interrupted step starts again from nothing, unless it has taken a checkpoint. In [examples/checkpoints.batch](examples/checkpoints.batch), a four-hour step takes one every half hour:
@@ -87,9 +88,30 @@ A step takes none at its very end, so this one has 7. By each, it has written th
 
 When the window closes, a step that hasn't finished is wholly undone, whatever checkpoint it has.
 
+## Limits
+A group keeps everything, unless it has a limit. When a step finishes and leaves a group over its limit, the oldest generations roll off, and the others keep their numbers. A batch that would use one after that is refused before it starts. [examples/limits.batch](examples/limits.batch) has these groups:
+
+    group MASTER 9800 9900 10000
+    group TRANS 2400
+    limit MASTER 3
+    limit TRANS 1
+
+SORT creates `TRANS(+1)`, and UPDATE creates `MASTER(+1)`:
+
+    tmp/main examples/limits.batch
+
+    00:10:01  POSTING.SORT finished
+    00:50:02  POSTING.UPDATE finished
+                roll off MASTER.G0001
+                roll off TRANS.G0001
+
+**A generation stays for as long as a restart could need it.** SORT reads TRANS.G0001 to make `&&SORTED`, and would have to again if UPDATE's server crashed. So it only rolls off once UPDATE has finished. None stays past the end of the job.
+
+A restart doesn't bring back a generation that has rolled off. So if the window closes, the unfinished job's groups may have more generations than their limits, or fewer.
+
 ## The nodes
 They share nothing but [messages](src/messages.stet), which [night](src/night.stet) carries over a simulated [network](src/network.stet).
-- The [controller](src/controller.stet) pins a job's generations, orders one step at a time, and records lengths and checkpoints in a [journal](src/journal.stet). After a minute's silence it calls the roll, [plans a restart](src/restart.stet), has the store clean up, and reassigns the job.
+- The [controller](src/controller.stet) pins a job's generations, orders one step at a time, and records lengths and checkpoints in a [journal](src/journal.stet). After a minute's silence it calls the roll, [plans a restart](src/restart.stet), has the store clean up, and reassigns the job. After each step, it has the store remove the generations that are over their [limits](src/limits.stet) and that the job no longer [needs](src/needs.stet).
 - Each [server](src/server.stet) runs a step, sends heartbeats and word of its [checkpoints](src/checkpoints.stet), and then sends one completion notice.
 - The [store](src/store.stet) holds the permanent files. Once it has done a cleanup, it refuses every older order's requests.
 
@@ -105,7 +127,7 @@ Each proof is about one node, for any message that it could get, and for calls t
 **Lengths**
 - A disk creates, appends, cuts back and removes exactly as it's asked, changes no other file, and answers a write with the length that it left.
 - The controller's catalog starts with the batch's lengths, and a job opens with the catalog's. A step only finishes on its own notice, whose lengths are recorded. A job only ends once all have, and then the last length recorded for each permanent file goes in the catalog.
-- A recovery's cleanup lists just the permanent files that the interrupted step or a repeated one writes, each with the length that the kept steps recorded, or for removal if there's none. If the interrupted step is to resume, its files have their lengths in its checkpoint instead. The controller sends no other cleanup but the closing one, and orders nothing until the store has answered it.
+- A recovery's cleanup lists just the permanent files that the interrupted step or a repeated one writes, each with the length that the kept steps recorded, or for removal if there's none. If the interrupted step is to resume, its files have their lengths in its checkpoint instead. The controller asks nothing else of the store but the closing cleanup and rolling off, and orders nothing until the store has answered.
 - An order has the recorded length of each temporary file that its step reads or appends to, or the length in its checkpoint for one that a resumed step writes. The server cuts them back before the step touches any file.
 
 **Which steps repeat**
@@ -121,6 +143,12 @@ Each proof is about one node, for any message that it could get, and for calls t
 - A recovery's cleanup touches no file of a step that's to resume, except to cut an output to its length in the checkpoint.
 - An order has the checkpoint that its step holds, and the server begins the step with that one.
 - The arithmetic for which checkpoint is due, and for how many records are written by then, is exact. That a running step follows them is only tested.
+
+**Limits**
+- When a step finishes, the generations that it created start to count toward their limits. One stops counting when it rolls off, or a recovery's cleanup removes it.
+- Of the generations that count, a step rolls off just those that have at least a limit's worth of newer ones and that the job no longer needs. That's never a group's newest, or a file with no limit. The store is asked to remove just what's reported.
+- A generation is needed while an unfinished step reads or appends to it, and none is once all of the job's steps have finished.
+- Once a generation isn't needed, no plan for lost temporary files runs a step that reads or appends to it, unless an earlier step creates it again. That assumes that steps first finish in their order, and are only undone by such plans. That a night keeps to this is only tested.
 
 **The window**
 - The controller orders no step once the window has closed, and doesn't close it early.
@@ -139,10 +167,11 @@ Each proof is about one node, for any message that it could get, and for calls t
   - After each step and each cleanup, it compares every record in the store with a [model](src/model.tests) of one machine that never fails.
 - That a running step uses just the files in its order, and that its notice has the lengths that the disks gave.
 - That word of a checkpoint is only sent once its records are in the files, and has their lengths. That a resumed step takes the time that's left, and writes what an uninterrupted one would.
-- That a batch with no `checkpoint` line prints what it did before there were checkpoints.
+- That a batch with no `checkpoint` line prints what it did before there were checkpoints, and likewise for `limit`.
+- That the generations which the controller counts are those in the store, so that a finished night leaves each group just its newest. That a generation stays no longer than a restart could need it, which the audit works out by trying a crash in each step that's left. That a batch is refused if it would use one that has rolled off.
 - That a server which was given up on is shut out. Each node's part is proved: the server keeps its old ticket, the cleanup has a newer one, and the store then refuses the old.
 - That jobs open in the batch's order, which server's turn it is, and how long the controller waits.
 - Reading the batch file, the simulated network, and putting the report into words, including how many checkpoints a step has, and what it says of the old server and of the steps that a closed window left unfinished.
 - That the nodes keep sending what they should, so that the chain finishes. With enough faults, its window closes first.
 
-It's checked on every call that a file exists when it's read or appended to, and is long enough when it's cut back. That includes cutting it back to a checkpoint. It's also checked that a notice with the current ticket comes during a step, and a store's answer during a cleanup.
+It's checked on every call that a file exists when it's read or appended to, and is long enough when it's cut back. That includes cutting it back to a checkpoint. It's also checked that a notice with the current ticket comes during a step, and a store's answer during a cleanup or a rolling off.

@@ -736,3 +736,20 @@ test "a wrong limit, a generation that has rolled off or an unknown statement is
 
   with_batch(text.replace(";", "\n"), () => { expect run_command("batch") == refusal(message) })
 }
+
+const limited: [u8] = embed "../examples/limits.batch"
+
+test "a generation that a restart could need rolls off under a later step" with scenarios {
+  with_batch(limited.utf8_lossy(), () => {
+    expect story("batch").ends_with("""
+      00:10:01  POSTING.SORT finished
+      00:50:02  POSTING.UPDATE finished
+                  roll off MASTER.G0001
+                  roll off TRANS.G0001
+      01:10:03  POSTING.PRINT finished
+      01:10:03  POSTING is complete
+      """)
+    expect first_plan("batch crash:POSTING.UPDATE").contains("repeat SORT")
+    expect final_catalog("batch crash:POSTING.UPDATE") == final_catalog("batch")
+  })
+}
