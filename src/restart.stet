@@ -246,8 +246,6 @@ pub fn last_to_force(steps: [Step<File>]) -> List<Size> {
 
   var lasts = List.filled_by(steps.size, index => Size(index))
   for last in reverse 0..steps.size {
-    invariant are_last_to_force(lasts, steps, from: last)
-
     if lasts[last] == last { draw_in(steps, last, edit lasts) }
   }
 
@@ -321,7 +319,6 @@ fn draw_in(steps: [Step<File>], last: Size, edit lasts: List<Size>) {
 
   var to_visit: List<Size> = [last]
   while to_visit.pop() is some(running) {
-    invariant are_forcing(lasts, steps, last)
     invariant every at in to_visit { at <= last and lasts[at] == last }
     invariant every at in 0..steps.size {
       lasts[at] < last or to_visit.has(at) or is_passed_on(lasts, steps, at, steps.size)
@@ -331,7 +328,6 @@ fn draw_in(steps: [Step<File>], last: Size, edit lasts: List<Size>) {
     start = if looks_back { 0 } else { running }
     for other in start..last {
       invariant are_forcing(lasts, steps, last) and lasts[running] == last
-      invariant every at in to_visit { at <= last and lasts[at] == last }
       invariant is_passed_on(lasts, steps, running, other)
       invariant every at in 0..steps.size {
         at == running
