@@ -118,6 +118,8 @@ They share nothing but [messages](src/messages.stet), which [night](src/night.st
 ## What's proved
 Each proof is about one node, for any message that it could get, and for calls that return. None says that the nodes add up to a correct night.
 
+An *order* tells a server to run one step. A server's *life* lasts from a start to the next crash. A *ticket* is the rising number that the controller puts on each roll call, order and cleanup, and that the replies carry. The *controller's catalog* is its own record of the files, whereas the final catalog is printed from the store.
+
 **Generations**
 - When a job opens, all of its relative names are counted from the highest-numbered generations in the controller's catalog. It then stays pinned to those files until the next job opens.
 - Every order has the job's first unfinished step, just as it was pinned, and is for the life of the server that holds the job. A server only begins a step on a new order for its present life.
@@ -137,7 +139,7 @@ Each proof is about one node, for any message that it could get, and for calls t
 - The plan that's reported has the cleanup that's sent, and the server that's chosen. It says "keep" for just the steps that still count as finished, "resume" for just those that still hold a checkpoint, with its number, and "repeat" for just the others that have run. Each reason for repeating a finished step names a file that it really shares with another step that runs.
 
 **Checkpoints**
-- A step only gets a checkpoint when the controller gives up on its run, and it's the highest that came under that run's ticket. A step that finishes gives it up.
+- A step only comes to hold a checkpoint to resume from when the controller gives up on its run. It's the highest that came under that run's ticket. A step that finishes no longer holds one.
 - A step never holds a checkpoint while an earlier step is left to run, if they share a file that either changes.
 - A restart drops a checkpoint for just that reason, or because its step writes a temporary file and those are lost. The plan names the first such file that the step lists. Every other checkpoint is kept as it was, and all are if the job's server answered from the same life.
 - A recovery's cleanup touches no file of a step that's to resume, except to cut an output to its length in the checkpoint.
@@ -146,9 +148,10 @@ Each proof is about one node, for any message that it could get, and for calls t
 
 **Limits**
 - When a step finishes, the generations that it created start to count toward their limits. One stops counting when it rolls off, or a recovery's cleanup removes it.
-- Of the generations that count, a step rolls off just those that have at least a limit's worth of newer ones and that the job no longer needs. That's never a group's newest, or a file with no limit. The store is asked to remove just what's reported.
-- A generation is needed while an unfinished step reads or appends to it, and none is once all of the job's steps have finished.
-- Once a generation isn't needed, no plan for lost temporary files runs a step that reads or appends to it, unless an earlier step creates it again. That assumes that steps first finish in their order, and are only undone by such plans. That a night keeps to this is only tested.
+- When a step finishes, a generation that counts rolls off if enough newer ones count to fill the limit, and the job no longer needs it. Nothing else does. If any roll off, just those are reported, and the store is asked to remove no others.
+- The newest generation that counts never rolls off, and nor does a file with no limit. But a restart may then remove that newest one, so **a night whose window closes can leave a group empty.**
+- A job needs a generation while an unfinished step reads or appends to it, and needs none once all of its steps have finished.
+- Once a job no longer needs a generation, no restart uses it without creating it again first. That assumes that steps first finish in their order, and are only undone for lost temporary files. That a night keeps to this is only tested.
 
 **The window**
 - The controller orders no step once the window has closed, and doesn't close it early.
@@ -168,10 +171,13 @@ Each proof is about one node, for any message that it could get, and for calls t
 - That a running step uses just the files in its order, and that its notice has the lengths that the disks gave.
 - That word of a checkpoint is only sent once its records are in the files, and has their lengths. That a resumed step takes the time that's left, and writes what an uninterrupted one would.
 - That a batch with no `checkpoint` line prints what it did before there were checkpoints, and likewise for `limit`.
-- That the generations which the controller counts are those in the store, so that a finished night leaves each group just its newest. That a generation stays no longer than a restart could need it, which the audit works out by trying a crash in each step that's left. That a batch is refused if it would use one that has rolled off.
+- That a finished night leaves each limited group just its newest generations. That depends on each limit being the batch's, and on the generations that count being those in the store, from the start of the night.
+- That the controller notices that a batch has limits. Only then does it work out what each job needs, which the two proved rules about needs rely on.
+- That a generation stays no longer than a restart could need it, which the audit works out by trying a crash in each step that's left.
+- That a step which rolls nothing off has no `roll off` line, and that a batch is refused if it would use a generation that has rolled off.
 - That a server which was given up on is shut out. Each node's part is proved: the server keeps its old ticket, the cleanup has a newer one, and the store then refuses the old.
-- That jobs open in the batch's order, which server's turn it is, and how long the controller waits.
-- Reading the batch file, the simulated network, and putting the report into words, including how many checkpoints a step has, and what it says of the old server and of the steps that a closed window left unfinished.
+- That the controller's window is the batch's, and that all of the batch's jobs open, in order. Also which server's turn it is, and how long the controller waits.
+- Reading the batch file, the simulated network, the exit code, and putting the report into words, including how many checkpoints a step has, and what it says of the old server and of the steps that a closed window left unfinished.
 - That the nodes keep sending what they should, so that the chain finishes. With enough faults, its window closes first.
 
 It's checked on every call that a file exists when it's read or appended to, and is long enough when it's cut back. That includes cutting it back to a checkpoint. It's also checked that a notice with the current ticket comes during a step, and a store's answer during a cleanup or a rolling off.
