@@ -753,3 +753,237 @@ test "a generation that a restart could need rolls off under a later step" with 
     expect final_catalog("batch crash:POSTING.UPDATE") == final_catalog("batch")
   })
 }
+
+test "the old master is still there if a restart removes the new one" with scenarios {
+  text = """
+    servers alpha beta
+    window 1h
+    group MASTER 10000
+    limit MASTER 1
+    job POSTING
+      step LOAD 30m
+        create MASTER(+1) 10050
+        create &&TOTALS 10
+      step PRINT 20m
+        read &&TOTALS
+    """
+
+  expect_night(text, "crash:POSTING.PRINT", exit_code: 1, """
+    00:00:00  POSTING starts on alpha
+                MASTER(+1) is MASTER.G0002
+    00:30:01  POSTING.LOAD finished
+    00:42:01  * alpha crashes
+    00:42:58  no word of POSTING.PRINT from alpha
+    00:43:58  Recovery plan for POSTING, attempt 2
+                alpha doesn't answer, so its temporary files count as lost
+                restart at LOAD on beta
+                repeat LOAD: PRINT needs &&TOTALS
+                repeat PRINT: no completion notice came
+                remove MASTER.G0002
+                MASTER(+1) is still MASTER.G0002
+    00:47:01  * alpha is back, with an empty disk
+    01:00:00  the batch window closes, so the chain stops in POSTING
+                LOAD hasn't finished
+                PRINT hasn't finished
+                remove MASTER.G0002
+
+    Final catalog
+    FILE          RECORDS  CHECKSUM
+    MASTER.G0001   10,000  aeccd688314cc325
+
+    """)
+}
+
+test "the old master rolls off once the new one is safe" with scenarios {
+  text = """
+    servers alpha beta
+    window 2h
+    group MASTER 10000
+    limit MASTER 1
+    job POSTING
+      step LOAD 30m
+        create MASTER(+1) 10050
+        create &&TOTALS 10
+      step PRINT 20m
+        read &&TOTALS
+    """
+
+  expect_night(text, "crash:POSTING.PRINT", exit_code: 0, """
+    00:00:00  POSTING starts on alpha
+                MASTER(+1) is MASTER.G0002
+    00:30:01  POSTING.LOAD finished
+    00:42:01  * alpha crashes
+    00:42:58  no word of POSTING.PRINT from alpha
+    00:43:58  Recovery plan for POSTING, attempt 2
+                alpha doesn't answer, so its temporary files count as lost
+                restart at LOAD on beta
+                repeat LOAD: PRINT needs &&TOTALS
+                repeat PRINT: no completion notice came
+                remove MASTER.G0002
+                MASTER(+1) is still MASTER.G0002
+    00:47:01  * alpha is back, with an empty disk
+    01:13:59  POSTING.LOAD finished
+    01:34:00  POSTING.PRINT finished
+                roll off MASTER.G0001
+    01:34:00  POSTING is complete
+
+    Final catalog
+    FILE          RECORDS  CHECKSUM
+    MASTER.G0002   10,050  071fdd2e5e6f733b
+
+    """)
+}
+
+test "a restart that removes a whole group's worth leaves what the job found" with scenarios {
+  text = """
+    servers alpha beta
+    window 70m
+    group LOG 5 6 7
+    limit LOG 3
+    job OPEN
+      step SEAL 5m
+        create LOG(+1) 8
+    job ARCHIVE
+      step SPLIT 30m
+        create LOG(+1) 9
+        create LOG(+2) 10
+        create LOG(+3) 11
+        create &&INDEX 3
+      step PRINT 20m
+        read &&INDEX
+    """
+
+  expect_night(text, "crash:ARCHIVE.PRINT", exit_code: 1, """
+    00:00:00  OPEN starts on alpha
+                LOG(+1) is LOG.G0004
+    00:05:01  OPEN.SEAL finished
+                roll off LOG.G0001
+    00:05:01  OPEN is complete
+    00:05:01  ARCHIVE starts on beta
+                LOG(+1) is LOG.G0005
+                LOG(+2) is LOG.G0006
+                LOG(+3) is LOG.G0007
+    00:35:02  ARCHIVE.SPLIT finished
+    00:47:02  * beta crashes
+    00:47:59  no word of ARCHIVE.PRINT from beta
+    00:48:59  Recovery plan for ARCHIVE, attempt 2
+                beta doesn't answer, so its temporary files count as lost
+                restart at SPLIT on alpha
+                repeat SPLIT: PRINT needs &&INDEX
+                repeat PRINT: no completion notice came
+                remove LOG.G0005
+                remove LOG.G0006
+                remove LOG.G0007
+                LOG(+1) is still LOG.G0005
+                LOG(+2) is still LOG.G0006
+                LOG(+3) is still LOG.G0007
+    00:52:02  * beta is back, with an empty disk
+    01:10:00  the batch window closes, so the chain stops in ARCHIVE
+                SPLIT hasn't finished
+                PRINT hasn't finished
+                remove LOG.G0005
+                remove LOG.G0006
+                remove LOG.G0007
+
+    Final catalog
+    FILE       RECORDS  CHECKSUM
+    LOG.G0002        6  dae3a058ff79065d
+    LOG.G0003        7  de740cfcb4a5fc2a
+    LOG.G0004        8  d3be987e7ad2f30a
+
+    """)
+}
+
+test "a safe generation fills a place, even if an older one isn't safe" with scenarios {
+  text = """
+    servers alpha beta
+    window 1h
+    group LOG 5 6
+    limit LOG 2
+    job ARCHIVE
+      step SPLIT 30m
+        create LOG(+1) 7
+        create &&INDEX 3
+      step SEAL 5m
+        create LOG(+2) 8
+      step PRINT 20m
+        read &&INDEX
+    """
+
+  expect_night(text, "crash:ARCHIVE.PRINT", exit_code: 1, """
+    00:00:00  ARCHIVE starts on alpha
+                LOG(+1) is LOG.G0003
+                LOG(+2) is LOG.G0004
+    00:30:01  ARCHIVE.SPLIT finished
+    00:35:02  ARCHIVE.SEAL finished
+                roll off LOG.G0001
+    00:47:02  * alpha crashes
+    00:47:59  no word of ARCHIVE.PRINT from alpha
+    00:48:59  Recovery plan for ARCHIVE, attempt 2
+                alpha doesn't answer, so its temporary files count as lost
+                restart at SPLIT on beta
+                repeat SPLIT: PRINT needs &&INDEX
+                keep   SEAL
+                repeat PRINT: no completion notice came
+                remove LOG.G0003
+                LOG(+1) is still LOG.G0003
+                LOG(+2) is still LOG.G0004
+    00:52:02  * alpha is back, with an empty disk
+    01:00:00  the batch window closes, so the chain stops in ARCHIVE
+                SPLIT hasn't finished
+                PRINT hasn't finished
+                remove LOG.G0003
+
+    Final catalog
+    FILE       RECORDS  CHECKSUM
+    LOG.G0002        6  dae3a058ff79065d
+    LOG.G0004        8  9ecef2bcad747e6a
+
+    """)
+}
+
+test "a generation waits for a safe one even on a night with no faults" with scenarios {
+  text = """
+    servers alpha beta
+    group MASTER 90
+    group RATES 4
+    limit MASTER 1
+    limit RATES 1
+    job POSTING
+      step EXTRACT 10m
+        create FEED 20
+        create &&TOTALS 5
+      step LOAD 10m
+        read FEED
+        create MASTER(+1) 95
+      step PRICE 5m
+        create RATES(+1) 6
+      step PRINT 10m
+        read &&TOTALS
+      step SEND 5m
+        read MASTER(+1)
+        create STATEMENTS 19
+    """
+
+  expect_night(text, "", exit_code: 0, """
+    00:00:00  POSTING starts on alpha
+                MASTER(+1) is MASTER.G0002
+                RATES(+1) is RATES.G0002
+    00:10:01  POSTING.EXTRACT finished
+    00:20:02  POSTING.LOAD finished
+    00:25:03  POSTING.PRICE finished
+                roll off RATES.G0001
+    00:35:04  POSTING.PRINT finished
+                roll off MASTER.G0001
+    00:40:05  POSTING.SEND finished
+    00:40:05  POSTING is complete
+
+    Final catalog
+    FILE          RECORDS  CHECKSUM
+    FEED               20  4e1f60a6a678267c
+    MASTER.G0002       95  3cf69c67b540fd69
+    RATES.G0002         6  aa56ac52d0934d7a
+    STATEMENTS         19  632a9c777f787f55
+
+    """)
+}
