@@ -17,6 +17,7 @@ pub type Audit {
   held: List<Int> = [],  // So does this. It's the checkpoint to resume from, or 0.
   heard: Int = 0,  // This is the highest checkpoint that's been heard of in this run of a step.
   rolled_off: Set<File> = Set(),
+  found: List<File> = [],  // The store had these when the last job began.
   stage: Stage = :between_jobs,
   holder: Life? = none,       // The job's steps run here.
   awaited: Ticket? = none,    // The running step's order has arrived with this.
@@ -33,7 +34,7 @@ type Stage = between_jobs | working | rolling_off | silent | planned | closing |
 
 pub fn Audit.new(model: Model) -> Audit {
   var audit = Audit { model }
-  audit.open_job()
+  audit.open_job(model.start.keys())
   audit
 }
 
@@ -58,13 +59,15 @@ pub fn Audit.follow(edit self, now: Duration, delivered: Letter?, log: [Entry], 
 
 pub fn Audit.check_ending(self, night: Night) {
   expect night.log.size == @entries_read and night.disk.files == @standing_files()
+  @check_no_group_is_short(night.disk)
   match night.ending {
     :finished => { expect @jobs_done == @model.jobs.size }
     :out_of_time => { expect @stage == :closed }
   }
 }
 
-fn Audit.open_job(edit self) {
+fn Audit.open_job(edit self, stored: [File]) {
+  if @jobs_done < @model.jobs.size { @found = stored }
   @stage = :between_jobs
   @waiting_since = @now
   @stands = List.filled(@model.jobs.get(@jobs_done)?.steps.size else 0, false)
@@ -99,7 +102,7 @@ fn Audit.read_log(edit self, log: [Entry], letter: Letter?, disk: Disk) {
       :job_started(_, _, _) => @check_start(lines)
       :step_finished(_, _, _) =>
         @check_notice(letter else panic("nothing has arrived"), lines, disk)
-      :job_finished(_) => @check_completion(printed)
+      :job_finished(_) => @check_completion(printed, disk)
       :silence(_, _, _) => @check_silence(printed)
       :recovery(_) => @check_plan(lines)
       :window_closed(_, _, _) => @check_closing(lines)
@@ -204,11 +207,11 @@ fn Audit.left_to_create(self) -> Set<File> {
   left
 }
 
-fn Audit.check_completion(edit self, printed: Str) {
+fn Audit.check_completion(edit self, printed: Str, disk: Disk) {
   expect @stage == :working and not @stands.has(false)
   expect printed == "{@job().name} is complete"
   @jobs_done += 1
-  @open_job()
+  @open_job(disk.files.keys())
 }
 
 fn Audit.check_silence(edit self, printed: Str) {
@@ -308,9 +311,27 @@ fn Audit.check_closing(edit self, lines: [Text]) {
 fn Audit.check_cleanup(edit self, ticket: Ticket, disk: Disk) {
   expect @stage is :planned | :rolling_off | :closing and @last_order < ticket
   expect disk.files == @standing_files()
+  @check_no_group_is_short(disk)
   @spent = ticket
   @waiting_since = @now
   @stage = if @stage is :closing { :closed } else { :working }
+}
+
+// The window could close after any removal. So whatever the rule for rolling off is, each group
+// must still have as many whole generations as when the job began.
+fn Audit.check_no_group_is_short(self, disk: Disk) {
+  unfinished = if @stands.has(false) { @left_to_create() } else { Set() }
+  left = group_sizes(disk.files.keys().filter(file => not unfinished.has(file)))
+  for group, size in group_sizes(@found) { expect (left.get(group) else 0) >= size }
+}
+
+fn group_sizes(stored: [File]) -> Map<Text, Int> {
+  var sizes = Map<Text, Int>()
+  for file in stored {
+    if file is :generation(group, _) { sizes.increment(group) }
+  }
+
+  sizes
 }
 
 fn Audit.cleanup_lines(self, undone: [ModelStep]) -> List<Text> {
