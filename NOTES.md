@@ -1,8 +1,7 @@
 # Notes
 
 ## Open questions about the spec
-- **May a generation roll off late, if a restart could still need it?** The ticket removes it as soon as a step leaves its group over the limit. But a lost temporary file can send the job back to a finished step that read it, so that would break rules 1, 3 and 6. Just those generations stay until no restart could need them. The other choice is to refuse such a batch.
-- **Should a generation also stay while the step that displaced it could repeat?** For now it doesn't, as the ticket says. So if a restart removes the new generation, and the window closes before it's made again, the group is left short. With a limit of 1, it can be left empty.
+None.
 
 ## Rules that must always hold
 1. A restarted job reads the same generations as its first attempt.
@@ -15,11 +14,13 @@
 8. A step never resumes from a checkpoint unless all of that checkpoint's records are in its files, and nothing that it read has been made again since.
 9. Checkpoints change nothing that's printed for a batch with no `checkpoint` line, and limits change nothing for one with no `limit` line. The exception is the message for an unknown statement, which lists every keyword.
 10. When a night finishes, a group with a limit has its newest generations, as many as the limit allows, and no others.
+11. However a night ends, each group has at least as many generations as it had when the night's last job began.
 
 ## Other rules
 - The controller and the store never crash, though any message to or from them may be lost.
 - Jobs run one at a time, in order, and nothing else writes to the files that night.
 - A batch's size has no limit.
+- A step's messages add to its time: about a second, and more if it has many permanent files.
 - A finished step is kept unless its files tie it to one that repeats, even if it comes after the restart step.
 - A restart is on another server whenever one answers, unless the old one is still up and moving would repeat a finished step or cost a checkpoint.
 - A step without a completion notice is undone and repeated, or resumed from its checkpoint, even if it did finish. A notice that comes after the controller has given up is ignored.
@@ -46,7 +47,8 @@
 ### Limits
 - A limit is written in digits, and has to fit in a signed 64-bit number.
 - A generation counts from when the step that creates it finishes, until it rolls off or a restart removes it.
+- A generation that isn't safe itself can still roll off, if enough newer ones are.
 - A restart needs a generation if it would run a step that reads or appends to it, without creating it again first. One that stays for that reason doesn't hold up the others, so an unfinished night may leave a group over its limit, or with a gap.
-- A batch may not use a generation after the step that displaces it, even if it would stay for a restart. Nor may it create that generation a second time.
+- A batch may not use a generation after the step that displaces it, even if it would stay for a restart, or until a newer one is safe. Nor may it create that generation a second time.
 - If a repeated step creates a generation that had rolled off, it rolls off again, with another line. A plan lists a job's generations as usual, even those that have rolled off.
 - The store removes the generations before the next step is ordered or the job is complete, even if that goes on past the window.

@@ -89,7 +89,7 @@ A step takes none at its very end, so this one has 7. By each, it has written th
 When the window closes, a step that hasn't finished is wholly undone, whatever checkpoint it has.
 
 ## Limits
-A group keeps everything, unless it has a limit. When a step finishes and leaves a group over its limit, the oldest generations roll off, and the others keep their numbers. A batch that would use one after that is refused before it starts. [examples/limits.batch](examples/limits.batch) has these groups:
+A group keeps everything, unless it has a limit. A generation rolls off when its group has enough newer, safe ones to fill the limit, and no restart could need it. Its line goes under the first `finished` line at which both are true, and the others keep their numbers. A batch is refused before it starts if it would use a generation after the step that creates the last of those newer ones. [examples/limits.batch](examples/limits.batch) has these groups:
 
     group MASTER 9800 9900 10000
     group TRANS 2400
@@ -107,7 +107,9 @@ SORT creates `TRANS(+1)`, and UPDATE creates `MASTER(+1)`:
 
 **A generation stays for as long as a restart could need it.** SORT reads TRANS.G0001 to make `&&SORTED`, and would have to again if UPDATE's server crashed. So it only rolls off once UPDATE has finished. None stays past the end of the job.
 
-A restart doesn't bring back a generation that has rolled off. So if the window closes, the unfinished job's groups may have more generations than their limits, or fewer.
+**A new generation is *safe* once its step has finished, and no further faults could make that step repeat.** Those that were there when the job began are safe. That same crash would remove SORT's TRANS.G0002, so it can't take TRANS.G0001's place until UPDATE has finished, even on a night with no faults.
+
+So if the window closes, the unfinished job's groups may have more generations than their limits, but never fewer than they had when it began.
 
 ## The nodes
 They share nothing but [messages](src/messages.stet), which [night](src/night.stet) carries over a simulated [network](src/network.stet).
@@ -148,10 +150,11 @@ An *order* tells a server to run one step. A server's *life* lasts from a start 
 
 **Limits**
 - When a step finishes, the generations that it created start to count toward their limits. One stops counting when it rolls off, or a recovery's cleanup removes it.
-- When a step finishes, a generation that counts rolls off if enough newer ones count to fill the limit, and the job no longer needs it. Nothing else does. If any roll off, just those are reported, and the store is asked to remove no others.
-- The newest generation that counts never rolls off, and nor does a file with no limit. But a restart may then remove that newest one, so **a night whose window closes can leave a group empty.**
+- When a step finishes, the generations that count and were waiting for that step become safe, and no others do.
+- When a step finishes, a generation that counts rolls off if there are enough newer, safe ones to fill the limit, and the job no longer needs it. Nothing else does. If any roll off, just those are reported, and the store is asked to remove no others.
+- A group that rolls a generation off is left with enough safe ones to fill its limit. A file with no limit never rolls off.
 - A job needs a generation while an unfinished step reads or appends to it, and needs none once all of its steps have finished.
-- Once a job no longer needs a generation, no restart uses it without creating it again first. That assumes that steps first finish in their order, and are only undone for lost temporary files. That a night keeps to this is only tested.
+- Once a job no longer needs a generation, no restart uses it without creating it again first. Until the step that a new generation waits for has finished, a crash makes the generation's own step run, and after that none does. Both assume that steps first finish in their order, and are only undone for lost temporary files, and the second that just one step creates the generation. That a night keeps to this is only tested.
 
 **The window**
 - The controller orders no step once the window has closed, and doesn't close it early.
@@ -171,8 +174,8 @@ An *order* tells a server to run one step. A server's *life* lasts from a start 
 - That a running step uses just the files in its order, and that its notice has the lengths that the disks gave.
 - That word of a checkpoint is only sent once its records are in the files, and has their lengths. That a resumed step takes the time that's left, and writes what an uninterrupted one would.
 - That a batch with no `checkpoint` line prints what it did before there were checkpoints, and likewise for `limit`.
-- That a finished night leaves each limited group just its newest generations. That depends on each limit being the batch's, and on the generations that count being those in the store, from the start of the night.
-- That the controller notices that a batch has limits. Only then does it work out what each job needs, which the two proved rules about needs rely on.
+- That a finished night leaves each limited group just its newest generations, and that no night leaves a group with fewer than when its last job began. Those depend on each limit being the batch's, and on the generations that count being those in the store, from the start of the night.
+- That the controller notices that a batch has limits. Only then does it work out what each job needs, and which step each new generation waits for, which the proved rules about those rely on.
 - That a generation stays no longer than a restart could need it, which the audit works out by trying a crash in each step that's left.
 - That a step which rolls nothing off has no `roll off` line, and that a batch is refused if it would use a generation that has rolled off.
 - That a server which was given up on is shut out. Each node's part is proved: the server keeps its old ticket, the cleanup has a newer one, and the store then refuses the old.

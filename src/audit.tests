@@ -185,22 +185,23 @@ fn Audit.check_notice(edit self, letter: Letter, lines: [Text], disk: Disk) {
   @check_roll_off(lines[1..])
 }
 
-// A generation goes as soon as enough newer ones stand, unless a restart could need it.
+// A generation goes as soon as enough newer ones are safe, unless a restart could need it.
 fn Audit.check_roll_off(edit self, lines: [Text]) {
-  unfinished = @left_to_create()
+  unfinished = @left_to_create(@stands)
+  at_risk = @left_to_create(keeping.never_repeated(@job().steps, @stands))
   counted = @standing_files().keys().filter(file => not unfinished.has(file))
-  going =
-    @model.too_old(counted).filter(file => not keeping.could_need(file, @job().steps, @stands))
+  going = @model.too_old(counted, safe: counted.filter(file => not at_risk.has(file)))
+    .filter(file => not keeping.could_need(file, @job().steps, @stands))
   expect lines == going.map(file => "roll off {file}")
   @rolled_off.extend(going)
   if not going.is_empty() { @stage = :rolling_off }
 }
 
-fn Audit.left_to_create(self) -> Set<File> {
+fn Audit.left_to_create(self, kept: [Bool]) -> Set<File> {
   var left = Set<File>()
   for index, step in @job().steps {
     for use in step.used {
-      if use.verb == "create" and not @stands[index] { left.add(use.file) }
+      if use.verb == "create" and not kept[index] { left.add(use.file) }
     }
   }
 
@@ -235,7 +236,7 @@ fn Audit.check_plan(edit self, lines: [Text]) {
   stood = @stands
   interrupted = @next_step()
   @stands = keeping.most_kept(steps, stood, temporaries_lost: not present.has(holder))
-  @rolled_off = @rolled_off.difference(@left_to_create())
+  @rolled_off = @rolled_off.difference(@left_to_create(@stands))
   had = @held
   @held = @checkpoints_left(temporaries_lost: not present.has(holder))
   if keeping.can_keep(steps, @stands, temporaries_lost: true)
@@ -320,7 +321,7 @@ fn Audit.check_cleanup(edit self, ticket: Ticket, disk: Disk) {
 // The window could close after any removal. So whatever the rule for rolling off is, each group
 // must still have as many whole generations as when the job began.
 fn Audit.check_no_group_is_short(self, disk: Disk) {
-  unfinished = if @stands.has(false) { @left_to_create() } else { Set() }
+  unfinished = if @stands.has(false) { @left_to_create(@stands) } else { Set() }
   left = group_sizes(disk.files.keys().filter(file => not unfinished.has(file)))
   for group, size in group_sizes(@found) { expect (left.get(group) else 0) >= size }
 }

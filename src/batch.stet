@@ -205,6 +205,9 @@ fn Reader.add_access(edit self, word: Str, mode: Mode) {
     @check_can_create(reference, file)
     @created_files.add(file)
     @limits.add(file)
+
+    // A batch may not use what this displaces, even if that has to stay until this is really safe.
+    @limits.make_safe(file)
   } else if not @exists(file) {
     fail Refusal { message: "{reference} won't exist when this step runs" }
   }

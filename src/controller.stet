@@ -431,8 +431,9 @@ fn Controller.finish_step(edit self, now: Duration, lengths: Lengths, edit out: 
   :running(_) = @phase else panic("a notice has the ticket of something other than an order")
   edit assignment = @assignment()
   step = copy assignment.step()
+  safe = assignment.needs.safe_after(assignment.position())
   assignment.journal.finish_step(lengths)
-  @limits.add_created(step)
+  @limits.finish_step(step, safe)
   removals = assignment.removals(@limits)
   @limits.follow(removals)
   out.note(:step_finished(assignment.journal.job.name, step.name, removals))
@@ -440,7 +441,7 @@ fn Controller.finish_step(edit self, now: Duration, lengths: Lengths, edit out: 
   @enter(:rolling_off(removals))
 }
 
-// A generation that's over its group's limit only stays while a restart could need it.
+// A generation that safe ones have displaced only stays while a restart could need it.
 fn Assignment.removals(self, limits: Limits) -> Restores {
   claim every file: File {
     result.has(file) == (limits.is_displaced(file) and not @needs.hold(file, @journal.reports))

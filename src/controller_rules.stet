@@ -122,7 +122,8 @@ spec fn Controller.has_recorded_notice(self, before: Controller, lengths: Length
   }
 }
 
-// Whether the step that was running has finished, and the generations that it created now count.
+// Whether the step that was running has finished, the generations that it created now count, and
+// just those that were waiting for it have become safe.
 spec fn Assignment.has_counted(
   self,
   before: Assignment,
@@ -133,7 +134,10 @@ spec fn Assignment.has_counted(
   @journal.has_recorded(before.journal, lengths)
     and identical(@needs, before.needs)
     and any index, step in before.journal.job.steps {
-      before.journal.is_next(index) and counted.has_added(earlier, step)
+      before.journal.is_next(index) and counted.has_added(earlier, step) and every file: File {
+        counted.is_safe(file)
+          == (earlier.is_safe(file) or (@needs.is_safe_after(file, index) and counted.counts(file)))
+      }
     }
 }
 

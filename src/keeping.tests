@@ -85,6 +85,20 @@ pub fn checkpoint_depends_on(
   })
 }
 
+// Returns, for each step, whether it has finished and no crash in a step that's left would undo it.
+pub fn never_repeated(steps: [ModelStep], finished: [Bool]) -> List<Bool> {
+  var stands = copy finished, lasting = copy finished
+  while stands.find(false) is some(crashing) {
+    for index, is_kept in most_kept(steps, stands, temporaries_lost: true) {
+      if not is_kept { lasting[index] = false }
+    }
+
+    stands[crashing] = true
+  }
+
+  lasting
+}
+
 // Whether the rest of the job would look for a file, with no crash or with one in any step.
 pub fn could_need(file: File, steps: [ModelStep], finished: [Bool]) -> Bool {
   var stands = copy finished

@@ -7,9 +7,11 @@ pub type Limit = Int where it >= 1
 
 pub type Limits { groups: Map<Text, Group> = Map() }
 
-// `numbers` are those of the generations that count, oldest first.
-type Group { limit: Limit, numbers: List<Int> }
-  claim is_rising(@numbers)
+// `numbers` are those of the generations that count, oldest first. `safe` has the ones among them
+// that no restart can remove.
+type Group { limit: Limit, numbers: List<Int>, safe: List<Int> }
+  claim is_rising(@numbers) and is_rising(@safe)
+  claim every number in @safe { @numbers.has(number) }
 
 spec fn is_rising(numbers: [Int]) -> Bool {
   every later in 0..numbers.size {
@@ -34,17 +36,22 @@ pub spec fn Limits.counts(self, file: File) -> Bool {
     and group.numbers.has(number)
 }
 
-// Whether a generation counts, and so do enough newer ones to fill its group.
+pub spec fn Limits.is_safe(self, file: File) -> Bool {
+  file is :generation(name, number) and @groups.get(name) is some(group) and group.safe.has(number)
+}
+
+// Whether a generation counts, and there are enough newer, safe ones to fill its group.
 pub spec fn Limits.is_displaced(self, file: File) -> Bool {
   file is :generation(name, number)
     and @groups.get(name) is some(group)
     and group.numbers.has(number)
-    and group.numbers.count(other => other > number) >= group.limit
+    and group.safe.count(other => other > number) >= group.limit
 }
 
-// Limits a group that starts with this many generations.
+// Limits a group that starts with this many generations, which are all safe.
 pub fn Limits.set(edit self, group: Str, limit: Limit, count: Size) {
-  @groups[group] = Group { limit, numbers: List.filled_by(count, index => index + 1) }
+  numbers = List.filled_by(count, index => index + 1)
+  @groups[group] = Group { limit, numbers, safe: numbers }
 }
 
 // Counts a file, if it's a generation of a group that has a limit.
@@ -54,25 +61,43 @@ pub fn Limits.add(edit self, file: File) {
     @counts(other) == ((old self).counts(other) or (other == file and @limit_on(file) is not none))
   }
 
+  claim every other: File { @is_safe(other) == (old self).is_safe(other) }
+
   :generation(name, number) = file else return
   edit group = @groups.get(name) else return
-  if group.numbers.has(number) { return }
-
-  // A step that repeats can create a generation that's older than one which was kept.
-  position = group.numbers.find_where(other => other > number) else group.numbers.size
-  group.numbers.insert(position, number)
+  add_number(edit group.numbers, number)
 }
 
-pub fn Limits.add_created(edit self, step: Step<File>) {
+fn add_number(edit numbers: List<Int>, number: Int) {
+  proved require is_rising(numbers)
+  claim is_rising(numbers)
+  claim every other: Int {
+    numbers.has(other) == ((old numbers).has(other) or other == number)
+  }
+
+  if numbers.has(number) { return }
+
+  // A step that repeats can create a generation that's older than one which was kept.
+  position = numbers.find_where(other => other > number) else numbers.size
+  numbers.insert(position, number)
+}
+
+// Counts the generations that a step has created. `safe` are the files that it has made safe.
+pub fn Limits.finish_step(edit self, step: Step<File>, safe: [File]) {
   claim @has_added(old self, step)
+  claim every file: File {
+    @is_safe(file) == ((old self).is_safe(file) or (safe.has(file) and @counts(file)))
+  }
 
   for access in step.accesses {
     if access.mode is :create(_) { @add(access.file) }
   }
+
+  for file in safe { @make_safe(file) }
 }
 
-// Whether the generations that a step creates now count, if they have a limit, and nothing else has
-// changed.
+// Whether just the generations that a step creates have begun to count, if they have a limit, and
+// the limits are as they were.
 pub spec fn Limits.has_added(self, before: Limits, step: Step<File>) -> Bool {
   every file: File {
     @limit_on(file) == before.limit_on(file)
@@ -81,15 +106,43 @@ pub spec fn Limits.has_added(self, before: Limits, step: Step<File>) -> Bool {
   }
 }
 
+// Lets a generation that counts displace older ones.
+pub fn Limits.make_safe(edit self, file: File) {
+  claim every other: File { @limit_on(other) == (old self).limit_on(other) }
+  claim every other: File { @counts(other) == (old self).counts(other) }
+  claim every other: File {
+    @is_safe(other) == ((old self).is_safe(other) or (other == file and @counts(file)))
+  }
+
+  :generation(name, number) = file else return
+  edit group = @groups.get(name) else return
+  if group.numbers.has(number) { add_number(edit group.safe, number) }
+}
+
 pub fn Limits.remove(edit self, file: File) {
   claim every other: File { @limit_on(other) == (old self).limit_on(other) }
   claim every other: File {
     @counts(other) == ((old self).counts(other) and other != file)
   }
 
+  claim every other: File {
+    @is_safe(other) == ((old self).is_safe(other) and other != file)
+  }
+
   :generation(name, number) = file else return
   edit group = @groups.get(name) else return
-  if group.numbers.find(number) is some(position) { _ = group.numbers.remove(position) }
+  remove_number(edit group.safe, number)
+  remove_number(edit group.numbers, number)
+}
+
+fn remove_number(edit numbers: List<Int>, number: Int) {
+  proved require is_rising(numbers)
+  claim is_rising(numbers)
+  claim every other: Int {
+    numbers.has(other) == ((old numbers).has(other) and other != number)
+  }
+
+  if numbers.find(number) is some(position) { _ = numbers.remove(position) }
 }
 
 // Stops counting the generations that the store is told to remove.
@@ -106,10 +159,11 @@ pub spec fn Limits.has_followed(self, before: Limits, restores: Restores) -> Boo
   every file: File {
     @limit_on(file) == before.limit_on(file)
       and @counts(file) == (before.counts(file) and restores.get(file) is not some(none))
+      and @is_safe(file) == (before.is_safe(file) and restores.get(file) is not some(none))
   }
 }
 
-// Returns the oldest generations of each group that's over its limit, as many as it's over by.
+// Returns the generations that are older than enough safe ones to fill their group's limit.
 pub fn Limits.surplus(self) -> List<File> {
   claim every file: File { result.has(file) == @is_displaced(file) }
 
@@ -127,27 +181,45 @@ pub fn Limits.surplus(self) -> List<File> {
         == (file is :generation(done, _) and not _rest.has(done) and @is_displaced(file))
     }
 
-    for number in group.surplus() { surplus.push(:generation(name, number)) }
+    add_generations(name, group.surplus(), edit surplus)
   }
 
   surplus
 }
 
-fn Group.surplus(self) -> [Int] {
-  claim every number: Int {
-    result.has(number)
-      == (@numbers.has(number) and @numbers.count(other => other > number) >= @limit)
+fn add_generations(group: Text, numbers: [Int], edit list: List<File>) {
+  claim every file: File {
+    list.has(file)
+      == ((old list).has(file)
+        or (file is :generation(name, number) and name == group and numbers.has(number)))
   }
 
-  proof count_newer(@numbers)
-  @numbers[..max(@numbers.size - @limit, 0)]
+  for number in numbers { list.push(:generation(group, number)) }
 }
 
-// In a rising list, the numbers above one are those that come after it.
+fn Group.surplus(self) -> [Int] {
+  claim every number: Int {
+    result.has(number) == (@numbers.has(number) and @safe.count(other => other > number) >= @limit)
+  }
+
+  // Without them, and without all that a restart could remove, the group is still full.
+  claim result.is_empty()
+    or (@safe.size >= @limit and every number in @safe[@safe.size - @limit..] {
+      @numbers.has(number) and not result.has(number)
+    })
+
+  proof count_newer(@safe)
+  oldest_kept = @safe.get(@safe.size - @limit) else return []
+  @numbers[..@numbers.partition_point(number => number < oldest_kept)]
+}
+
+// In a rising list, if one item is above a number, so are all that come after it.
 proof fn count_newer(numbers: [Int]) {
   require is_rising(numbers)
-  claim every position, number in numbers {
-    numbers.count(other => other > number) == numbers.size - 1 - position
+  claim every number: Int {
+    every position, item in numbers {
+      (numbers.count(other => other > number) >= numbers.size - position) == (item > number)
+    }
   }
 
   if numbers.size > 0 { count_newer(numbers[..numbers.size - 1]) }
@@ -156,11 +228,18 @@ proof fn count_newer(numbers: [Int]) {
 test "the surplus is the oldest generations, in whatever order they were added" {
   var limits = Limits()
   limits.set("DAY", limit: 2, count: 1)
-  limits.add(:generation("DAY", 4))
-  for number in 1..=3 { limits.add(:generation("WEEK", number)) }
+  for file in [File.generation("DAY", 4)] + [1, 2, 3].map(n => File.generation("WEEK", n)) {
+    limits.add(file)
+    limits.make_safe(file)
+  }
+
   expect limits.surplus() == []
 
   for number in [2, 3] { limits.add(:generation("DAY", number)) }
+  expect limits.surplus() == []
+  limits.make_safe(:generation("DAY", 2))
+  expect limits.surplus() == [:generation("DAY", 1)]
+  limits.make_safe(:generation("DAY", 3))
   expect limits.surplus() == [:generation("DAY", 1), :generation("DAY", 2)]
   limits.remove(:generation("DAY", 4))
   expect limits.surplus() == [:generation("DAY", 1)]

@@ -100,16 +100,15 @@ pub fn Model.files_after(self, work_done: fn(Size, Size) -> Duration) -> Content
 
 pub fn Model.final_files(self) -> Contents {
   var disk = @files_after((job, step) => @jobs[job].steps[step].takes)
-  for file in @too_old(disk.keys()) { disk.swap_remove(file) }
+  for file in @too_old(disk.keys(), safe: disk.keys()) { disk.swap_remove(file) }
   disk
 }
 
-// Returns those of these files that aren't among the newest that their group may keep, by name.
-pub fn Model.too_old(self, present: [File]) -> List<File> {
+// Returns those of these files that have enough newer, safe ones to fill their group, by name.
+pub fn Model.too_old(self, present: [File], safe: [File]) -> List<File> {
   displaced = present.filter(file => {
     :generation(group, own) = file else return false
-    newer =
-      present.count(other => other is :generation(name, later) and name == group and later > own)
+    newer = safe.count(other => other is :generation(name, later) and name == group and later > own)
     @limits.get(group) is some(limit) and newer >= limit
   })
 
@@ -120,7 +119,7 @@ pub fn Model.too_old(self, present: [File]) -> List<File> {
 pub fn Model.uses_one_too_old(self) -> Bool {
   var made = @start.keys()
   for step in @jobs.flat_map(job => job.steps) {
-    gone = @too_old(made)
+    gone = @too_old(made, safe: made)
     for use in step.used {
       if gone.has(use.file) { return true }
       if use.verb == "create" { made.push(use.file) }

@@ -1,36 +1,35 @@
-// Works out how long a job needs each of its generations, allowing for any restart.
+// Works out how long a job needs each of its generations, and when each new one is safe, allowing
+// for any restart.
 import ./files { File, Lengths }
 import ./jobs { Step }
 import ./restart
 
-// A generation is needed while any of the steps that it awaits is unfinished.
-pub type Needs { awaited: Map<File, List<Size>> = Map() }
+// A generation is needed while any of the steps that it awaits is unfinished. A new file is listed
+// in `made` under the last step that could make its own step run, and is safe once that finishes.
+pub type Needs { awaited: Map<File, List<Size>> = Map(), made: Map<Size, Set<File>> = Map() }
 
 pub fn Needs.new(steps: [Step<File>]) -> Needs {
   claim result.are_for(steps)
 
   lasts = restart.last_to_force(steps)
-  var needs = Needs {}, made = Set<(File, Size)>()
+  var needs = Needs {}
   for index, step in steps {
     invariant needs.cover(steps, lasts, index)
-    invariant every file: File {
-      every last: Size {
-        made.has((file, last)) == is_made(file, last, steps, lasts, index)
-      }
-    }
 
-    needs.add_inputs(step, index, lasts[index], made)
-    add_made(step, lasts[index], edit made)
+    needs.add_inputs(step, index, lasts[index])
+    needs.add_made(step, lasts[index])
   }
 
   needs
 }
 
-fn add_made(step: Step<File>, last: Size, edit made: Set<(File, Size)>) {
+fn Needs.add_made(edit self, step: Step<File>, last: Size) {
+  claim identical(@awaited, old @awaited)
   claim every file: File {
     every other: Size {
-      made.has((file, other))
-        == ((old made).has((file, other)) or (other == last and restart.creates(step, file)))
+      @is_safe_after(file, other)
+        == ((old self).is_safe_after(file, other)
+          or (other == last and restart.creates(step, file)))
     }
   }
 
@@ -38,21 +37,33 @@ fn add_made(step: Step<File>, last: Size, edit made: Set<(File, Size)>) {
     invariant every file: File {
       is_created = any done in step.accesses[..at] { done.file == file and done.mode is :create(_) }
       every other: Size {
-        made.has((file, other)) == ((old made).has((file, other)) or (other == last and is_created))
+        @is_safe_after(file, other)
+          == ((old self).is_safe_after(file, other) or (other == last and is_created))
       }
     }
 
-    if access.mode is :create(_) { made.add((access.file, last)) }
+    if access.mode is :create(_) { @made.get_or_insert(last, Set()).add(access.file) }
   }
 }
 
-// `last` is the last step that could make this one run. `made` pairs each file that an earlier step
-// creates with the same for that step. If they match, the two steps only ever repeat together, so
-// the file will be created again in time.
-fn Needs.add_inputs(edit self, step: Step<File>, index: Size, last: Size, made: Set<(File, Size)>) {
+pub fn Needs.is_safe_after(self, file: File, step: Size) -> Bool {
+  @made.get(step) is some(made) and made.has(file)
+}
+
+// Returns the new files that become safe when a step finishes.
+pub fn Needs.safe_after(self, step: Size) -> List<File> {
+  claim every file: File { result.has(file) == @is_safe_after(file, step) }
+
+  @made.get(step)?.keys() else []
+}
+
+// `last` is the last step that could make this one run. If it's the same for the step that creates
+// a file, the two only ever repeat together, so the file will be created again in time.
+fn Needs.add_inputs(edit self, step: Step<File>, index: Size, last: Size) {
+  claim identical(@made, old @made)
   claim every file: File {
     every other: Size {
-      is_added = other == index or (other == last and not made.has((file, last)))
+      is_added = other == index or (other == last and not @is_safe_after(file, last))
       @awaits(file, other)
         == ((old self).awaits(file, other) or (is_input(file, step) and is_added))
     }
@@ -63,14 +74,14 @@ fn Needs.add_inputs(edit self, step: Step<File>, index: Size, last: Size, made: 
       is_used = file is :generation(_, _)
         and any done in step.accesses[..at] { done.file == file and done.mode is not :create(_) }
       every other: Size {
-        is_added = other == index or (other == last and not made.has((file, last)))
+        is_added = other == index or (other == last and not @is_safe_after(file, last))
         @awaits(file, other) == ((old self).awaits(file, other) or (is_used and is_added))
       }
     }
 
     if access.file is not :generation(_, _) or access.mode is :create(_) { continue }
     @add(access.file, index)
-    if not made.has((access.file, last)) { @add(access.file, last) }
+    if not @is_safe_after(access.file, last) { @add(access.file, last) }
   }
 }
 
@@ -110,11 +121,12 @@ pub spec fn Needs.are_for(self, steps: [Step<File>]) -> Bool {
 spec fn Needs.cover(self, steps: [Step<File>], lasts: [Size], end: Int) -> Bool {
   lasts.size == steps.size and end <= steps.size and every file: File {
     every other: Size {
-      @awaits(file, other) == any index in 0..end {
-        is_input(file, steps[index])
-          and (other == index
-            or (other == lasts[index] and not is_made(file, other, steps, lasts, index)))
-      }
+      @is_safe_after(file, other) == is_made(file, other, steps, lasts, end)
+        and @awaits(file, other) == any index in 0..end {
+          is_input(file, steps[index])
+            and (other == index
+              or (other == lasts[index] and not is_made(file, other, steps, lasts, index)))
+        }
     }
   }
 }
@@ -169,4 +181,28 @@ pub proof fn is_never_missed(
   }
 
   restart.runs_after_crash(steps, finished_at_crash, furthest)
+}
+
+// A new file becomes safe after one of the job's steps. Until the job is past that one, a crash
+// makes the file's own step run, and from then on no crash does.
+pub proof fn is_safe_just_in_time(
+  needs: Needs,
+  steps: [Step<File>],
+  file: File,
+  creator: Size,
+  finished_at_crash: [Bool],
+  furthest: Int,
+) {
+  require needs.are_for(steps), restart.has_reached(steps, finished_at_crash, furthest)
+  require creator < steps.size
+  require every index, step in steps { restart.creates(step, file) == (index == creator) }
+  claim any last in creator..steps.size { needs.is_safe_after(file, last) }
+  claim every last: Size {
+    if needs.is_safe_after(file, last) {
+      (restart.plan(steps, finished_at_crash, true)[creator] is none) == (last < furthest)
+    }
+  }
+
+  restart.runs_after_crash(steps, finished_at_crash, furthest)
+  prove needs.is_safe_after(file, restart.last_to_force(steps)[creator])
 }
