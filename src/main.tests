@@ -987,3 +987,14 @@ test "a generation waits for a safe one even on a night with no faults" with sce
 
     """)
 }
+
+test "a CR that isn't followed by LF is refused, even in a comment" with scenarios {
+  (text, line) = each(
+    ("servers a\rjob J\rstep S 1s\rcreate X 5\r", 1),
+    ("servers a\r\njob J\r\nstep S 1s # post\rcreate X 5\r\n", 3),
+  )
+
+  with_batch(text, () => {
+    expect run_command("batch") == refusal("line {line}: a line must end with LF or CR LF")
+  })
+}
