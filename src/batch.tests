@@ -1,3 +1,5 @@
+import random
+
 fn mistake_in(text: Str) -> Text {
   _ = parse(text) catch e { return "{e.line else 0}: {e.message}" }
   "no mistake"
@@ -145,4 +147,22 @@ test "a job's own generation can roll off, and can't be created again" {
   expect mistake_with_limit("{three}; create DAY(+1) 1")
     == "10: DAY(+1) will already have rolled off"
   expect mistake_with_limit("{three}; create DAY(0) 1") == "10: a new generation is named DAY(+1)"
+}
+
+test "however its lines end, a batch is read whole, or refused at its first lone CR" (seed: Int) {
+  var rng = random.new(seed), text = ""
+  statements = ["servers a", "job J", "step S 1s", "create X 5"]
+  for index, statement in statements {
+    text.add(statement + ["", " ", " # note"][rng.below(3)])
+    for _ in 0..rng.between(if index == statements.size - 1 { 0 } else { 1 }, 2) {
+      text.add(["\n", "\n", "\r\n", "\r\n", "\r"][rng.below(5)])
+    }
+  }
+
+  (before, after) = text.replace("\r\n", "\n").cut('\r')
+  if after is none {
+    expect parse(text) == parse(statements.join("\n"))
+  } else {
+    expect mistake_in(text) == "{before.count("\n") + 1}: a line must end with LF or CR LF"
+  }
 }
