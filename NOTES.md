@@ -33,7 +33,6 @@ None.
 - The closing is reported on a whole second, once the window has ended and no cleanup or rolling off is under way. A notice that comes before then still counts.
 - A batch is refused before it starts if a step would use a file that doesn't exist, create one that does, or create (+2) before (+1).
 - A step names a file once, except that it may both read it and append to it. It reads before it writes.
-- A line ends with LF or CR LF. A CR alone counts as a space.
 - Files and groups are declared before the first job. Generations are numbered from G0001, and only roll off if their group has a limit.
 - Names are case-sensitive, and made of letters, digits, `_` and `-`. A permanent file's may also have dots, but can't end like a generation's, as in `.G0001`.
 

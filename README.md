@@ -37,7 +37,7 @@ All four end with the same catalog, checksums included. The second prints this o
 Name a step again to strike its next run too. `--help` lists the random faults. The exit code is 0 if the chain finished, 1 if its window closed first, 2 for a mistake in the command or the batch file, and 3 if output was lost. A closed pipe, as with `| head`, ends it quietly with 141.
 
 ## The batch file
-It has one statement on each line, and `#` starts a comment. See [examples/bank.batch](examples/bank.batch).
+It has one statement on each line, and `#` starts a comment. A line must end with LF or CR LF, though the last needs no ending. Any other CR is a mistake, even in a comment, and is reported with its line, counted by LF. See [examples/bank.batch](examples/bank.batch).
 
 | Statement | Meaning |
 |-|-|

@@ -35,6 +35,10 @@ type Reader {
 pub fn parse(text: Str) -> Batch {
   var reader = Reader {}
   for index, line in text.lines() {
+    if line.has('\r') {
+      fail Mistake { line: index + 1, message: "a line must end with LF or CR LF" }
+    }
+
     (statement, _) = line.cut('#')
     reader.add_statement(statement.words().list()) catch e {
       fail Mistake { line: index + 1, message: e.message }
