@@ -998,3 +998,58 @@ test "a CR that isn't followed by LF is refused, even in a comment" with scenari
     expect run_command("batch") == refusal("line {line}: a line must end with LF or CR LF")
   })
 }
+
+test "a file that's read, appended to and cut back gives each reader its records of the time"
+    with scenarios {
+  text = """
+    servers alpha beta
+    file LEDGER 1000
+    job BEFORE
+      step COUNT 5m
+        read LEDGER
+        create OPENING 1
+    job POSTING
+      step POST 10m
+        read LEDGER
+        append LEDGER 50
+        create &&TOTALS 5
+      step CHECK 10m
+        read LEDGER
+        read &&TOTALS
+        append LEDGER 5
+    job AFTER
+      step COUNT 5m
+        read LEDGER
+        create CLOSING 1
+    """
+
+  expect_night(text, "crash:POSTING.CHECK", exit_code: 0, """
+    00:00:00  BEFORE starts on alpha
+    00:05:01  BEFORE.COUNT finished
+    00:05:01  BEFORE is complete
+    00:05:01  POSTING starts on beta
+    00:15:02  POSTING.POST finished
+    00:21:02  * beta crashes
+    00:21:59  no word of POSTING.CHECK from beta
+    00:22:59  Recovery plan for POSTING, attempt 2
+                beta doesn't answer, so its temporary files count as lost
+                restart at POST on alpha
+                repeat POST: CHECK needs &&TOTALS
+                repeat CHECK: no completion notice came
+                cut    LEDGER back to 1,000 records
+    00:26:02  * beta is back, with an empty disk
+    00:33:00  POSTING.POST finished
+    00:43:01  POSTING.CHECK finished
+    00:43:01  POSTING is complete
+    00:43:01  AFTER starts on beta
+    00:48:02  AFTER.COUNT finished
+    00:48:02  AFTER is complete
+
+    Final catalog
+    FILE     RECORDS  CHECKSUM
+    CLOSING        1  c793856751fdd27c
+    LEDGER     1,055  536eb34c2e1f7749
+    OPENING        1  79324bbfdf70e083
+
+    """)
+}

@@ -1,0 +1,19 @@
+#!/bin/sh
+# Checks that a large file costs little to read again. Each night needs a second or two, and one that
+# went through every record at each read would need minutes.
+set -e
+
+# Runs the batch with these faults, and checks that the catalog has the line $1.
+expect_quick_night() {
+  line=$1
+  shift
+  echo "a night that leaves $line"
+  timeout 30 "$PROGRAM" batch "$@" > story
+  grep -q "^$line" story
+}
+
+awk 'BEGIN {
+  print "servers a b c\ngroup MASTER 100000000"
+  for (i = 0; i < 500; i++) print "job J" i "\nstep S 1m\nread MASTER(0)\ncreate R" i " 10"
+}' > batch
+expect_quick_night 'R499  *10  b0cb3a4628dc19e7'
