@@ -126,7 +126,7 @@ An *order* tells a server to run one step. A server's *life* lasts from a start 
 - When a job opens, all of its relative names are counted from the highest-numbered generations in the controller's catalog. It then stays pinned to those files until the next job opens.
 - Every order has the job's first unfinished step, just as it was pinned, and is for the life of the server that holds the job. A server only begins a step on a new order for its present life.
 - The names that a plan reports as "is still" are the job's relative names, each with the file that it was pinned to.
-- A disk answers a read with the checksum of just the file that was named. How a checksum is worked out is only tested.
+- A disk answers a read with the checksum of just the file that was named, as it is now, though it reuses the work of earlier reads. How a record is mixed into a checksum is only tested.
 
 **Lengths**
 - A disk creates, appends, cuts back and removes exactly as it's asked, changes no other file, and answers a write with the length that it left.

@@ -27,7 +27,20 @@ pub type Restores = Map<File, Size?>
 
 pub data Summary { length: Size, checksum: u64 }
 
-pub type Disk { pub readonly files: Map<File, List<Record>> }
+// A file that has been read has marks: its checksum after 0, 1, 2 and more whole blocks of records.
+// The next read goes on from the last mark that no cut has taken.
+pub type Disk { pub readonly files: Map<File, List<Record>>, marks: Map<File, List<u64>> = Map() }
+  claim every file, marks in @marks {
+    @files.get(file) is some(records) and are_marks_of(marks, records)
+  }
+
+const block_size = 256
+
+spec fn are_marks_of(marks: [u64], records: [Record]) -> Bool {
+  marks.size > 0 and every blocks, mark in marks {
+    blocks * block_size <= records.size and mark == checksum_of(records[..blocks * block_size])
+  }
+}
 
 // Makes a disk whose files have these lengths, and each its own made-up records.
 pub fn Disk.new(lengths: Lengths) -> Disk {
@@ -51,8 +64,9 @@ pub fn Disk.apply(edit self, operation: Operation) -> Outcome {
   claim is_applied(old self, operation, self, result)
 
   match operation {
-    :read(file) => :checksum(summarize(@files[file]).checksum)
+    :read(file) => :checksum(@checksum(file))
     :create(file) => {
+      @marks.swap_remove(file)
       @files[file] = []
       :length(file, 0)
     }
@@ -71,7 +85,7 @@ pub fn Disk.apply(edit self, operation: Operation) -> Outcome {
 // read, or the length that it really left.
 pub spec fn is_applied(before: Disk, operation: Operation, after: Disk, outcome: Outcome) -> Bool {
   match operation {
-    :read(file) => identical(after, before)
+    :read(file) => identical(after.files, before.files)
       and before.files.get(file) is some(records)
       and outcome is :checksum(checksum)
       and checksum == summarize(records).checksum
@@ -117,8 +131,13 @@ fn Disk.restore(edit self, restores: Restores) {
   claim is_restored(old self, restores, self)
 
   for file, length in restores {
-    if length is some(kept) { @cut_back(file, kept) } else { @files.swap_remove(file) }
+    if length is some(kept) { @cut_back(file, kept) } else { @remove(file) }
   }
+}
+
+fn Disk.remove(edit self, file: File) {
+  @marks.swap_remove(file)
+  @files.swap_remove(file)
 }
 
 pub fn Disk.cut_back(edit self, file: File, length: Size) {
@@ -128,7 +147,45 @@ pub fn Disk.cut_back(edit self, file: File, length: Size) {
     other == file or @files.get(other) == (old @files).get(other)
   }
 
+  if edit @marks.get(file) is some(marks) { marks.truncate(length / block_size + 1) }
   @files[file].truncate(length)
+}
+
+fn Disk.checksum(edit self, file: File) -> u64 {
+  claim identical(@files, old @files)
+  claim @files.get(file) is some(records) and result == checksum_of(records)
+
+  records = @files[file]
+  edit marks = @marks.get_or_insert(file, [0])
+  loop {
+    invariant are_marks_of(marks, records)
+
+    start = (marks.size - 1) * block_size
+    end = min(start + block_size, records.size)
+    checksum = extend_checksum(marks[marks.size - 1], records, start, end)
+    if end - start < block_size { return checksum }
+    marks.push(checksum)
+  }
+}
+
+fn extend_checksum(known: u64, records: [Record], start: Int, end: Int) -> u64 {
+  require 0 <= start <= end <= records.size
+  proved require known == checksum_of(records[..start])
+  claim result == checksum_of(records[..end])
+
+  var checksum = known
+  for at in start..end {
+    invariant checksum == checksum_of(records[..at])
+
+    checksum = mix(checksum, records[at])
+  }
+
+  checksum
+}
+
+spec fn checksum_of(records: [Record]) -> u64 {
+  last = records.last() else return 0
+  mix(checksum_of(records[..records.size - 1]), last)
 }
 
 pub fn mix(checksum: u64, value: u64) -> u64 {
@@ -144,6 +201,8 @@ pub fn make_records(file: File, seed: u64, from: Size, to: Size) -> List<Record>
 }
 
 pub fn summarize(records: [Record]) -> Summary {
+  claim result.checksum == checksum_of(records)
+
   var checksum: u64 = 0
   for record in records { checksum = mix(checksum, record) }
   Summary { length: records.size, checksum }
@@ -156,4 +215,20 @@ test "records are the same whether they're made at once or in parts" (seed: u64,
   file = File.plain("A")
   parts = make_records(file, seed, 0, split) + make_records(file, seed, split, 300)
   expect parts == make_records(file, seed, 0, 300)
+}
+
+test "a read sees each change to a file" (changes: List<(u8, u16)>) {
+  file = File.plain("A")
+  var disk = Disk(Map.of_pairs([(file, 1000)]))
+  for (kind, amount) in changes {
+    size = Size(amount % 4) * block_size + Size(amount / 4 % 3) - 1
+    operation: Operation = match kind % 4 {
+      0 => :create(file)
+      1 => :restore(Map.of_pairs([(file, Size(size.clamp(0, disk.files[file].size)))]))
+      else => :append(file, Frozen.of(make_records(file, u64(kind), 0, max(size, 0))))
+    }
+
+    _ = disk.apply(operation)
+    expect disk.apply(:read(file)) == :checksum(summarize(disk.files[file]).checksum)
+  }
 }
