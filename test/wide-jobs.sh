@@ -1,0 +1,33 @@
+#!/bin/sh
+# Checks that a limit adds little to the time of a job of 12,000 steps that each use 40 files. Each
+# run needs a second or two, and one that compared the steps in pairs would need minutes.
+set -e
+
+# Writes a job whose step number s has the lines that the awk code $1 prints, and then for each of
+# the 40 files, those that $2 prints. Any step in $3 comes before them.
+write_job() {
+  awk -v first="$3" 'BEGIN {
+    print "servers a b\nwindow 100h\ngroup M 1"
+    for (f = 0; f < 40; f++) print "file BANK.RATES.R" f " 1"
+    print "job J\n" first
+    for (s = 0; s < 12000; s++) {
+      print "step S" s " 1s"
+      '"$1"'
+      for (f = 0; f < 40; f++) { file = "BANK.RATES.R" f; '"$2"' }
+    }
+  }' > batch
+  echo "$1; $2"
+  timeout 20 "$PROGRAM" batch > calm
+}
+
+expect_quick_limit() {
+  awk '{ print } /^group/ { print "limit M 1" }' batch > limited
+  timeout 20 "$PROGRAM" limited > story
+  cmp calm story
+}
+
+own='print "create &&T" s " 1"'
+reads='print "read " file'
+
+write_job "$own" "$reads"
+expect_quick_limit
