@@ -26,8 +26,22 @@ expect_quick_limit() {
   cmp calm story
 }
 
+# These are ways to use temporary files,
 own='print "create &&T" s " 1"'
+chains='print "create &&T" s " 1"; if (s > 1) print "read &&T" (s - 2)'
+shared='if (s % 2) print "read &&T"'
+
+# and these are ways to use the 40.
 reads='print "read " file'
+one_writer='print (s == 11998 ? "append " file " 1" : "read " file)'
+two_teams='if (s % 2 == f % 2) print "append " file " 1"'
 
 write_job "$own" "$reads"
 expect_quick_limit
+
+for temporaries in "$chains" "$shared"; do
+  for files in "$reads" "$one_writer" "$two_teams"; do
+    write_job "$temporaries" "$files" 'step FIRST 1s\ncreate &&T 1'
+    expect_quick_limit
+  done
+done
