@@ -1,6 +1,7 @@
 // Works out which of a job's steps have to run after a failure.
 import ./files { File }
 import ./jobs { Step }
+import ./ties { Ties }
 
 // Why a step has to run. The number is the position of the step that forces it to.
 pub type Reason =
@@ -244,9 +245,9 @@ spec fn is_needed(
 pub fn last_to_force(steps: [Step<File>]) -> List<Size> {
   claim are_last_to_force(result, steps, from: 0)
 
-  var lasts = List.filled_by(steps.size, index => Size(index))
+  var lasts = List.filled_by(steps.size, index => Size(index)), ties = Ties(steps)
   for last in reverse 0..steps.size {
-    if lasts[last] == last { draw_in(steps, last, edit lasts) }
+    if lasts[last] == last { draw_in(steps, last, edit lasts, edit ties) }
   }
 
   lasts
@@ -256,7 +257,7 @@ pub fn last_to_force(steps: [Step<File>]) -> List<Size> {
 // else with itself.
 pub spec fn are_last_to_force(lasts: [Size], steps: [Step<File>], from: Int) -> Bool {
   are_forcing(lasts, steps, from) and every running in 0..steps.size {
-    lasts[running] < from or is_passed_on(lasts, steps, running, steps.size)
+    lasts[running] < from or is_passed_on(lasts, steps, running)
   }
 }
 
@@ -282,11 +283,11 @@ spec fn is_closed(steps: [Step<File>], chosen: [Bool]) -> Bool {
   }
 }
 
-// Whether each step before `end` that `running` forces has a mark that's at least as late.
-spec fn is_passed_on(lasts: [Size], steps: [Step<File>], running: Int, end: Int) -> Bool {
-  require 0 <= running < steps.size, end <= steps.size, lasts.size == steps.size
+// Whether each step that `running` forces has a mark that's at least as late.
+spec fn is_passed_on(lasts: [Size], steps: [Step<File>], running: Int) -> Bool {
+  require 0 <= running < steps.size, lasts.size == steps.size
 
-  every other in 0..end {
+  every other in 0..steps.size {
     if forces(steps, running, other, true) { lasts[other] >= lasts[running] }
   }
 }
@@ -312,36 +313,46 @@ pub proof fn runs_after_crash(steps: [Step<File>], finished: [Bool], furthest: I
 }
 
 // Marks each earlier step that `last` could make run, unless a later one could too.
-fn draw_in(steps: [Step<File>], last: Size, edit lasts: List<Size>) {
+fn draw_in(steps: [Step<File>], last: Size, edit lasts: List<Size>, edit ties: Ties) {
   require last < steps.size, lasts.size == steps.size
   proved require are_last_to_force(lasts, steps, from: last + 1) and lasts[last] == last
+  proved require can_find_unmarked(ties, steps, lasts, last)
   claim are_last_to_force(lasts, steps, from: last)
+  claim can_find_unmarked(ties, steps, lasts, last)
 
   var to_visit: List<Size> = [last]
   while to_visit.pop() is some(running) {
+    invariant are_forcing(lasts, steps, last) and can_find_unmarked(ties, steps, lasts, last)
     invariant every at in to_visit { at <= last and lasts[at] == last }
     invariant every at in 0..steps.size {
-      lasts[at] < last or to_visit.has(at) or is_passed_on(lasts, steps, at, steps.size)
+      lasts[at] < last or to_visit.has(at) or is_passed_on(lasts, steps, at)
     }
 
-    looks_back = steps[running].accesses.any(access => access.file is :temporary(_))
-    start = if looks_back { 0 } else { running }
-    for other in start..last {
-      invariant are_forcing(lasts, steps, last) and lasts[running] == last
-      invariant is_passed_on(lasts, steps, running, other)
-      invariant every at in 0..steps.size {
-        at == running
-          or lasts[at] < last
-          or to_visit.has(at)
-          or is_passed_on(lasts, steps, at, steps.size)
-      }
-
-      if lasts[other] == other and forced_by(steps, running, other, true) is not none {
-        lasts[other] = last
-        to_visit.push(other)
-      }
+    forced = ties.take_forced(steps, running, temporaries_lost: true)
+    drawn = forced.keys().filter(other => other < last and lasts[other] == other)
+    prove every other in 0..last {
+      drawn.has(other) == (forced.has(other) and lasts[other] == other)
     }
+
+    mark(drawn, last, edit lasts)
+    to_visit.extend(drawn)
   }
+}
+
+fn mark(drawn: [Size], last: Size, edit lasts: List<Size>) {
+  claim lasts.size == old lasts.size and every index in 0..lasts.size {
+    lasts[index] == if drawn.has(index) { last } else { (old lasts)[index] }
+  }
+
+  for index in drawn { lasts[index] = last }
+}
+
+// Whether `ties` still has each step before `end` that's marked with itself.
+spec fn can_find_unmarked(ties: Ties, steps: [Step<File>], lasts: [Size], end: Int) -> Bool {
+  require end <= lasts.size
+
+  ties.are_true_of(steps)
+    and every index in 0..end { lasts[index] != index or ties.cover(steps, index) }
 }
 
 // Whether one of a step's files makes its checkpoint fall: the step writes it and it's lost, or an

@@ -1,0 +1,182 @@
+// Finds the steps that one step forces to run by looking up its files, since a long job has too
+// many to compare in pairs. Each use of a file is dropped once it's found, so a whole search takes
+// about as long as listing them.
+import ./files { File }
+import ./jobs { Access, Step }
+import ./restart { Reason }
+
+pub type Ties { users: Index = Index {}, writers: Index = Index {} }
+
+// The positions of some steps, for each file.
+type Index { positions: Map<File, List<Size>> = Map() }
+  claim every _, positions in @positions { is_in_order(positions) }
+
+spec fn is_in_order(positions: [Size]) -> Bool {
+  every later in 0..positions.size {
+    every earlier in 0..later { positions[earlier] <= positions[later] }
+  }
+}
+
+pub fn Ties.new(steps: [Step<File>]) -> Ties {
+  claim result.are_true_of(steps) and every index in 0..steps.size { result.cover(steps, index) }
+
+  var ties = Ties {}
+  for index, step in steps {
+    invariant every file: File {
+      every other: Int {
+        ties.users.has(file, other)
+            == (0 <= other < index and restart.uses_file(steps[other], file))
+          and ties.writers.has(file, other)
+            == (0 <= other < index and restart.writes(steps[other], file))
+      }
+    }
+
+    ties.add(step, index)
+  }
+
+  ties
+}
+
+fn Ties.add(edit self, step: Step<File>, index: Size) {
+  proved require @users.ends_by(index) and @writers.ends_by(index)
+  claim @have_added(old self, step.accesses, index)
+
+  for at, access in step.accesses {
+    invariant @have_added(old self, step.accesses[..at], index)
+
+    @users.add(access.file, index)
+    if access.mode.changes_file() { @writers.add(access.file, index) }
+  }
+}
+
+spec fn Ties.have_added(self, before: Ties, accesses: [Access<File>], index: Size) -> Bool {
+  every file: File {
+    is_used = any access in accesses { access.file == file }
+    is_written = any access in accesses { access.file == file and access.mode is not :read }
+    every other: Int {
+      @users.has(file, other) == (before.users.has(file, other) or (other == index and is_used))
+        and @writers.has(file, other)
+          == (before.writers.has(file, other) or (other == index and is_written))
+    }
+  }
+}
+
+pub spec fn Ties.are_true_of(self, steps: [Step<File>]) -> Bool {
+  every file: File {
+    every index: Size {
+      (not @users.has(file, index)
+          or (index < steps.size and restart.uses_file(steps[index], file)))
+        and (not @writers.has(file, index)
+          or (index < steps.size and restart.writes(steps[index], file)))
+    }
+  }
+}
+
+// Whether a step can still be found by each of its files.
+pub spec fn Ties.cover(self, steps: [Step<File>], index: Int) -> Bool {
+  0 <= index < steps.size and every access in steps[index].accesses {
+    @users.has(access.file, index) and (access.mode is :read or @writers.has(access.file, index))
+  }
+}
+
+// Returns steps that `running` forces, including all those that haven't been returned before. The
+// reason for each of those names the first file in `running`'s list that ties them.
+pub fn Ties.take_forced(
+  edit self,
+  steps: [Step<File>],
+  running: Size,
+  temporaries_lost: Bool,
+) -> Map<Size, Reason> {
+  require running < steps.size
+  proved require @are_true_of(steps)
+  claim @are_true_of(steps)
+  claim every other, why in result { is_forced(steps, running, other, temporaries_lost, why) }
+  claim every other in 0..steps.size {
+    if (old self).cover(steps, other) and not result.has(other) {
+      @cover(steps, other) and not restart.forces(steps, running, other, temporaries_lost)
+    }
+  }
+
+  var forced = Map<Size, Reason>()
+  for access in steps[running].accesses {
+    for other in @take_tied(access, running, temporaries_lost) {
+      if forced.has(other) { continue }
+      forced[other] = if running < other {
+        :follows(running, access.file)
+      } else {
+        :recreates(running, access.file)
+      }
+    }
+  }
+
+  forced
+}
+
+pub spec fn is_forced(
+  steps: [Step<File>],
+  running: Size,
+  other: Size,
+  temporaries_lost: Bool,
+  why: Reason,
+) -> Bool {
+  running < steps.size
+    and other < steps.size
+    and restart.forces(steps, running, other, temporaries_lost)
+    and restart.cause(why) == running
+    and (other == running or restart.explains(why, steps, other))
+}
+
+fn Ties.take_tied(
+  edit self,
+  access: Access<File>,
+  running: Size,
+  temporaries_lost: Bool,
+) -> List<Size> {
+  is_lost = temporaries_lost and access.file is :temporary(_)
+  var tied = @writers.take_after(access.file, if is_lost { -1 } else { running })
+  if access.mode.changes_file() { tied.append(@users.take_after(access.file, running)) }
+  tied
+}
+
+spec fn Index.has(self, file: File, step: Int) -> Bool {
+  @positions.get(file) is some(positions) and any position in positions { position == step }
+}
+
+spec fn Index.ends_by(self, step: Int) -> Bool {
+  every file: File {
+    every other: Int { other <= step or not @has(file, other) }
+  }
+}
+
+fn Index.add(edit self, file: File, step: Size) {
+  proved require @ends_by(step)
+  claim every other: File {
+    every position: Int {
+      @has(other, position)
+        == ((old self).has(other, position) or (other == file and position == step))
+    }
+  }
+
+  prove if @positions.get(file) is some(positions) {
+    every position in positions { @has(file, position) and position <= step }
+  }
+
+  @positions.get_or_insert(file, []).push(step)
+}
+
+// Removes and returns a file's steps that come after this one.
+fn Index.take_after(edit self, file: File, step: Int) -> List<Size> {
+  claim every position: Size {
+    result.has(position) == ((old self).has(file, position) and position > step)
+  }
+
+  claim every other: File {
+    every position: Int {
+      @has(other, position)
+        == ((old self).has(other, position) and (other != file or position <= step))
+    }
+  }
+
+  edit positions = @positions.get(file) else return []
+  positions.split_off((positions.find_last_where(position => position <= step) else -1) + 1)
+}
