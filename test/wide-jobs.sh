@@ -1,6 +1,6 @@
 #!/bin/sh
-# Checks that a limit adds little to the time of a job of 12,000 steps that each use 40 files. Each
-# run needs a second or two, and one that compared the steps in pairs would need minutes.
+# Checks that a limit or a crash adds little to the time of a job of 12,000 steps that each use 40
+# files. Each run needs a second or two, and one that compared the steps in pairs would need minutes.
 set -e
 
 # Writes a job whose step number s has the lines that the awk code $1 prints, and then for each of
@@ -26,6 +26,13 @@ expect_quick_limit() {
   cmp calm story
 }
 
+expect_quick_crash() {
+  timeout 20 "$PROGRAM" batch crash:J.S11999 > story
+  grep -q 'Recovery plan' story
+  sed -n '/^Final catalog/,$p' calm > expected
+  sed -n '/^Final catalog/,$p' story | cmp - expected
+}
+
 # These are ways to use temporary files,
 own='print "create &&T" s " 1"'
 chains='print "create &&T" s " 1"; if (s > 1) print "read &&T" (s - 2)'
@@ -38,6 +45,9 @@ two_teams='if (s % 2 == f % 2) print "append " file " 1"'
 
 write_job "$own" "$reads"
 expect_quick_limit
+
+write_job "$shared" "$reads" 'step FIRST 1s\ncreate &&T 1'
+expect_quick_crash
 
 for temporaries in "$chains" "$shared"; do
   for files in "$reads" "$one_writer" "$two_teams"; do
