@@ -1,4 +1,6 @@
+import random
 import ./helpers { job_of }
+import ./jobs { Access }
 
 // Names the steps that have to run if the last one failed.
 fn to_run(text: Str, temporaries_lost: Bool = true) -> Text {
@@ -71,4 +73,49 @@ test "a step can be made to run by a later one, directly or by way of others" {
     step G 1m; read LOG
     """).steps
   expect last_to_force(steps) == [5, 5, 5, 4, 4, 5, 6]
+}
+
+// A slow model, which compares the steps in pairs. Where a step has several true reasons, it
+// settles which one is printed.
+fn plan_by_pairs(steps: [Step<File>], finished: [Bool], temporaries_lost: Bool) -> List<Reason?> {
+  var reasons: List<Reason?> =
+    finished.map(is_done => if is_done { none } else { Reason.unfinished })
+  var to_visit =
+    List.filled_by(steps.size, index => Size(index)).filter(index => not finished[index]).reversed()
+  while to_visit.pop() is some(running) {
+    for other, step in steps {
+      for needed in steps[running].accesses {
+        for done in step.accesses {
+          if reasons[other] is not none or needed.file != done.file { continue }
+          if running < other and (needed.mode is not :read or done.mode is not :read) {
+            reasons[other] = :follows(running, done.file)
+          } else if temporaries_lost and done.file is :temporary(_) and done.mode is not :read {
+            reasons[other] = :recreates(running, done.file)
+          }
+
+          if reasons[other] is not none { to_visit.push(other) }
+        }
+      }
+    }
+  }
+
+  reasons
+}
+
+test "a plan gives the same reasons as comparing the steps in pairs" (seed: Int) {
+  var rng = random.new(seed)
+  steps = List.filled_by(rng.below(16), index => {
+    accesses = List.filled_by(rng.below(5), _ => {
+      name = "F{rng.below(5)}"
+      file = if rng.chance(0.5) { File.plain(name) } else { File.temporary(name) }
+      Access { file, mode: if rng.chance(0.6) { :read } else { :append(1) } }
+    })
+
+    Step { name: "S{index}", takes: 1s, accesses }
+  })
+
+  finished = steps.map(_ => rng.chance(0.8))
+  for is_lost in [false, true] {
+    expect plan(steps, finished, is_lost) == plan_by_pairs(steps, finished, is_lost)
+  }
 }

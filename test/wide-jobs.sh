@@ -46,12 +46,14 @@ two_teams='if (s % 2 == f % 2) print "append " file " 1"'
 write_job "$own" "$reads"
 expect_quick_limit
 
-write_job "$shared" "$reads" 'step FIRST 1s\ncreate &&T 1'
-expect_quick_crash
-
 for temporaries in "$chains" "$shared"; do
   for files in "$reads" "$one_writer" "$two_teams"; do
     write_job "$temporaries" "$files" 'step FIRST 1s\ncreate &&T 1'
     expect_quick_limit
+    expect_quick_crash
   done
 done
+
+# This cleanup has 240,000 files, and mustn't search the kept steps for each one's length.
+write_job "$shared" 'print "create " file "-" s " 1"' 'step FIRST 1s\ncreate &&T 1'
+expect_quick_crash
