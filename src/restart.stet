@@ -77,29 +77,6 @@ pub spec fn cause(reason: Reason) -> Size? {
   }
 }
 
-fn forced_by(steps: [Step<File>], running: Size, other: Size, temporaries_lost: Bool) -> Reason? {
-  require running < steps.size, other < steps.size
-  claim (result is not none) == forces(steps, running, other, temporaries_lost)
-  claim if result is some(why) and running != other {
-    cause(why) == running and explains(why, steps, other)
-  }
-
-  for needed in steps[running].accesses {
-    for done in steps[other].accesses {
-      if needed.file != done.file { continue }
-      if running < other {
-        if needed.mode.changes_file() or done.mode.changes_file() {
-          return :follows(running, done.file)
-        }
-      } else if temporaries_lost and done.file is :temporary(_) and done.mode.changes_file() {
-        return :recreates(running, done.file)
-      }
-    }
-  }
-
-  none
-}
-
 // Returns the temporary files that the finished steps wrote.
 pub fn temporaries_written(steps: [Step<File>], finished: [Bool]) -> Set<File> {
   require finished.size == steps.size
@@ -123,6 +100,7 @@ pub fn temporaries_written(steps: [Step<File>], finished: [Bool]) -> Set<File> {
 // Returns a reason for each step that has to run, and none for each that can be kept.
 pub fn plan(steps: [Step<File>], finished: [Bool], temporaries_lost: Bool) -> List<Reason?> {
   require finished.size == steps.size
+  claim never panics
   claim result.size == steps.size
   claim every index in 0..steps.size { finished[index] or result[index] is not none }
 
@@ -143,6 +121,7 @@ pub fn plan(steps: [Step<File>], finished: [Bool], temporaries_lost: Bool) -> Li
 
   var reasons = List<Reason?>.filled(steps.size, none), to_visit = List<Size>()
   for index in reverse 0..steps.size {
+    invariant every at in to_visit { at < steps.size and reasons[at] is not none }
     invariant every at in 0..steps.size {
       if reasons[at] is not none { to_visit.has(at) }
     }
@@ -153,44 +132,70 @@ pub fn plan(steps: [Step<File>], finished: [Bool], temporaries_lost: Bool) -> Li
     }
   }
 
+  // Only a finished step can be drawn in, and an earlier one only for a lost file. So most restarts
+  // needn't list a long job's ties.
   lost = if temporaries_lost { temporaries_written(steps, finished) } else { Set() }
   end = (finished.find_last(true) else -1) + 1
+  if to_visit.all(at => at >= end and not steps[at].accesses.any(access => lost.has(access.file))) {
+    return reasons
+  }
 
+  var ties = Ties(steps)
   while to_visit.pop() is some(running) {
     invariant are_true(reasons, steps, finished)
+    invariant is_needed(steps, finished, temporaries_lost, reasons)
+    invariant ties.are_true_of(steps)
+    invariant every at in 0..steps.size {
+      reasons[at] is not none or (finished[at] and ties.cover(steps, at))
+    }
+
     invariant every at in to_visit { at < steps.size and reasons[at] is not none }
 
     // A step with a reason is either waiting its turn, or has drawn in all the steps that it
     // forces.
     invariant every at in 0..steps.size {
-      reasons[at] is none
-        or to_visit.has(at)
-        or is_followed(steps, temporaries_lost, reasons, at, steps.size)
+      reasons[at] is none or to_visit.has(at) or is_followed(steps, temporaries_lost, reasons, at)
     }
 
-    // Only a finished step can be drawn in, and an earlier one only for a lost file. So most of a
-    // long job's steps needn't be compared with any other.
-    looks_back = steps[running].accesses.any(access => lost.has(access.file))
-    start = if looks_back { 0 } else { min(running + 1, end) }
-    for other in start..end {
-      invariant are_true(reasons, steps, finished)
-      invariant is_followed(steps, temporaries_lost, reasons, running, other)
-      invariant every at in 0..steps.size {
-        at == running
-          or reasons[at] is none
-          or to_visit.has(at)
-          or is_followed(steps, temporaries_lost, reasons, at, steps.size)
-      }
-
-      if reasons[other] is none
-          and forced_by(steps, running, other, temporaries_lost) is some(why) {
-        reasons[other] = why
-        to_visit.push(other)
-      }
-    }
+    forced = ties.take_forced(steps, running, temporaries_lost)
+    give_reasons(forced, edit reasons, edit to_visit)
   }
 
   reasons
+}
+
+// Gives each forced step its reason, unless it has one, and then lists it to be visited. Their
+// order decides which reason a plan prints, for a step that has several.
+fn give_reasons(forced: Map<Size, Reason>, edit reasons: List<Reason?>, edit to_visit: List<Size>) {
+  proved require every other, _ in forced { other < reasons.size }
+  claim reasons.size == old reasons.size
+    and every at in 0..reasons.size { reasons[at] == ((old reasons)[at] else forced.get(at)) }
+  claim every at: Size {
+    to_visit.has(at) == ((old to_visit).has(at) or (forced.has(at) and (old reasons)[at] is none))
+  }
+
+  in_order = forced.keys().sorted()
+  prove every at: Size { in_order.has(at) == forced.has(at) }
+  for done, other in in_order {
+    invariant every at in 0..reasons.size {
+      reasons[at]
+        == if in_order[..done].has(at) and (old reasons)[at] is none {
+          forced.get(at)
+        } else {
+          (old reasons)[at]
+        }
+    }
+
+    invariant every at: Size {
+      to_visit.has(at)
+        == ((old to_visit).has(at) or (in_order[..done].has(at) and (old reasons)[at] is none))
+    }
+
+    if reasons[other] is none {
+      reasons[other] = forced[other]
+      to_visit.push(other)
+    }
+  }
 }
 
 // Whether each reason is true, and each finished step's names another step that has one.
@@ -207,17 +212,16 @@ pub spec fn are_true(reasons: [Reason?], steps: [Step<File>], finished: [Bool]) 
   }
 }
 
-// Whether each step before `end` that `running` forces has a reason.
+// Whether each step that `running` forces has a reason.
 spec fn is_followed(
   steps: [Step<File>],
   temporaries_lost: Bool,
   reasons: [Reason?],
   running: Int,
-  end: Int,
 ) -> Bool {
-  require 0 <= running < steps.size, end <= steps.size, reasons.size == steps.size
+  require 0 <= running < steps.size, reasons.size == steps.size
 
-  every other in 0..end {
+  every other in 0..steps.size {
     if forces(steps, running, other, temporaries_lost) { reasons[other] is not none }
   }
 }
