@@ -4,14 +4,21 @@ import ./checkpoints { Checkpoint }
 import ./files { File, Lengths, Restores }
 import ./jobs { Job, Step }
 import ./restart { Reason }
+import ./step_index { StepIndex }
 
 pub type Journal {
   pub readonly job: Job<File>,
   pub readonly opening: Lengths,         // These are the job's files that existed before it.
   pub readonly reports: List<Lengths?>,  // A step has one while it counts as finished.
   pub readonly held: List<Checkpoint?>,  // A step has one while it's to resume.
+  reporters: StepIndex = StepIndex(),    // These steps have reported a file, in any attempt.
 }
   claim @reports.size == @job.steps.size and @held.size == @job.steps.size
+  claim every index, report in @reports {
+    every file: File {
+      reported(report, file) is none or @reporters.has(file, index)
+    }
+  }
   // A step only counts as finished if no earlier step that it depends on is left to run.
   claim every running in 0..@reports.size {
     every later in running + 1..@reports.size {
@@ -80,6 +87,7 @@ pub fn Journal.finish_step(edit self, take report: Lengths) {
   claim @has_recorded(old self, report)
 
   step = @next_step() else panic("a step finished, but none was left to run")
+  for file, _ in report { @reporters.add(file, step) }
   @reports[step] = report
   @held[step] = none
 }
@@ -128,8 +136,8 @@ pub spec fn Journal.is_next(self, index: Int) -> Bool {
 pub fn Journal.recorded_length(self, file: File) -> Size? {
   claim is_recorded(self, file, result)
 
-  for report in reverse @reports {
-    if report is some(lengths) and lengths.get(file) is some(length) { return length }
+  for step in reverse @reporters.steps_for(file) {
+    if @reports[step] is some(lengths) and lengths.get(file) is some(length) { return length }
   }
 
   @opening.get(file)
@@ -655,7 +663,9 @@ fn Journal.add_restores(self, step: Step<File>, edit restores: Restores) {
   }
 
   for access in step.accesses {
-    if access.mode.changes_file() and access.file is not :temporary(_) {
+    if access.mode.changes_file()
+        and access.file is not :temporary(_)
+        and not restores.has(access.file) {
       restores[access.file] = @recorded_length(access.file)
     }
   }

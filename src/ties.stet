@@ -4,18 +4,9 @@
 import ./files { File }
 import ./jobs { Access, Step }
 import ./restart { Reason }
+import ./step_index { StepIndex }
 
-pub type Ties { users: Index = Index {}, writers: Index = Index {} }
-
-// The positions of some steps, for each file.
-type Index { positions: Map<File, List<Size>> = Map() }
-  claim every _, positions in @positions { is_in_order(positions) }
-
-spec fn is_in_order(positions: [Size]) -> Bool {
-  every later in 0..positions.size {
-    every earlier in 0..later { positions[earlier] <= positions[later] }
-  }
-}
+pub type Ties { users: StepIndex = StepIndex(), writers: StepIndex = StepIndex() }
 
 pub fn Ties.new(steps: [Step<File>]) -> Ties {
   claim result.are_true_of(steps) and every index in 0..steps.size { result.cover(steps, index) }
@@ -38,7 +29,6 @@ pub fn Ties.new(steps: [Step<File>]) -> Ties {
 }
 
 fn Ties.add(edit self, step: Step<File>, index: Size) {
-  proved require @users.ends_by(index) and @writers.ends_by(index)
   claim @have_added(old self, step.accesses, index)
 
   for at, access in step.accesses {
@@ -136,47 +126,4 @@ fn Ties.take_tied(
   var tied = @writers.take_after(access.file, if is_lost { -1 } else { running })
   if access.mode.changes_file() { tied.append(@users.take_after(access.file, running)) }
   tied
-}
-
-spec fn Index.has(self, file: File, step: Int) -> Bool {
-  @positions.get(file) is some(positions) and any position in positions { position == step }
-}
-
-spec fn Index.ends_by(self, step: Int) -> Bool {
-  every file: File {
-    every other: Int { other <= step or not @has(file, other) }
-  }
-}
-
-fn Index.add(edit self, file: File, step: Size) {
-  proved require @ends_by(step)
-  claim every other: File {
-    every position: Int {
-      @has(other, position)
-        == ((old self).has(other, position) or (other == file and position == step))
-    }
-  }
-
-  prove if @positions.get(file) is some(positions) {
-    every position in positions { @has(file, position) and position <= step }
-  }
-
-  @positions.get_or_insert(file, []).push(step)
-}
-
-// Removes and returns a file's steps that come after this one.
-fn Index.take_after(edit self, file: File, step: Int) -> List<Size> {
-  claim every position: Size {
-    result.has(position) == ((old self).has(file, position) and position > step)
-  }
-
-  claim every other: File {
-    every position: Int {
-      @has(other, position)
-        == ((old self).has(other, position) and (other != file or position <= step))
-    }
-  }
-
-  edit positions = @positions.get(file) else return []
-  positions.split_off((positions.find_last_where(position => position <= step) else -1) + 1)
 }
