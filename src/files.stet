@@ -118,19 +118,31 @@ pub spec fn is_restored(before: Disk, restores: Restores, after: Disk) -> Bool {
   every file: File {
     match restores.get(file) {
       none => after.files.get(file) == before.files.get(file)
-      some(none) => not after.files.has(file)
-      some(some(length)) => before.files.get(file) is some(records)
-        and length <= records.size
-        and after.files.get(file) is some(kept)
-        and kept == records[..length]
+      some(length) => is_file_restored(before, file, length, after)
     }
   }
+}
+
+spec fn is_file_restored(before: Disk, file: File, restore: Size?, after: Disk) -> Bool {
+  length = restore else return not after.files.has(file)
+  before.files.get(file) is some(records)
+    and length <= records.size
+    and after.files.get(file) is some(kept)
+    and kept == records[..length]
 }
 
 fn Disk.restore(edit self, restores: Restores) {
   claim is_restored(old self, restores, self)
 
   for file, length in restores {
+    invariant every other: File {
+      if restores.has(other) and not _rest.has(other) {
+        is_file_restored(old self, other, restores[other], self)
+      } else {
+        @files.get(other) == (old @files).get(other)
+      }
+    }
+
     if length is some(kept) { @cut_back(file, kept) } else { @remove(file) }
   }
 }
