@@ -430,8 +430,9 @@ fn Controller.finish_step(edit self, now: Duration, lengths: Lengths, edit out: 
 
   :running(_) = @phase else panic("a notice has the ticket of something other than an order")
   edit assignment = @assignment()
-  step = copy assignment.step()
-  safe = assignment.needs.safe_after(assignment.position())
+  position = assignment.position()
+  step = copy assignment.journal.job.steps[position]
+  safe = assignment.needs.safe_after(position)
   assignment.journal.finish_step(lengths)
   @limits.finish_step(step, safe)
   removals = assignment.removals(@limits)
