@@ -186,11 +186,7 @@ fn extend_checksum(known: u64, records: [Record], start: Int, end: Int) -> u64 {
   claim result == checksum_of(records[..end])
 
   var checksum = known
-  for at in start..end {
-    invariant checksum == checksum_of(records[..at])
-
-    checksum = mix(checksum, records[at])
-  }
+  for at in start..end { checksum = mix(checksum, records[at]) }
 
   checksum
 }

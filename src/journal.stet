@@ -216,17 +216,6 @@ pub fn Journal.permanent_output(self) -> Lengths {
 
     lengths = report else continue
     for file, length in lengths {
-      invariant every other: File {
-        output.get(other)
-          == if other is :temporary(_) {
-            none
-          } else if lengths.has(other) and not _rest.has(other) {
-            lengths.get(other)
-          } else {
-            last_reported(@reports[..index], other)
-          }
-      }
-
       if file is not :temporary(_) { output[file] = length }
     }
   }

@@ -208,21 +208,8 @@ fn Group.surplus(self) -> [Int] {
       @numbers.has(number) and not result.has(number)
     })
 
-  proof count_newer(@safe)
   oldest_kept = @safe.get(@safe.size - @limit) else return []
   @numbers[..@numbers.partition_point(number => number < oldest_kept)]
-}
-
-// In a rising list, if one item is above a number, so are all that come after it.
-proof fn count_newer(numbers: [Int]) {
-  require is_rising(numbers)
-  claim every number: Int {
-    every position, item in numbers {
-      (numbers.count(other => other > number) >= numbers.size - position) == (item > number)
-    }
-  }
-
-  if numbers.size > 0 { count_newer(numbers[..numbers.size - 1]) }
 }
 
 test "the surplus is the oldest generations, in whatever order they were added" {

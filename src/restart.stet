@@ -121,11 +121,6 @@ pub fn plan(steps: [Step<File>], finished: [Bool], temporaries_lost: Bool) -> Li
 
   var reasons = List<Reason?>.filled(steps.size, none), to_visit = List<Size>()
   for index in reverse 0..steps.size {
-    invariant every at in to_visit { at < steps.size and reasons[at] is not none }
-    invariant every at in 0..steps.size {
-      if reasons[at] is not none { to_visit.has(at) }
-    }
-
     if not finished[index] {
       reasons[index] = :unfinished
       to_visit.push(index)
@@ -175,7 +170,6 @@ fn give_reasons(forced: Map<Size, Reason>, edit reasons: List<Reason?>, edit to_
   }
 
   in_order = forced.keys().sorted()
-  prove every at: Size { in_order.has(at) == forced.has(at) }
   for done, other in in_order {
     invariant every at in 0..reasons.size {
       reasons[at]

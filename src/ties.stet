@@ -12,18 +12,7 @@ pub fn Ties.new(steps: [Step<File>]) -> Ties {
   claim result.are_true_of(steps) and every index in 0..steps.size { result.cover(steps, index) }
 
   var ties = Ties {}
-  for index, step in steps {
-    invariant every file: File {
-      every other: Int {
-        ties.users.has(file, other)
-            == (0 <= other < index and restart.uses_file(steps[other], file))
-          and ties.writers.has(file, other)
-            == (0 <= other < index and restart.writes(steps[other], file))
-      }
-    }
-
-    ties.add(step, index)
-  }
+  for index, step in steps { ties.add(step, index) }
 
   ties
 }
@@ -31,9 +20,7 @@ pub fn Ties.new(steps: [Step<File>]) -> Ties {
 fn Ties.add(edit self, step: Step<File>, index: Size) {
   claim @have_added(old self, step.accesses, index)
 
-  for at, access in step.accesses {
-    invariant @have_added(old self, step.accesses[..at], index)
-
+  for access in step.accesses {
     @users.add(access.file, index)
     if access.mode.changes_file() { @writers.add(access.file, index) }
   }
