@@ -55,7 +55,7 @@ FILE is a plain name, a temporary file such as `&&SORTED`, or a generation. `MAS
 
 Records are held in memory, at 8 bytes each, and a server holds a job's temporary files until it starts another. The report is held there too, until the night ends. If the system refuses the memory, the exit code is 102.
 
-A night with 10,000 jobs, or with files of 100 million records, takes a few seconds, and so does a simulated year on three servers. The time for one job grows with the square of its steps: 12,000 take half a second, and 48,000 take 7 s, or about five times as long in a batch with a limit. A million checkpoints take about a second.
+A night with 10,000 jobs, or with files of 100 million records, takes a few seconds, and so does a simulated year on three servers. A large file costs little to read again. The time for one job grows with the square of its steps: 12,000 take about a second, even if each uses 40 files, and 48,000 take several. A limit adds little to that, and a crash adds about the time of the steps that repeat. A million checkpoints take about a second.
 
 ## Checkpoints
 An interrupted step starts again from nothing, unless it has taken a checkpoint. In [examples/checkpoints.batch](examples/checkpoints.batch), a four-hour step takes one every half hour:
@@ -171,12 +171,13 @@ An *order* tells a server to run one step. A server's *life* lasts from a start 
   - It works out each plan for itself, by [trying every choice](src/keeping.tests) of steps to keep, and compares that with the printed lines.
   - It checks that the orders and the cleanup that follow are what was printed.
   - After each step and each cleanup, it compares every record in the store with a [model](src/model.tests) of one machine that never fails.
+- How long the program takes, and which reason a plan gives for a step that has several true ones.
 - That a running step uses just the files in its order, and that its notice has the lengths that the disks gave.
 - That word of a checkpoint is only sent once its records are in the files, and has their lengths. That a resumed step takes the time that's left, and writes what an uninterrupted one would.
 - That a batch with no `checkpoint` line prints what it did before there were checkpoints, and likewise for `limit`.
 - That a finished night leaves each limited group just its newest generations, and that no night leaves a group with fewer than when its last job began. Those depend on each limit being the batch's, and on the generations that count being those in the store, from the start of the night.
 - That the controller notices that a batch has limits. Only then does it work out what each job needs, and which step each new generation waits for, which the proved rules about those rely on.
-- That a generation stays no longer than a restart could need it, which the audit works out by trying a crash in each step that's left.
+- That a generation with enough newer, safe ones stays no longer than a restart could need it, which the audit works out by trying a crash in each step that's left.
 - That a step which rolls nothing off has no `roll off` line, and that a batch is refused if it would use a generation that has rolled off.
 - That a server which was given up on is shut out. Each node's part is proved: the server keeps its old ticket, the cleanup has a newer one, and the store then refuses the old.
 - That the controller's window is the batch's, and that all of the batch's jobs open, in order. Also which server's turn it is, and how long the controller waits.
