@@ -1,8 +1,14 @@
 import random
+import ./helpers { with_line_breaks }
 
 fn mistake_in(text: Str) -> Text {
   _ = parse(text) catch e { return "{e.line else 0}: {e.message}" }
   "no mistake"
+}
+
+// Puts these lines in a step, from line 6 on. `declaration` is one line before the job.
+fn mistake_in_step(lines: Str, declaration: Str = "file A 1") -> Text {
+  mistake_in(with_line_breaks("servers a; group DAY 1 1; {declaration}; job J; step S 1m; {lines}"))
 }
 
 test "generations are numbered from 1, oldest first" {
@@ -45,11 +51,6 @@ test "a job or a step that's out of place is refused" {
   expect mistake_in("job J\nfile A 1") == "2: files and groups have to come before the first job"
   expect mistake_in("job J\nstep S {each("0s", "-1m", "soon")}")
     .starts_with("2: expected a duration")
-}
-
-// The lines are separated by semicolons, and the first is line 6.
-fn mistake_in_step(lines: Str) -> Text {
-  mistake_in("servers a\nfile A 1\ngroup DAY 1 1\njob J\nstep S 1m\n" + lines.replace(";", "\n"))
 }
 
 test "a step can only use files that will exist, and only create ones that won't" {
@@ -123,30 +124,29 @@ test "a limit is a whole number, at least 1, and at least what the group starts 
   }
 }
 
-// The same as `mistake_in_step`, but DAY keeps two generations.
-fn mistake_with_limit(lines: Str) -> Text {
-  mistake_in("servers a\ngroup DAY 1 1\nlimit DAY 2\njob J\nstep S 1m\n" + lines.replace(";", "\n"))
-}
+const keep_two = "limit DAY 2"
 
 test "a generation can be used until the step that displaces it has finished" {
-  expect mistake_with_limit("create DAY(+1) 1; read DAY(-1)") == "no mistake"
-  expect mistake_with_limit("create DAY(+1) 1; step T 1m; read DAY(0)") == "no mistake"
-  expect mistake_with_limit(
-    "create DAY(+1) 1; step T 1m; {each("read DAY(-1)", "append DAY(-1) 1")}"
-  ) == "8: DAY(-1) won't exist when this step runs"
-  expect mistake_with_limit("create DAY(+1) 1; job K; step T 1m; read DAY(-1)") == "no mistake"
-  expect mistake_with_limit("create DAY(+1) 1; job K; job L; step T 1m; read DAY(-2)")
+  expect mistake_in_step("create DAY(+1) 1; read DAY(-1)", keep_two) == "no mistake"
+  expect mistake_in_step("create DAY(+1) 1; step T 1m; read DAY(0)", keep_two) == "no mistake"
+  late_use = each("read DAY(-1)", "append DAY(-1) 1")
+  expect mistake_in_step("create DAY(+1) 1; step T 1m; {late_use}", keep_two)
+    == "8: DAY(-1) won't exist when this step runs"
+  expect mistake_in_step("create DAY(+1) 1; job K; step T 1m; read DAY(-1)", keep_two)
+    == "no mistake"
+  expect mistake_in_step("create DAY(+1) 1; job K; job L; step T 1m; read DAY(-2)", keep_two)
     == "10: DAY(-2) won't exist when this step runs"
 }
 
 test "a job's own generation can roll off, and can't be created again" {
   three = "create DAY(+1) 1; create DAY(+2) 1; create DAY(+3) 1; step T 1m"
-  expect mistake_with_limit("{three}; read DAY(+2); create DAY(+4) 1") == "no mistake"
-  expect mistake_with_limit("{three}; read DAY(+1)")
+  expect mistake_in_step("{three}; read DAY(+2); create DAY(+4) 1", keep_two) == "no mistake"
+  expect mistake_in_step("{three}; read DAY(+1)", keep_two)
     == "10: DAY(+1) won't exist when this step runs"
-  expect mistake_with_limit("{three}; create DAY(+1) 1")
+  expect mistake_in_step("{three}; create DAY(+1) 1", keep_two)
     == "10: DAY(+1) will already have rolled off"
-  expect mistake_with_limit("{three}; create DAY(0) 1") == "10: a new generation is named DAY(+1)"
+  expect mistake_in_step("{three}; create DAY(0) 1", keep_two)
+    == "10: a new generation is named DAY(+1)"
 }
 
 test "however its lines end, a batch is read whole, or refused at its first lone CR" (seed: Int) {

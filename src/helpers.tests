@@ -3,9 +3,11 @@ import ./files { File }
 import ./generations { Generations }
 import ./jobs { Job }
 
-// Reads a batch whose lines may be separated by semicolons.
+// Tests may separate a batch's lines by semicolons, to keep it short.
+pub fn with_line_breaks(text: Str) -> Text { text.replace(";", "\n") }
+
 pub fn batch_of(text: Str) -> Batch {
-  batch.parse(text.replace(";", "\n")) catch e { panic("{e.message}") }
+  batch.parse(with_line_breaks(text)) catch e { panic("{e.message}") }
 }
 
 // Pins a job with these steps, given a file LOG of 10 records, and two generations of DAY.

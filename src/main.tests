@@ -1,5 +1,6 @@
 // These tests run the real main on a simulated machine.
 import server/scenarios { CommandResult, run_command }
+import ./helpers { with_line_breaks }
 
 fn with_batch(text: Str, scene: fn()) {
   scenarios.run(main, autostart: false, files: [("batch", text)], scene)
@@ -145,7 +146,7 @@ test "a server that was cut off carries on until the store refuses it" with scen
 
 test "when the window closes, partial output is removed and the exit code is 1" with scenarios {
   batch_text = "servers a; window 1h; file LOG 0; job J; step S 50m; append LOG 8; create OUT 8"
-  with_batch(batch_text.replace(";", "\n"), () => {
+  with_batch(with_line_breaks(batch_text), () => {
     expect run_command("batch").exit_code == 0
     expect run_command("batch crash:J.S --reboot 2h") == CommandResult {
       exit_code: 1,
@@ -734,7 +735,7 @@ test "a wrong limit, a generation that has rolled off or an unknown statement is
     ),
   )
 
-  with_batch(text.replace(";", "\n"), () => { expect run_command("batch") == refusal(message) })
+  with_batch(with_line_breaks(text), () => { expect run_command("batch") == refusal(message) })
 }
 
 const limited: [u8] = embed "../examples/limits.batch"

@@ -1,9 +1,54 @@
 import ./audit { Audit }
 import ./faults { Fault }
-import ./helpers { batch_of }
+import ./helpers { batch_of, with_line_breaks }
 import ./model { Model }
 import ./network { Flaws }
 import ./samples
+
+// Runs a batch through these faults under an audit, and compares its files with the model's.
+fn checked_night(text: Str, faults: Faults, window: Duration = 1000h) -> Night {
+  model = Model(text)
+  var audit = Audit(model)
+  night = run_watched(batch_of("window {window}\n{text}"), faults, (world, letter) => {
+    audit.follow(world.now, letter, world.log, world.store.disk)
+  })
+
+  audit.check_ending(night)
+  if night.ending is :finished { expect night.disk.files == model.final_files() }
+  night
+}
+
+fn script_of(words: Str) -> List<Fault> {
+  words.words().map(word => Fault.read(word) else panic("{word} isn't a fault"))
+}
+
+type Variety = plain | checkpoints | limits
+
+// Returns a made-up batch as it is before any checkpoint lines are added, and as it's to be run.
+fn random_batch(variety: Variety, edit rng: random.Rng) -> (Text, Text) {
+  bare = match variety {
+    :plain => samples.batch_text(edit rng)
+    :checkpoints => if rng.chance(0.8) {
+      samples.batch_text(edit rng)
+    } else {
+      samples.accepted_text(edit rng)
+    }
+    :limits => samples.limited_text(edit rng)
+  }
+
+  has_checkpoints = variety is :checkpoints or (variety is :limits and rng.chance(0.5))
+  (bare, if has_checkpoints { samples.with_checkpoints(bare, edit rng) } else { bare })
+}
+
+// Runs a made-up batch through made-up faults. Its checkpoints must make no difference to its
+// files.
+fn random_night(variety: Variety, seed: Int, window: Duration) -> Night {
+  var rng = random.new(seed)
+  (bare, text) = random_batch(variety, edit rng)
+  night = checked_night(text, samples.faults_for(batch_of(text), edit rng), window)
+  if night.ending is :finished { expect night.disk.files == Model(bare).final_files() }
+  night
+}
 
 test "a batch with nothing to do finishes" {
   expect run(batch_of(each("servers a", "servers a; job J", "servers a; job J; step S 1s"))).ending
@@ -20,30 +65,11 @@ test "steps write their records to the store, and temporary files never reach it
     == ["LOG 5", "OUT 8", "EMPTY 0"]
 }
 
-// Runs a batch through these faults under an audit, and compares its files with the model's.
-fn checked_night(text: Str, faults: Faults, window: Duration = 1000h) -> Night {
-  model = Model(text)
-  var audit = Audit(model)
-  night = run_watched(batch_of("window {window}\n{text}"), faults, (world, letter) => {
-    audit.follow(world.now, letter, world.log, world.store.disk)
-  })
-
-  audit.check_ending(night)
-  if night.ending is :finished { expect night.disk.files == model.final_files() }
-  night
-}
-
-fn random_night(seed: Int, window: Duration) -> Night {
-  var rng = random.new(seed)
-  text = samples.batch_text(edit rng)
-  checked_night(text, samples.faults_for(batch_of(text), edit rng), window)
-}
-
 test "whatever fails, the batch finishes with the files of one machine that never fails" (
   seed: Int,
 ) {
   set_time_limit(120s)
-  expect random_night(seed, window: 1000h).ending == :finished
+  expect random_night(:plain, seed, window: 1000h).ending == :finished
 }
 
 test "whenever the window closes, the files hold the finished steps' output and no other" (
@@ -51,7 +77,7 @@ test "whenever the window closes, the files hold the finished steps' output and 
   seconds: u16,
 ) {
   set_time_limit(120s)
-  _ = random_night(seed, window: 1s * (1 + Int(seconds) % 1800))
+  _ = random_night(:plain, seed, window: 1s * (1 + Int(seconds) % 1800))
 }
 
 test "any batch that's accepted runs as the model does, whenever its window closes" (seed: Int) {
@@ -74,7 +100,7 @@ test "the made-up nights reach each kind of recovery" {
   set_time_limit(120s)
   var seen = Set<Text>()
   for seed in 0..150 {
-    for entry in random_night(seed, window: 1h).log {
+    for entry in random_night(:plain, seed, window: 1h).log {
       if entry.event is :shut_out(_) { seen.add("shut out") }
       if entry.event is :window_closed(_, _, _) { seen.add("out of time") }
       :recovery(recovery) = entry.event else continue
@@ -99,10 +125,6 @@ test "the made-up nights reach each kind of recovery" {
 const bad_network_1: [u8] = embed "nights/bad-network-1.batch"
 const bad_network_2: [u8] = embed "nights/bad-network-2.batch"
 const bad_network_3: [u8] = embed "nights/bad-network-3.batch"
-
-fn script_of(words: Str) -> List<Fault> {
-  words.words().map(word => Fault.read(word) else panic("{word} isn't a fault"))
-}
 
 // With 80% of messages lost or late, these kept taking a live server for dead, and starting over.
 test "a long chain of temporary files gets through on a very bad network" {
@@ -148,30 +170,16 @@ test "on a calm night, each line is printed at the same second with checkpoints 
   expect times[1] == times[0] and times[2] == times[0]
 }
 
-fn night_with_checkpoints(seed: Int, window: Duration) -> Night {
-  var rng = random.new(seed)
-  plain = if rng.chance(0.8) {
-    samples.batch_text(edit rng)
-  } else {
-    samples.accepted_text(edit rng)
-  }
-
-  text = samples.with_checkpoints(plain, edit rng)
-  night = checked_night(text, samples.faults_for(batch_of(text), edit rng), window)
-  if night.ending is :finished { expect night.disk.files == Model(plain).final_files() }
-  night
-}
-
 test "whatever fails, a batch finishes with the same files with checkpoints as without" (
   seed: Int,
 ) {
   set_time_limit(120s)
-  expect night_with_checkpoints(seed, window: 1000h).ending == :finished
+  expect random_night(:checkpoints, seed, window: 1000h).ending == :finished
 }
 
 test "whenever the window closes, no checkpoint's records are left" (seed: Int, seconds: u16) {
   set_time_limit(120s)
-  _ = night_with_checkpoints(seed, window: 1s * (1 + Int(seconds) % 1800))
+  _ = random_night(:checkpoints, seed, window: 1s * (1 + Int(seconds) % 1800))
 }
 
 // In each of these, a crash in WAIT sends the job back to FIRST, and WAIT keeps its checkpoint.
@@ -192,7 +200,7 @@ fn night_with_a_wait(seed: Int, window: Duration) -> Night {
     seed,
   }
 
-  checked_night(text.replace(";", "\n"), faults, window)
+  checked_night(with_line_breaks(text), faults, window)
 }
 
 test "a step waits to resume, whatever befalls the earlier ones" (seed: Int, minutes: u8) {
@@ -205,7 +213,7 @@ test "the made-up nights reach each thing that can become of a checkpoint" {
   set_time_limit(120s)
   var seen = Set<Text>()
   for seed in 0..100 {
-    for entry in night_with_checkpoints(seed, 1h).log + night_with_a_wait(seed, 1h).log {
+    for entry in random_night(:checkpoints, seed, 1h).log + night_with_a_wait(seed, 1h).log {
       :recovery(recovery) = entry.event else continue
       verdicts = recovery.plan.verdicts
       if verdicts.count(verdict => verdict is :resume(_, _)) > 1 { seen.add("two are held") }
@@ -225,18 +233,11 @@ test "the made-up nights reach each thing that can become of a checkpoint" {
     == ["falls, permanent", "falls, temporary", "moves", "stays", "two are held", "waits again"]
 }
 
-fn night_with_limits(seed: Int, window: Duration) -> Night {
-  var rng = random.new(seed)
-  plain = samples.limited_text(edit rng)
-  text = if rng.chance(0.5) { samples.with_checkpoints(plain, edit rng) } else { plain }
-  checked_night(text, samples.faults_for(batch_of(text), edit rng), window)
-}
-
 test "whatever fails, each group finishes with just the newest generations that it may keep" (
   seed: Int,
 ) {
   set_time_limit(120s)
-  expect night_with_limits(seed, window: 1000h).ending == :finished
+  expect random_night(:limits, seed, window: 1000h).ending == :finished
 }
 
 test "whenever the window closes, just the generations that were reported have rolled off" (
@@ -244,7 +245,7 @@ test "whenever the window closes, just the generations that were reported have r
   seconds: u16,
 ) {
   set_time_limit(120s)
-  _ = night_with_limits(seed, window: 1s * (1 + Int(seconds) % 900))
+  _ = random_night(:limits, seed, window: 1s * (1 + Int(seconds) % 900))
 }
 
 test "the made-up nights reach each way for a generation to roll off" {
@@ -252,7 +253,7 @@ test "the made-up nights reach each way for a generation to roll off" {
   var seen = Set<Text>()
   for seed in 0..100 {
     var gone = Set<Text>()
-    for entry in night_with_limits(seed, window: 1h).log {
+    for entry in random_night(:limits, seed, window: 1h).log {
       if entry.event is :recovery(recovery) {
         if recovery.plan.restores.any((file, _) => gone.has("{file}")) { seen.add("undone") }
         if not gone.is_empty() and recovery.plan.verdicts.any(verdict => verdict is :resume(_, _)) {
