@@ -63,6 +63,129 @@ test "after a crash, the plan goes back for the temporary file and keeps what it
   })
 }
 
+test "a job goes back for a temporary file once its only server has rebooted" with scenarios {
+  text = """
+    servers alpha
+    file AUDIT 1
+    job POSTING
+      step SORT 10m
+        create &&SORTED 24
+      step UPDATE 20m
+        read &&SORTED
+        append AUDIT 24
+    """
+
+  expect_night(text, "crash:POSTING.UPDATE --reboot 10m", exit_code: 0, """
+    00:00:00  POSTING starts on alpha
+    00:10:01  POSTING.SORT finished
+    00:22:01  * alpha crashes
+    00:22:58  no word of POSTING.UPDATE from alpha
+    00:32:01  * alpha is back, with an empty disk
+    00:32:01  Recovery plan for POSTING, attempt 2
+                alpha has rebooted, so its temporary files are lost
+                restart at SORT on alpha
+                repeat SORT: UPDATE needs &&SORTED
+                repeat UPDATE: no completion notice came
+                cut    AUDIT back to 1 record
+    00:42:02  POSTING.SORT finished
+    01:02:03  POSTING.UPDATE finished
+    01:02:03  POSTING is complete
+
+    Final catalog
+    FILE   RECORDS  CHECKSUM
+    AUDIT       25  646cbcaa88c21942
+
+    """)
+}
+
+test "the next job passes over a server that's still down" with scenarios {
+  text = """
+    servers alpha beta
+    job COLLECT
+      step FETCH 5m
+        create FEED 12
+    job POSTING
+      step UPDATE 10m
+        read FEED
+        create TOTALS 3
+    """
+
+  expect_night(text, "crash:COLLECT.FETCH --reboot 1h", exit_code: 0, """
+    00:00:00  COLLECT starts on alpha
+    00:03:00  * alpha crashes
+    00:03:57  no word of COLLECT.FETCH from alpha
+    00:04:57  Recovery plan for COLLECT, attempt 2
+                alpha doesn't answer, so its temporary files count as lost
+                restart at FETCH on beta
+                repeat FETCH: no completion notice came
+                remove FEED
+    00:09:58  COLLECT.FETCH finished
+    00:09:58  COLLECT is complete
+    00:10:09  POSTING starts on beta
+    00:20:10  POSTING.UPDATE finished
+    00:20:10  POSTING is complete
+
+    Final catalog
+    FILE    RECORDS  CHECKSUM
+    FEED         12  1080975b5d3f5323
+    TOTALS        3  fccedbe6f52faf19
+
+    """)
+}
+
+test "a step with several reasons to repeat is given just one" with scenarios {
+  text = """
+    servers alpha beta
+    file AUDIT 600
+    job POSTING
+      step SORT 10m
+        create &&SORTED 24
+        append AUDIT 200
+      step PRICE 5m
+        read &&SORTED
+        create &&PRICES 6
+      step CHECK 5m
+        read AUDIT
+        read &&PRICES
+        read &&SORTED
+        create ERRORS 1
+      step UPDATE 20m
+        read &&PRICES
+        read &&SORTED
+        append AUDIT 24
+    """
+
+  expect_night(text, "crash:POSTING.UPDATE", exit_code: 0, """
+    00:00:00  POSTING starts on alpha
+    00:10:01  POSTING.SORT finished
+    00:15:02  POSTING.PRICE finished
+    00:20:03  POSTING.CHECK finished
+    00:32:03  * alpha crashes
+    00:33:00  no word of POSTING.UPDATE from alpha
+    00:34:00  Recovery plan for POSTING, attempt 2
+                alpha doesn't answer, so its temporary files count as lost
+                restart at SORT on beta
+                repeat SORT: UPDATE needs &&SORTED
+                repeat PRICE: UPDATE needs &&PRICES
+                repeat CHECK: it used &&PRICES after PRICE
+                repeat UPDATE: no completion notice came
+                cut    AUDIT back to 600 records
+                remove ERRORS
+    00:37:03  * alpha is back, with an empty disk
+    00:44:01  POSTING.SORT finished
+    00:49:02  POSTING.PRICE finished
+    00:54:03  POSTING.CHECK finished
+    01:14:04  POSTING.UPDATE finished
+    01:14:04  POSTING is complete
+
+    Final catalog
+    FILE    RECORDS  CHECKSUM
+    AUDIT       824  77e7b3288a969c56
+    ERRORS        1  96383ff5e760e1f0
+
+    """)
+}
+
 test "after a lost notice, only that step repeats" with scenarios {
   with_bank(() => {
     expect first_plan("batch lose-notice:POSTING.CHECK").starts_with("""

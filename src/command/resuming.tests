@@ -138,6 +138,37 @@ test "a step that reads what it appends to resumes again and again" with scenari
   )
 }
 
+test "a step resumes on another server, and the one that was cut off is shut out" with scenarios {
+  text = """
+    servers alpha beta
+    file LEDGER 100
+    job INTEREST
+      step ACCRUE 50m
+        checkpoint 20m
+        read LEDGER
+        append LEDGER 40
+    """
+
+  expect_night(text, "cut-off:INTEREST.ACCRUE", exit_code: 0, """
+    00:00:00  INTEREST starts on alpha
+    00:30:00  * alpha is cut off until 00:33:00
+    00:30:57  no word of INTEREST.ACCRUE from alpha
+    00:31:57  Recovery plan for INTEREST, attempt 2
+                alpha doesn't answer, so its temporary files count as lost
+                restart at ACCRUE on beta
+                resume ACCRUE from checkpoint 1 of 2
+                cut    LEDGER back to 116 records
+    00:33:00  the store refuses alpha, which drops its old step
+    01:01:58  INTEREST.ACCRUE finished
+    01:01:58  INTEREST is complete
+
+    Final catalog
+    FILE    RECORDS  CHECKSUM
+    LEDGER      140  609117d1a08501d1
+
+    """)
+}
+
 test "a job stays on its server to keep a checkpoint" with scenarios {
   expect_night(reports, "lose-notice:REPORTS.COMPARE", exit_code: 0, """
     00:00:00  REPORTS starts on alpha
@@ -274,6 +305,51 @@ test "a checkpoint falls with a temporary output, and a finished step starts ove
     FILE        RECORDS  CHECKSUM
     AUDIT            62  945d07cc7498f80b
     STATEMENTS       19  7acbd0f1ea3d8b44
+
+    """)
+}
+
+test "a checkpoint falls with a permanent file that a repeated step creates" with scenarios {
+  text = """
+    servers alpha beta gamma
+    file AUDIT 50
+    job MONTHLY
+      step EXTRACT 20m
+        create &&NAMES 8
+        create COUNTS 2
+      step CHARGE 50m
+        checkpoint 20m
+        read COUNTS
+        append AUDIT 10
+      step MAIL 5m
+        read &&NAMES
+        create LETTERS 8
+    """
+
+  expect_night(text, "crash:MONTHLY.CHARGE", exit_code: 0, """
+    00:00:00  MONTHLY starts on alpha
+    00:20:01  MONTHLY.EXTRACT finished
+    00:50:01  * alpha crashes
+    00:50:58  no word of MONTHLY.CHARGE from alpha
+    00:51:58  Recovery plan for MONTHLY, attempt 2
+                alpha doesn't answer, so its temporary files count as lost
+                restart at EXTRACT on beta
+                repeat EXTRACT: MAIL needs &&NAMES
+                repeat CHARGE: its checkpoint depends on COUNTS
+                run    MAIL
+                remove COUNTS
+                cut    AUDIT back to 50 records
+    00:55:01  * alpha is back, with an empty disk
+    01:11:59  MONTHLY.EXTRACT finished
+    02:02:00  MONTHLY.CHARGE finished
+    02:07:01  MONTHLY.MAIL finished
+    02:07:01  MONTHLY is complete
+
+    Final catalog
+    FILE     RECORDS  CHECKSUM
+    AUDIT         60  a567379360625495
+    COUNTS         2  a7e5e32c5186e510
+    LETTERS        8  11e62ada56280d34
 
     """)
 }

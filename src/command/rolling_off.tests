@@ -219,6 +219,44 @@ test "a generation that a restart could need rolls off under a later step" with 
   })
 }
 
+test "one that stays for a restart doesn't stop a newer one from rolling off" with scenarios {
+  text = """
+    servers alpha beta
+    window 40m
+    group MASTER 90
+    limit MASTER 1
+    job POSTING
+      step EXTRACT 10m
+        read MASTER(0)
+        create &&OLD 9
+      step LOAD 10m
+        create MASTER(+1) 95
+      step RELOAD 10m
+        create MASTER(+2) 97
+      step PRINT 20m
+        read &&OLD
+    """
+
+  expect_night(text, "", exit_code: 1, """
+    00:00:00  POSTING starts on alpha
+                MASTER(0) is MASTER.G0001
+                MASTER(+1) is MASTER.G0002
+                MASTER(+2) is MASTER.G0003
+    00:10:01  POSTING.EXTRACT finished
+    00:20:02  POSTING.LOAD finished
+    00:30:03  POSTING.RELOAD finished
+                roll off MASTER.G0002
+    00:40:00  the batch window closes, so the chain stops in POSTING
+                PRINT hasn't finished
+
+    Final catalog
+    FILE          RECORDS  CHECKSUM
+    MASTER.G0001       90  4584a68429ec82ff
+    MASTER.G0003       97  a7e0b7081e1e40ce
+
+    """)
+}
+
 test "a generation waits for a safe one even on a night with no faults" with scenarios {
   text = """
     servers alpha beta
@@ -423,6 +461,102 @@ test "a safe generation fills a place, even if an older one isn't safe" with sce
     FILE       RECORDS  CHECKSUM
     LOG.G0002        6  dae3a058ff79065d
     LOG.G0004        8  9ecef2bcad747e6a
+
+    """)
+}
+
+test "a generation that a repeated step creates rolls off again" with scenarios {
+  text = """
+    servers alpha beta
+    group LOG 5
+    limit LOG 1
+    job ARCHIVE
+      step SPLIT 10m
+        create LOG(+1) 7
+        create &&INDEX 3
+      step SEAL 5m
+        create LOG(+2) 8
+      step PRINT 20m
+        read &&INDEX
+    """
+
+  expect_night(text, "crash:ARCHIVE.PRINT", exit_code: 0, """
+    00:00:00  ARCHIVE starts on alpha
+                LOG(+1) is LOG.G0002
+                LOG(+2) is LOG.G0003
+    00:10:01  ARCHIVE.SPLIT finished
+    00:15:02  ARCHIVE.SEAL finished
+                roll off LOG.G0001
+                roll off LOG.G0002
+    00:27:02  * alpha crashes
+    00:27:59  no word of ARCHIVE.PRINT from alpha
+    00:28:59  Recovery plan for ARCHIVE, attempt 2
+                alpha doesn't answer, so its temporary files count as lost
+                restart at SPLIT on beta
+                repeat SPLIT: PRINT needs &&INDEX
+                keep   SEAL
+                repeat PRINT: no completion notice came
+                remove LOG.G0002
+                LOG(+1) is still LOG.G0002
+                LOG(+2) is still LOG.G0003
+    00:32:02  * alpha is back, with an empty disk
+    00:39:00  ARCHIVE.SPLIT finished
+                roll off LOG.G0002
+    00:59:01  ARCHIVE.PRINT finished
+    00:59:01  ARCHIVE is complete
+
+    Final catalog
+    FILE       RECORDS  CHECKSUM
+    LOG.G0003        8  9ccf78aa8ebbf414
+
+    """)
+}
+
+test "a stormy night with checkpoints and a limit goes just as its seed says" with scenarios {
+  text = """
+    servers alpha beta
+    file AUDIT 50
+    group MASTER 90 95
+    limit MASTER 2
+    job POSTING
+      step SORT 10m
+        create SORTED 24
+      step UPDATE 40m
+        checkpoint 10m
+        read SORTED
+        read MASTER(0)
+        create MASTER(+1) 100
+        append AUDIT 24
+    """
+
+  faults = "--crash-every 1h --loss 20 --duplicates 20 --late 10 --seed 2"
+  expect_night(text, faults, exit_code: 0, """
+    00:00:02  POSTING starts on alpha
+                MASTER(0) is MASTER.G0002
+                MASTER(+1) is MASTER.G0003
+    00:10:04  POSTING.SORT finished
+    00:13:47  * alpha crashes
+    00:16:27  no word of POSTING.UPDATE from alpha
+    00:17:27  Recovery plan for POSTING, attempt 2
+                alpha doesn't answer, so its temporary files count as lost
+                restart at UPDATE on beta
+                keep   SORT
+                repeat UPDATE: no completion notice came
+                remove MASTER.G0003
+                cut    AUDIT back to 50 records
+                MASTER(0) is still MASTER.G0002
+                MASTER(+1) is still MASTER.G0003
+    00:18:47  * alpha is back, with an empty disk
+    00:57:30  POSTING.UPDATE finished
+                roll off MASTER.G0001
+    00:57:32  POSTING is complete
+
+    Final catalog
+    FILE          RECORDS  CHECKSUM
+    AUDIT              74  f46e95309cfcd1cf
+    MASTER.G0002       95  1d613392654df11a
+    MASTER.G0003      100  e14836fca3fdfd76
+    SORTED             24  c2a6a8bcc254cc36
 
     """)
 }
