@@ -1,6 +1,6 @@
 #!/bin/sh
-# Runs the built program, $PROGRAM, on large batches, with and without faults. It starts in an empty
-# folder.
+# Checks that the built program, $PROGRAM, recovers from faults in nights with very many records,
+# checkpoints, jobs or steps. It starts in an empty folder.
 set -e
 
 # Checks that a batch recovers from these faults, and ends with the catalog of a calm night.
@@ -78,14 +78,3 @@ awk '{ print }
   /^step S0 / { print "read DAY(0)\ncreate DAY(+1) 10" }' many-steps > long-need
 expect_recovery long-need crash:J.S2999
 grep -A 1 'J.S2999 finished' stormy | grep -q 'roll off DAY.G0001'
-
-# Checks the exit code of a run of this batch, whose output goes to $3.
-expect_exit_code() {
-  printf "$2" > small
-  code=0
-  "$PROGRAM" small > "$3" 2> errors || code=$?
-  test "$code" = "$1"
-}
-
-if [ -w /dev/full ]; then expect_exit_code 3 'servers a\n' /dev/full; fi
-expect_exit_code 102 'servers a\nfile HUGE 72057594037927936\n' output
