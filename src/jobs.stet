@@ -11,6 +11,18 @@ pub data Step<F> {
   checkpoint_every: Duration? = none,
 }
 
+pub spec fn Step.uses_file(self, file: F) -> Bool {
+  any access in @accesses { access.file == file }
+}
+
+pub spec fn Step.writes(self, file: F) -> Bool {
+  any access in @accesses { access.file == file and access.mode is not :read }
+}
+
+pub spec fn Step.creates(self, file: F) -> Bool {
+  any access in @accesses { access.file == file and access.mode is :create(_) }
+}
+
 pub data Access<F> { file: F, mode: Mode }
 
 pub type Mode = read | create(records: Size) | append(records: Size)

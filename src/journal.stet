@@ -193,7 +193,7 @@ pub spec fn Journal.lists_temporaries(
   })
     and every file, length in lengths {
       file is :temporary(_)
-        and restart.uses_file(step, file)
+        and step.uses_file(file)
         and if checkpoint is some(taken) and taken.lengths.has(file) {
           length == taken.lengths[file]
         } else {
@@ -265,7 +265,7 @@ pub spec fn Journal.counts_on_temporaries(self) -> Bool {
   any waiting in 0..@reports.size {
     @reports[waiting] is none and any done in 0..@reports.size {
       @reports[done] is not none and any access in @job.steps[waiting].accesses {
-        access.file is :temporary(_) and restart.writes(@job.steps[done], access.file)
+        access.file is :temporary(_) and @job.steps[done].writes(access.file)
       }
     }
   }
@@ -502,7 +502,7 @@ spec fn Journal.is_cleanup_for(
   })
     and every file, length in restores {
       file is not :temporary(_) and any index, step in @job.steps {
-        restart.writes(step, file)
+        step.writes(file)
           and if index == interrupted and @held[index] is some(checkpoint) {
             length is some(kept) and checkpoint.lengths.get(file) == kept
           } else {
@@ -533,7 +533,7 @@ proof fn is_the_cleanup(
 
 fn cut_to(checkpoint: Checkpoint, step: Step<File>, edit restores: Restores) {
   claim every file: File {
-    if file is not :temporary(_) and restart.writes(step, file) {
+    if file is not :temporary(_) and step.writes(file) {
       restores.get(file) is some(some(kept)) and checkpoint.lengths.get(file) == kept
     } else {
       restores.get(file) == (old restores).get(file)
@@ -574,7 +574,7 @@ pub spec fn is_cleanup(restores: Restores, before: Journal, after: Journal) -> B
   // that the kept steps left it at.
   has_enough and every file, length in restores {
     file is not :temporary(_) and any index, step in steps {
-      restart.writes(step, file) and match cut_point(index, before, after) {
+      step.writes(file) and match cut_point(index, before, after) {
         some(checkpoint) => length is some(kept) and checkpoint.lengths.get(file) == kept
         none => is_undone(index, before, after) and is_recorded(after, file, length)
       }
@@ -593,10 +593,8 @@ pub spec fn Journal.spares_checkpoints(self, restores: Restores) -> Bool {
   every index, step in @job.steps {
     if @held[index] is some(checkpoint) {
       every file, length in restores {
-        if restart.uses_file(step, file) {
-          restart.writes(step, file)
-            and length is some(kept)
-            and checkpoint.lengths.get(file) == kept
+        if step.uses_file(file) {
+          step.writes(file) and length is some(kept) and checkpoint.lengths.get(file) == kept
         }
       }
     }
@@ -620,7 +618,7 @@ spec fn is_covered(step: Step<File>, restores: Restores) -> Bool {
 // Whether this is a shared file that one of the chosen steps writes.
 spec fn is_output(file: File, steps: [Step<File>], chosen: [Bool]) -> Bool {
   file is not :temporary(_) and any index in 0..steps.size {
-    index < chosen.size and chosen[index] and restart.writes(steps[index], file)
+    index < chosen.size and chosen[index] and steps[index].writes(file)
   }
 }
 
@@ -648,7 +646,7 @@ fn Journal.add_restores(self, step: Step<File>, edit restores: Restores) {
   claim every file, _ in old restores { restores.has(file) }
   claim is_covered(step, restores)
   claim every file, _ in restores {
-    (old restores).has(file) or (file is not :temporary(_) and restart.writes(step, file))
+    (old restores).has(file) or (file is not :temporary(_) and step.writes(file))
   }
 
   for access in step.accesses {

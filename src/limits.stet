@@ -1,7 +1,6 @@
 // The groups that have a limit, and the generations that count toward it.
 import ./files { File, Restores }
 import ./jobs { Step }
-import ./restart
 
 pub type Limit = Int where it >= 1
 
@@ -102,7 +101,7 @@ pub spec fn Limits.has_added(self, before: Limits, step: Step<File>) -> Bool {
   every file: File {
     @limit_on(file) == before.limit_on(file)
       and @counts(file)
-        == (before.counts(file) or (@limit_on(file) is not none and restart.creates(step, file)))
+        == (before.counts(file) or (@limit_on(file) is not none and step.creates(file)))
   }
 }
 

@@ -28,8 +28,7 @@ fn Needs.add_made(edit self, step: Step<File>, last: Size) {
   claim every file: File {
     every other: Size {
       @is_safe_after(file, other)
-        == ((old self).is_safe_after(file, other)
-          or (other == last and restart.creates(step, file)))
+        == ((old self).is_safe_after(file, other) or (other == last and step.creates(file)))
     }
   }
 
@@ -110,7 +109,7 @@ spec fn is_input(file: File, step: Step<File>) -> Bool {
 spec fn is_made(file: File, last: Size, steps: [Step<File>], lasts: [Size], end: Int) -> Bool {
   require lasts.size == steps.size, end <= steps.size
 
-  any index in 0..end { lasts[index] == last and restart.creates(steps[index], file) }
+  any index in 0..end { lasts[index] == last and steps[index].creates(file) }
 }
 
 pub spec fn Needs.are_for(self, steps: [Step<File>]) -> Bool {
@@ -175,7 +174,7 @@ pub proof fn is_never_missed(
     reasons = restart.plan(steps, finished_at_crash, true)
     if reasons[index] is not none and is_input(file, step) {
       any earlier in 0..index {
-        reasons[earlier] is not none and restart.creates(steps[earlier], file)
+        reasons[earlier] is not none and steps[earlier].creates(file)
       }
     }
   }
@@ -195,7 +194,7 @@ pub proof fn is_safe_just_in_time(
 ) {
   require needs.are_for(steps), restart.has_reached(steps, finished_at_crash, furthest)
   require creator < steps.size
-  require every index, step in steps { restart.creates(step, file) == (index == creator) }
+  require every index, step in steps { step.creates(file) == (index == creator) }
   claim any last in creator..steps.size { needs.is_safe_after(file, last) }
   claim every last: Size {
     if needs.is_safe_after(file, last) {

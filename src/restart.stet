@@ -42,30 +42,18 @@ pub spec fn is_safe(
   }
 }
 
-pub spec fn uses_file(step: Step<File>, file: File) -> Bool {
-  any access in step.accesses { access.file == file }
-}
-
-pub spec fn writes(step: Step<File>, file: File) -> Bool {
-  any access in step.accesses { access.file == file and access.mode is not :read }
-}
-
-pub spec fn creates(step: Step<File>, file: File) -> Bool {
-  any access in step.accesses { access.file == file and access.mode is :create(_) }
-}
-
 // Whether what a reason says about the two steps and their file is so.
 pub spec fn explains(reason: Reason, steps: [Step<File>], index: Int) -> Bool {
   0 <= index < steps.size and match reason {
     :unfinished => true
     :follows(earlier, file) => earlier < index
-      and uses_file(steps[earlier], file)
-      and uses_file(steps[index], file)
-      and (writes(steps[earlier], file) or writes(steps[index], file))
+      and steps[earlier].uses_file(file)
+      and steps[index].uses_file(file)
+      and (steps[earlier].writes(file) or steps[index].writes(file))
     :recreates(later, file) => index < later < steps.size
       and file is :temporary(_)
-      and writes(steps[index], file)
-      and uses_file(steps[later], file)
+      and steps[index].writes(file)
+      and steps[later].uses_file(file)
   }
 }
 
@@ -83,7 +71,7 @@ pub fn temporaries_written(steps: [Step<File>], finished: [Bool]) -> Set<File> {
   claim every file: File {
     result.has(file)
       == (file is :temporary(_)
-        and any index in 0..steps.size { finished[index] and writes(steps[index], file) })
+        and any index in 0..steps.size { finished[index] and steps[index].writes(file) })
   }
 
   var written = Set<File>()
@@ -364,11 +352,11 @@ pub spec fn undermines(
 ) -> Bool {
   require runs.size == steps.size, 0 <= index < steps.size
 
-  (temporaries_lost and file is :temporary(_) and writes(steps[index], file))
+  (temporaries_lost and file is :temporary(_) and steps[index].writes(file))
     or any earlier in 0..index {
       runs[earlier]
-        and uses_file(steps[earlier], file)
-        and (writes(steps[earlier], file) or writes(steps[index], file))
+        and steps[earlier].uses_file(file)
+        and (steps[earlier].writes(file) or steps[index].writes(file))
     }
 }
 

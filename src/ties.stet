@@ -41,10 +41,8 @@ spec fn Ties.have_added(self, before: Ties, accesses: [Access<File>], index: Siz
 pub spec fn Ties.are_true_of(self, steps: [Step<File>]) -> Bool {
   every file: File {
     every index: Size {
-      (not @users.has(file, index)
-          or (index < steps.size and restart.uses_file(steps[index], file)))
-        and (not @writers.has(file, index)
-          or (index < steps.size and restart.writes(steps[index], file)))
+      (not @users.has(file, index) or (index < steps.size and steps[index].uses_file(file)))
+        and (not @writers.has(file, index) or (index < steps.size and steps[index].writes(file)))
     }
   }
 }
