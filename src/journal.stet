@@ -2,8 +2,9 @@
 // each of those left the files that it wrote, and the checkpoints that others can resume from.
 import ./checkpoints { Checkpoint }
 import ./files { File, Lengths, Restores }
+import ./forcing { Reason }
 import ./jobs { Job, Step }
-import ./restart { Reason }
+import ./restart
 import ./step_index { StepIndex }
 
 pub type Journal {
@@ -22,7 +23,7 @@ pub type Journal {
   // A step only counts as finished if no earlier step that it depends on is left to run.
   claim every running in 0..@reports.size {
     every later in running + 1..@reports.size {
-      if @reports[running] is none and restart.forces(@job.steps, running, later, false) {
+      if @reports[running] is none and forcing.forces(@job.steps, running, later, false) {
         @reports[later] is none
       }
     }
@@ -31,7 +32,7 @@ pub type Journal {
   claim every holder in 0..@held.size {
     if @held[holder] is not none {
       @reports[holder] is none and every running in 0..holder {
-        @reports[running] is not none or not restart.forces(@job.steps, running, holder, false)
+        @reports[running] is not none or not forcing.forces(@job.steps, running, holder, false)
       }
     }
   }
@@ -308,8 +309,8 @@ pub spec fn Plan.describes(self, before: Journal, after: Journal) -> Bool {
         :run => after.reports[index] is none and not has_run(before, index)
         :repeat(why) => after.reports[index] is none
           and has_run(before, index)
-          and restart.explains(why, steps, index)
-          and match restart.cause(why) {
+          and forcing.explains(why, steps, index)
+          and match forcing.forced_by(why) {
             none => before.reports[index] is none
             some(other) => before.reports[index] is not none
               and other < steps.size
@@ -338,7 +339,7 @@ pub fn Journal.restart(edit self, temporaries_lost: Bool) -> Plan {
   claim every running in 0..@reports.size {
     every other in 0..@reports.size {
       if @reports[running] is none
-          and restart.forces(@job.steps, running, other, temporaries_lost) {
+          and forcing.forces(@job.steps, running, other, temporaries_lost) {
         @reports[other] is none
       }
     }
@@ -444,7 +445,7 @@ fn Journal.forget(edit self, runs: [Bool], causes: [File?]) {
   proved require every index in 0..runs.size { runs[index] or @reports[index] is not none }
   proved require every running in 0..runs.size {
     every later in running + 1..runs.size {
-      if runs[running] and restart.forces(@job.steps, running, later, false) {
+      if runs[running] and forcing.forces(@job.steps, running, later, false) {
         runs[later] and (@held[later] is none or causes[later] is not none)
       }
     }

@@ -1,32 +1,8 @@
 // Works out which of a job's steps have to run after a failure.
 import ./files { File }
+import ./forcing { Reason }
 import ./jobs { Step }
 import ./ties { Ties }
-
-// Why a step has to run. The number is the position of the step that forces it to.
-pub type Reason =
-  | unfinished
-  | follows(earlier: Size, file: File)
-  | recreates(later: Size, file: File)
-
-// Whether running one step (again) means that another can't be kept:
-// - A later step can't be kept if the two share a file that either changes. Its input is about to
-//   be removed, or its output is in the way of what the earlier step has to read or append to.
-// - An earlier step can't be kept if it wrote a temporary file that's needed and was lost.
-pub spec fn forces(steps: [Step<File>], running: Int, other: Int, temporaries_lost: Bool) -> Bool {
-  require 0 <= running < steps.size, 0 <= other < steps.size
-
-  any needed in steps[running].accesses {
-    any done in steps[other].accesses {
-      needed.file == done.file
-        and if running < other {
-          needed.mode is not :read or done.mode is not :read
-        } else {
-          temporaries_lost and done.file is :temporary(_) and done.mode is not :read
-        }
-    }
-  }
-}
 
 // Whether it's safe to run just the chosen steps, and keep the rest.
 pub spec fn is_safe(
@@ -37,31 +13,10 @@ pub spec fn is_safe(
 ) -> Bool {
   chosen.size == steps.size and finished.size == steps.size and every running in 0..steps.size {
     (finished[running] or chosen[running]) and every other in 0..steps.size {
-      if chosen[running] and forces(steps, running, other, temporaries_lost) { chosen[other] }
+      if chosen[running] and forcing.forces(steps, running, other, temporaries_lost) {
+        chosen[other]
+      }
     }
-  }
-}
-
-// Whether what a reason says about the two steps and their file is so.
-pub spec fn explains(reason: Reason, steps: [Step<File>], index: Int) -> Bool {
-  0 <= index < steps.size and match reason {
-    :unfinished => true
-    :follows(earlier, file) => earlier < index
-      and steps[earlier].uses_file(file)
-      and steps[index].uses_file(file)
-      and (steps[earlier].writes(file) or steps[index].writes(file))
-    :recreates(later, file) => index < later < steps.size
-      and file is :temporary(_)
-      and steps[index].writes(file)
-      and steps[later].uses_file(file)
-  }
-}
-
-// The position of the step that a reason names.
-pub spec fn cause(reason: Reason) -> Size? {
-  match reason {
-    :unfinished => none
-    :follows(step, _) | :recreates(step, _) => step
   }
 }
 
@@ -95,7 +50,7 @@ pub fn plan(steps: [Step<File>], finished: [Bool], temporaries_lost: Bool) -> Li
   // No step is kept if one that runs forces it to repeat.
   claim every running in 0..steps.size {
     every other in 0..steps.size {
-      if result[running] is not none and forces(steps, running, other, temporaries_lost) {
+      if result[running] is not none and forcing.forces(steps, running, other, temporaries_lost) {
         result[other] is not none
       }
     }
@@ -186,7 +141,7 @@ pub spec fn are_true(reasons: [Reason?], steps: [Step<File>], finished: [Bool]) 
 
   every index in 0..steps.size {
     if reasons[index] is some(why) {
-      explains(why, steps, index) and match cause(why) {
+      forcing.explains(why, steps, index) and match forcing.forced_by(why) {
         none => not finished[index]
         some(other) => finished[index] and other < steps.size and reasons[other] is not none
       }
@@ -204,7 +159,7 @@ spec fn is_followed(
   require 0 <= running < steps.size, reasons.size == steps.size
 
   every other in 0..steps.size {
-    if forces(steps, running, other, temporaries_lost) { reasons[other] is not none }
+    if forcing.forces(steps, running, other, temporaries_lost) { reasons[other] is not none }
   }
 }
 
@@ -264,7 +219,7 @@ spec fn are_forcing(lasts: [Size], steps: [Step<File>], from: Int) -> Bool {
 spec fn is_closed(steps: [Step<File>], chosen: [Bool]) -> Bool {
   chosen.size == steps.size and every running in 0..steps.size {
     every other in 0..steps.size {
-      if chosen[running] and forces(steps, running, other, true) { chosen[other] }
+      if chosen[running] and forcing.forces(steps, running, other, true) { chosen[other] }
     }
   }
 }
@@ -274,7 +229,7 @@ spec fn is_passed_on(lasts: [Size], steps: [Step<File>], running: Int) -> Bool {
   require 0 <= running < steps.size, lasts.size == steps.size
 
   every other in 0..steps.size {
-    if forces(steps, running, other, true) { lasts[other] >= lasts[running] }
+    if forcing.forces(steps, running, other, true) { lasts[other] >= lasts[running] }
   }
 }
 

@@ -2,8 +2,8 @@
 // many to compare in pairs. Each use of a file is dropped once it's found, so a whole search takes
 // about as long as listing them.
 import ./files { File }
+import ./forcing { Reason }
 import ./jobs { Access, Step }
-import ./restart { Reason }
 import ./step_index { StepIndex }
 
 pub type Ties { users: StepIndex = StepIndex(), writers: StepIndex = StepIndex() }
@@ -68,7 +68,7 @@ pub fn Ties.take_forced(
   claim every other, why in result { is_forced(steps, running, other, temporaries_lost, why) }
   claim every other in 0..steps.size {
     if (old self).cover(steps, other) and not result.has(other) {
-      @cover(steps, other) and not restart.forces(steps, running, other, temporaries_lost)
+      @cover(steps, other) and not forcing.forces(steps, running, other, temporaries_lost)
     }
   }
 
@@ -96,9 +96,9 @@ pub spec fn is_forced(
 ) -> Bool {
   running < steps.size
     and other < steps.size
-    and restart.forces(steps, running, other, temporaries_lost)
-    and restart.cause(why) == running
-    and (other == running or restart.explains(why, steps, other))
+    and forcing.forces(steps, running, other, temporaries_lost)
+    and forcing.forced_by(why) == running
+    and (other == running or forcing.explains(why, steps, other))
 }
 
 fn Ties.take_tied(
