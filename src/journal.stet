@@ -368,7 +368,7 @@ pub fn Journal.restart(edit self, temporaries_lost: Bool) -> Plan {
     runs = @reports.map(report => report is none)
     @held[index] == (if cause is none { checkpoint } else { none })
       and (checkpoint is none
-        or restart.is_first_undermining(cause, @job.steps, runs, index, temporaries_lost))
+        or checkpoints.is_first_undermining(cause, @job.steps, runs, index, temporaries_lost))
   }
 
   // No step will resume without a temporary file, and no checkpoint falls unless they're lost.
@@ -404,13 +404,13 @@ fn Journal.undermining_files(self, runs: [Bool], temporaries_lost: Bool) -> List
     if @held[index] is none {
       result[index] is none
     } else {
-      restart.is_first_undermining(result[index], @job.steps, runs, index, temporaries_lost)
+      checkpoints.is_first_undermining(result[index], @job.steps, runs, index, temporaries_lost)
     }
   }
 
   List.filled_by(@held.size, index => {
     if @held[index] is none { return none }
-    restart.undermining_file(@job.steps, runs, index, temporaries_lost)
+    checkpoints.undermining_file(@job.steps, runs, index, temporaries_lost)
   })
 }
 
