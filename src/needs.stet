@@ -2,6 +2,7 @@
 // for any restart.
 import ./files { File, Lengths }
 import ./jobs { Step }
+import ./repeat_risk
 import ./restart
 
 // A generation is needed while any of the steps that it awaits is unfinished. A new file is listed
@@ -11,7 +12,7 @@ pub type Needs { awaited: Map<File, List<Size>> = Map(), made: Map<Size, Set<Fil
 pub fn Needs.new(steps: [Step<File>]) -> Needs {
   claim result.are_for(steps)
 
-  lasts = restart.last_to_force(steps)
+  lasts = repeat_risk.last_to_force(steps)
   var needs = Needs {}
   for index, step in steps {
     invariant needs.cover(steps, lasts, index)
@@ -113,7 +114,7 @@ spec fn is_made(file: File, last: Size, steps: [Step<File>], lasts: [Size], end:
 }
 
 pub spec fn Needs.are_for(self, steps: [Step<File>]) -> Bool {
-  @cover(steps, restart.last_to_force(steps), steps.size)
+  @cover(steps, repeat_risk.last_to_force(steps), steps.size)
 }
 
 // Whether these are just the needs of the steps before `end`.
@@ -168,7 +169,7 @@ pub proof fn is_never_missed(
   furthest: Int,
 ) {
   require needs.are_for(steps), reports.size == steps.size, not needs.hold(file, reports)
-  require restart.has_reached(steps, finished_at_crash, furthest)
+  require repeat_risk.has_reached(steps, finished_at_crash, furthest)
   require every index, report in reports { report is none or index < furthest }
   claim every index, step in steps {
     reasons = restart.plan(steps, finished_at_crash, true)
@@ -179,7 +180,7 @@ pub proof fn is_never_missed(
     }
   }
 
-  restart.runs_after_crash(steps, finished_at_crash, furthest)
+  repeat_risk.runs_after_crash(steps, finished_at_crash, furthest)
 }
 
 // A new file becomes safe after one of the job's steps. Until the job is past that one, a crash
@@ -192,7 +193,7 @@ pub proof fn is_safe_just_in_time(
   finished_at_crash: [Bool],
   furthest: Int,
 ) {
-  require needs.are_for(steps), restart.has_reached(steps, finished_at_crash, furthest)
+  require needs.are_for(steps), repeat_risk.has_reached(steps, finished_at_crash, furthest)
   require creator < steps.size
   require every index, step in steps { step.creates(file) == (index == creator) }
   claim any last in creator..steps.size { needs.is_safe_after(file, last) }
@@ -202,6 +203,6 @@ pub proof fn is_safe_just_in_time(
     }
   }
 
-  restart.runs_after_crash(steps, finished_at_crash, furthest)
-  prove needs.is_safe_after(file, restart.last_to_force(steps)[creator])
+  repeat_risk.runs_after_crash(steps, finished_at_crash, furthest)
+  prove needs.is_safe_after(file, repeat_risk.last_to_force(steps)[creator])
 }
