@@ -289,7 +289,7 @@ fn Journal.reasons(self, temporaries_lost: Bool) -> List<Reason?> {
   spec finished = @reports.map(report => report is not none)
   spec unfinished = @reports.map(report => report is none)
   prove if not (temporaries_lost and @counts_on_temporaries()) {
-    restart.is_safe(@job.steps, finished, temporaries_lost, unfinished)
+    restart.is_enough(@job.steps, finished, temporaries_lost, unfinished)
   }
 
   restart.plan(@job.steps, @reports.map(report => report is not none), temporaries_lost)
@@ -345,10 +345,10 @@ pub fn Journal.restart(edit self, temporaries_lost: Bool) -> Plan {
     }
   }
 
-  // No safe choice of steps leaves out one that's left to run.
+  // No choice of steps that's enough leaves out one that's left to run.
   claim every chosen: List<Bool> {
     finished = (old @reports).map(report => report is not none)
-    if restart.is_safe(@job.steps, finished, temporaries_lost, chosen) {
+    if restart.is_enough(@job.steps, finished, temporaries_lost, chosen) {
       every index in 0..@reports.size {
         if @reports[index] is none { chosen[index] }
       }

@@ -97,7 +97,7 @@ spec fn can_find_undrawn(ties: Ties, steps: [Step<File>], lasts: [Size], end: In
   require end <= lasts.size
 
   ties.are_true_of(steps)
-    and every index in 0..end { lasts[index] != index or ties.cover(steps, index) }
+    and every index in 0..end { lasts[index] != index or ties.can_find(steps, index) }
 }
 
 // Whether a job has got as far as this step, which has never finished. Only a restart leaves an
@@ -117,7 +117,7 @@ pub proof fn runs_after_crash(steps: [Step<File>], finished: [Bool], furthest: I
       == (last_to_force(steps)[index] >= furthest)
   }
 
-  prove restart.is_safe(steps, finished, true, last_to_force(steps).map(last => last >= furthest))
+  prove restart.is_enough(steps, finished, true, last_to_force(steps).map(last => last >= furthest))
   prove forces_no_others(
     steps,
     restart.plan(steps, finished, true).map(reason => reason is not none),

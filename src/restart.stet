@@ -4,20 +4,48 @@ import ./forcing { Reason }
 import ./jobs { Step }
 import ./ties { Ties }
 
-// Whether it's safe to run just the chosen steps, and keep the rest.
-pub spec fn is_safe(
-  steps: [Step<File>],
-  finished: [Bool],
-  temporaries_lost: Bool,
-  chosen: [Bool],
-) -> Bool {
-  chosen.size == steps.size and finished.size == steps.size and every running in 0..steps.size {
-    (finished[running] or chosen[running]) and every other in 0..steps.size {
-      if chosen[running] and forcing.forces(steps, running, other, temporaries_lost) {
-        chosen[other]
+// Returns a reason for each step that has to run, and none for each that can be kept.
+pub fn plan(steps: [Step<File>], finished: [Bool], temporaries_lost: Bool) -> List<Reason?> {
+  require finished.size == steps.size
+  claim never panics
+  claim result.size == steps.size
+  claim every index in 0..steps.size { finished[index] or result[index] is not none }
+
+  // No step is kept if one that runs forces it to repeat.
+  claim every running in 0..steps.size {
+    every other in 0..steps.size {
+      if result[running] is not none and forcing.forces(steps, running, other, temporaries_lost) {
+        result[other] is not none
       }
     }
   }
+
+  // No choice of steps that's enough leaves out any of these.
+  claim are_unavoidable(steps, finished, temporaries_lost, result)
+
+  // Each reason is true, and a finished step's names another step that runs.
+  claim are_true(result, steps, finished)
+
+  // A search has to list the whole job's ties, and most restarts can do without one.
+  if may_force_finished_step(steps, finished, temporaries_lost) {
+    search(steps, finished, temporaries_lost)
+  } else {
+    unfinished_reasons(finished)
+  }
+}
+
+// A finished step can only be forced by an earlier one, or by a later one that uses a lost file.
+fn may_force_finished_step(steps: [Step<File>], finished: [Bool], temporaries_lost: Bool) -> Bool {
+  require finished.size == steps.size
+
+  lost = if temporaries_lost { temporaries_written(steps, finished) } else { Set() }
+  last_finished = finished.find_last(true) else return false
+  for index, step in steps {
+    if finished[index] { continue }
+    if index < last_finished or step.accesses.any(access => lost.has(access.file)) { return true }
+  }
+
+  false
 }
 
 // Returns the temporary files that the finished steps wrote.
@@ -40,51 +68,40 @@ pub fn temporaries_written(steps: [Step<File>], finished: [Bool]) -> Set<File> {
   written
 }
 
-// Returns a reason for each step that has to run, and none for each that can be kept.
-pub fn plan(steps: [Step<File>], finished: [Bool], temporaries_lost: Bool) -> List<Reason?> {
+fn unfinished_reasons(finished: [Bool]) -> List<Reason?> {
+  finished.map(is_finished => if is_finished { none } else { Reason.unfinished })
+}
+
+// Starts from the unfinished steps, and draws in each step that one with a reason forces.
+fn search(steps: [Step<File>], finished: [Bool], temporaries_lost: Bool) -> List<Reason?> {
   require finished.size == steps.size
-  claim never panics
   claim result.size == steps.size
-  claim every index in 0..steps.size { finished[index] or result[index] is not none }
-
-  // No step is kept if one that runs forces it to repeat.
-  claim every running in 0..steps.size {
-    every other in 0..steps.size {
-      if result[running] is not none and forcing.forces(steps, running, other, temporaries_lost) {
-        result[other] is not none
-      }
+    and are_true(result, steps, finished)
+    and are_unavoidable(steps, finished, temporaries_lost, result)
+  claim every index in 0..steps.size {
+    if result[index] is none {
+      finished[index]
+    } else {
+      is_visited(steps, temporaries_lost, result, index)
     }
   }
 
-  // No safe choice of steps leaves out any of these.
-  claim is_needed(steps, finished, temporaries_lost, result)
-
-  // Each reason is true, and a finished step's names another step that runs.
-  claim are_true(result, steps, finished)
-
-  var reasons = List<Reason?>.filled(steps.size, none), to_visit = List<Size>()
+  var reasons = unfinished_reasons(finished), to_visit = List<Size>()
   for index in reverse 0..steps.size {
-    if not finished[index] {
-      reasons[index] = :unfinished
-      to_visit.push(index)
+    invariant every at: Size {
+      to_visit.has(at) == (index <= at < steps.size and not finished[at])
     }
-  }
 
-  // Only a finished step can be drawn in, and an earlier one only for a lost file. So most restarts
-  // needn't list a long job's ties.
-  lost = if temporaries_lost { temporaries_written(steps, finished) } else { Set() }
-  end = (finished.find_last(true) else -1) + 1
-  if to_visit.all(at => at >= end and not steps[at].accesses.any(access => lost.has(access.file))) {
-    return reasons
+    if not finished[index] { to_visit.push(index) }
   }
 
   var ties = Ties(steps)
   while to_visit.pop() is some(running) {
     invariant are_true(reasons, steps, finished)
-    invariant is_needed(steps, finished, temporaries_lost, reasons)
+    invariant are_unavoidable(steps, finished, temporaries_lost, reasons)
     invariant ties.are_true_of(steps)
     invariant every at in 0..steps.size {
-      reasons[at] is not none or (finished[at] and ties.cover(steps, at))
+      reasons[at] is not none or (finished[at] and ties.can_find(steps, at))
     }
 
     invariant every at in to_visit { at < steps.size and reasons[at] is not none }
@@ -92,7 +109,7 @@ pub fn plan(steps: [Step<File>], finished: [Bool], temporaries_lost: Bool) -> Li
     // A step with a reason is either waiting its turn, or has drawn in all the steps that it
     // forces.
     invariant every at in 0..steps.size {
-      reasons[at] is none or to_visit.has(at) or is_followed(steps, temporaries_lost, reasons, at)
+      reasons[at] is none or to_visit.has(at) or is_visited(steps, temporaries_lost, reasons, at)
     }
 
     forced = ties.take_forced(steps, running, temporaries_lost)
@@ -150,7 +167,7 @@ pub spec fn are_true(reasons: [Reason?], steps: [Step<File>], finished: [Bool]) 
 }
 
 // Whether each step that `running` forces has a reason.
-spec fn is_followed(
+spec fn is_visited(
   steps: [Step<File>],
   temporaries_lost: Bool,
   reasons: [Reason?],
@@ -163,8 +180,24 @@ spec fn is_followed(
   }
 }
 
-// Whether every safe choice includes each step that has a reason.
-spec fn is_needed(
+// Whether it's enough to run just the chosen steps, and keep the rest.
+pub spec fn is_enough(
+  steps: [Step<File>],
+  finished: [Bool],
+  temporaries_lost: Bool,
+  chosen: [Bool],
+) -> Bool {
+  chosen.size == steps.size and finished.size == steps.size and every running in 0..steps.size {
+    (finished[running] or chosen[running]) and every other in 0..steps.size {
+      if chosen[running] and forcing.forces(steps, running, other, temporaries_lost) {
+        chosen[other]
+      }
+    }
+  }
+}
+
+// Whether every choice that's enough includes each step that has a reason.
+spec fn are_unavoidable(
   steps: [Step<File>],
   finished: [Bool],
   temporaries_lost: Bool,
@@ -173,7 +206,7 @@ spec fn is_needed(
   require reasons.size == steps.size
 
   every chosen: List<Bool> {
-    if is_safe(steps, finished, temporaries_lost, chosen) {
+    if is_enough(steps, finished, temporaries_lost, chosen) {
       every index in 0..steps.size {
         if reasons[index] is not none { chosen[index] }
       }

@@ -38,7 +38,7 @@ pub fn StepIndex.add(edit self, file: File, step: Size) {
 }
 
 // Removes and returns a file's steps that come after this one.
-pub fn StepIndex.take_after(edit self, file: File, step: Int) -> List<Size> {
+pub fn StepIndex.take_after(edit self, file: File, step: Size) -> List<Size> {
   claim every position: Size {
     result.has(position) == ((old self).has(file, position) and position > step)
   }
@@ -52,4 +52,17 @@ pub fn StepIndex.take_after(edit self, file: File, step: Int) -> List<Size> {
 
   edit positions = @positions.get(file) else return []
   positions.split_off((positions.find_last_where(position => position <= step) else -1) + 1)
+}
+
+// Removes and returns all of a file's steps.
+pub fn StepIndex.take_all(edit self, file: File) -> List<Size> {
+  claim every position: Size { result.has(position) == (old self).has(file, position) }
+  claim every other: File {
+    every position: Int {
+      @has(other, position) == ((old self).has(other, position) and other != file)
+    }
+  }
+
+  edit positions = @positions.get(file) else return []
+  replace(edit positions, [])
 }

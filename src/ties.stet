@@ -9,7 +9,7 @@ import ./step_index { StepIndex }
 pub type Ties { users: StepIndex = StepIndex(), writers: StepIndex = StepIndex() }
 
 pub fn Ties.new(steps: [Step<File>]) -> Ties {
-  claim result.are_true_of(steps) and every index in 0..steps.size { result.cover(steps, index) }
+  claim result.are_true_of(steps) and every index in 0..steps.size { result.can_find(steps, index) }
 
   var ties = Ties {}
   for index, step in steps { ties.add(step, index) }
@@ -48,7 +48,7 @@ pub spec fn Ties.are_true_of(self, steps: [Step<File>]) -> Bool {
 }
 
 // Whether a step can still be found by each of its files.
-pub spec fn Ties.cover(self, steps: [Step<File>], index: Int) -> Bool {
+pub spec fn Ties.can_find(self, steps: [Step<File>], index: Int) -> Bool {
   0 <= index < steps.size and every access in steps[index].accesses {
     @users.has(access.file, index) and (access.mode is :read or @writers.has(access.file, index))
   }
@@ -67,8 +67,8 @@ pub fn Ties.take_forced(
   claim @are_true_of(steps)
   claim every other, why in result { is_forced(steps, running, other, temporaries_lost, why) }
   claim every other in 0..steps.size {
-    if (old self).cover(steps, other) and not result.has(other) {
-      @cover(steps, other) and not forcing.forces(steps, running, other, temporaries_lost)
+    if (old self).can_find(steps, other) and not result.has(other) {
+      @can_find(steps, other) and not forcing.forces(steps, running, other, temporaries_lost)
     }
   }
 
@@ -101,6 +101,9 @@ pub spec fn is_forced(
     and (other == running or forcing.explains(why, steps, other))
 }
 
+// Takes the steps that one of `running`'s files ties to it. Those are the later ones that write the
+// file, or that use it at all if `running` changes it. A lost file has to be made again from its
+// beginning, so that ties the earlier writers too.
 fn Ties.take_tied(
   edit self,
   access: Access<File>,
@@ -108,7 +111,12 @@ fn Ties.take_tied(
   temporaries_lost: Bool,
 ) -> List<Size> {
   is_lost = temporaries_lost and access.file is :temporary(_)
-  var tied = @writers.take_after(access.file, if is_lost { -1 } else { running })
+  var tied = if is_lost {
+    @writers.take_all(access.file)
+  } else {
+    @writers.take_after(access.file, running)
+  }
+
   if access.mode.changes_file() { tied.append(@users.take_after(access.file, running)) }
   tied
 }
