@@ -24,12 +24,14 @@ type Reader {
   has_window: Bool = false,
   groups: Set<Text> = Set(),
   job_names: Set<Text> = Set(),
-  step_names: Set<Text> = Set(),  // These are the current job's.
+  step_names: Set<Text> = Set(),             // These are the current job's.
   generations: Generations = Generations(),  // This is as the current job will find it.
-  earlier_files: Set<File> = Set(),  // These are from before the current job.
-  created_files: Set<File> = Set(),  // The current job has created these so far.
-  limits: Limits = Limits(),  // These count the generations that have been created so far.
-  rolled_off: Set<File> = Set(),  // These were created, but will be gone before the current step.
+  earlier_files: Set<File> = Set(),          // These are from before the current job.
+  created_files: Set<File> = Set(),          // The current job has created these so far.
+  // A displaced generation counts as gone from the next step on, even if the night would keep it
+  // longer, for a restart or until the newer ones are safe.
+  displacing: List<File> = [],               // The current step displaces these.
+  displaced: Set<File> = Set(),              // Earlier steps have displaced these.
 }
 
 pub fn parse(text: Str) -> Batch {
@@ -115,14 +117,16 @@ fn Reader.set_limit(edit self, group: Str, limit: Limit) {
   }
 
   if not @groups.has(group) { fail Refusal { message: "there's no group named {group}" } }
-  if @batch.limits.covers(group) { fail Refusal { message: "{group} already has a limit" } }
+  if @batch.limits.limit_of(group) is not none {
+    fail Refusal { message: "{group} already has a limit" }
+  }
+
   count = Size(@generations.newest_of(group))
   if limit < count {
     fail Refusal { message: "{group} starts with {count} generations, so its limit can't be lower" }
   }
 
   @batch.limits.set(group, limit, count)
-  @limits.set(group, limit, count)
 }
 
 fn Reader.add_file(edit self, file: File, length: Size) {
@@ -169,12 +173,7 @@ fn Reader.add_step(edit self, name: Str, takes: Duration) {
 
   @step_names.add(name)
   job.steps.push(Step { name, takes })
-
-  // The step before this one will have finished.
-  for file in @limits.surplus() {
-    @limits.remove(file)
-    @rolled_off.add(file)
-  }
+  @displaced.extend(replace(edit @displacing, []))
 }
 
 fn Reader.set_checkpoints(edit self, interval: Duration) {
@@ -208,13 +207,17 @@ fn Reader.add_access(edit self, word: Str, mode: Mode) {
   if mode is :create(_) {
     @check_can_create(reference, file)
     @created_files.add(file)
-    @limits.add(file)
-
-    // A batch may not use what this displaces, even if that has to stay until this is really safe.
-    @limits.make_safe(file)
+    if @displaced_by(file) is some(oldest) { @displacing.push(oldest) }
   } else if not @exists(file) {
     fail Refusal { message: "{reference} won't exist when this step runs" }
   }
+}
+
+// A batch leaves no gaps in a group's numbers, so each new generation displaces at most one.
+fn Reader.displaced_by(self, created: File) -> File? {
+  :generation(group, number) = created else return none
+  limit = try @batch.limits.limit_of(group)
+  if number > limit { :generation(group, number - limit) } else { none }
 }
 
 fn can_combine(first: Mode, second: Mode) -> Bool {
@@ -222,7 +225,7 @@ fn can_combine(first: Mode, second: Mode) -> Bool {
 }
 
 fn Reader.exists(self, file: File) -> Bool {
-  (@earlier_files.has(file) or @created_files.has(file)) and not @rolled_off.has(file)
+  (@earlier_files.has(file) or @created_files.has(file)) and not @displaced.has(file)
 }
 
 fn Reader.check_can_create(self, reference: Reference, file: File) {
@@ -232,7 +235,7 @@ fn Reader.check_can_create(self, reference: Reference, file: File) {
     fail Refusal { message: "a new generation is named {group}(+1)" }
   }
 
-  if @rolled_off.has(file) {
+  if @displaced.has(file) {
     fail Refusal { message: "{reference} will already have rolled off" }
   }
 

@@ -22,7 +22,7 @@ pub fn Limits.new() -> Limits { Limits {} }
 
 pub fn Limits.is_empty(self) -> Bool { @groups.is_empty() }
 
-pub fn Limits.covers(self, group: Str) -> Bool { @groups.has(group) }
+pub fn Limits.limit_of(self, group: Str) -> Limit? { @groups.get(group)?.limit }
 
 pub spec fn Limits.limit_on(self, file: File) -> Int? {
   :generation(name, _) = file else return none
@@ -54,7 +54,7 @@ pub fn Limits.set(edit self, group: Str, limit: Limit, count: Size) {
 }
 
 // Counts a file, if it's a generation of a group that has a limit.
-pub fn Limits.add(edit self, file: File) {
+fn Limits.add(edit self, file: File) {
   claim every other: File { @limit_on(other) == (old self).limit_on(other) }
   claim every other: File {
     @counts(other) == ((old self).counts(other) or (other == file and @limit_on(file) is not none))
@@ -106,7 +106,7 @@ pub spec fn Limits.has_added(self, before: Limits, step: Step<File>) -> Bool {
 }
 
 // Lets a generation that counts displace older ones.
-pub fn Limits.make_safe(edit self, file: File) {
+fn Limits.make_safe(edit self, file: File) {
   claim every other: File { @limit_on(other) == (old self).limit_on(other) }
   claim every other: File { @counts(other) == (old self).counts(other) }
   claim every other: File {
@@ -118,7 +118,7 @@ pub fn Limits.make_safe(edit self, file: File) {
   if group.numbers.has(number) { add_number(edit group.safe, number) }
 }
 
-pub fn Limits.remove(edit self, file: File) {
+fn Limits.remove(edit self, file: File) {
   claim every other: File { @limit_on(other) == (old self).limit_on(other) }
   claim every other: File {
     @counts(other) == ((old self).counts(other) and other != file)
