@@ -344,7 +344,7 @@ fn Controller.recover(edit self, holder: Life, roll: RollCall, edit out: Outbox)
   claim @holds_no_new_checkpoint(old self)
 
   // A generation that the cleanup removes no longer counts toward a limit.
-  claim @phase is :cleaning_up(restores) and @limits.has_followed(old @limits, restores)
+  claim @phase is :cleaning_up(restores) and @limits.has_dropped(old @limits, restores)
 
   edit assignment = @assignment()
   fate = roll.fate_of(holder)
@@ -364,7 +364,7 @@ fn Controller.recover(edit self, holder: Life, roll: RollCall, edit out: Outbox)
     pins: assignment.pins,
   }))
 
-  @limits.follow(plan.restores)
+  @limits.drop_removed(plan.restores)
 
   // This goes to the store even if there's nothing to undo, since it shuts out the old order.
   @enter(:cleaning_up(plan.restores))
@@ -436,7 +436,7 @@ fn Controller.finish_step(edit self, now: Duration, lengths: Lengths, edit out: 
   assignment.journal.finish_step(lengths)
   @limits.finish_step(step, safe)
   removals = assignment.removals(@limits)
-  @limits.follow(removals)
+  @limits.drop_removed(removals)
   out.note(:step_finished(assignment.journal.job.name, step.name, removals))
   if removals.is_empty() { return @run_next_step(now, edit out) }
   @enter(:rolling_off(removals))

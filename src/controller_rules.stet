@@ -144,7 +144,7 @@ spec fn Assignment.has_counted(
 // Whether just these generations have stopped counting, are reported, and are for the store to
 // remove.
 spec fn Controller.is_rolling_off(self, removals: Restores, counted: Limits, out: Outbox) -> Bool {
-  @limits.has_followed(counted, removals)
+  @limits.has_dropped(counted, removals)
     and if @phase is :rolling_off(sent) {
       identical(sent, removals)
         and out.events.last() is some(:step_finished(_, _, reported))

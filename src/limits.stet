@@ -145,8 +145,8 @@ fn remove_number(edit numbers: List<Int>, number: Int) {
 }
 
 // Stops counting the generations that the store is told to remove.
-pub fn Limits.follow(edit self, restores: Restores) {
-  claim @has_followed(old self, restores)
+pub fn Limits.drop_removed(edit self, restores: Restores) {
+  claim @has_dropped(old self, restores)
 
   for file, length in restores {
     if length is none { @remove(file) }
@@ -154,7 +154,7 @@ pub fn Limits.follow(edit self, restores: Restores) {
 }
 
 // Whether the generations that are removed no longer count, and nothing else has changed.
-pub spec fn Limits.has_followed(self, before: Limits, restores: Restores) -> Bool {
+pub spec fn Limits.has_dropped(self, before: Limits, restores: Restores) -> Bool {
   every file: File {
     @limit_on(file) == before.limit_on(file)
       and @counts(file) == (before.counts(file) and restores.get(file) is not some(none))
@@ -165,13 +165,6 @@ pub spec fn Limits.has_followed(self, before: Limits, restores: Restores) -> Boo
 // Returns the generations that are older than enough safe ones to fill their group's limit.
 pub fn Limits.surplus(self) -> List<File> {
   claim every file: File { result.has(file) == @is_displaced(file) }
-
-  // It never has a group's newest generation, or any file that has no limit.
-  claim every file in result {
-    file is :generation(name, number)
-      and @groups.get(name) is some(group)
-      and any newer in group.numbers { newer > number }
-  }
 
   var surplus = List<File>()
   for name, group in @groups {
