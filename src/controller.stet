@@ -15,6 +15,8 @@ import ./journal { Journal }
 import ./limits { Limits }
 import ./messages { Letter, Life, Message, Order, Outbox, Stamp, Ticket }
 import ./needs { Needs }
+import ./repeat_risk
+import ./safety { Safety }
 
 const silence_limit = 1m
 
@@ -53,6 +55,7 @@ pub type Controller {
         and after.journal.opening == before.journal.opening
         and identical(after.pins, before.pins)
         and identical(after.needs, before.needs)
+        and identical(after.safety, before.safety)
         and identical(@catalog, old @catalog)
     }
   }
@@ -74,6 +77,7 @@ type Assignment {
   journal: Journal,
   pins: Pins,
   needs: Needs,
+  safety: Safety,
   attempt: Int = 1,
   holder: Life? = none,  // The job runs here, and has its temporary files here.
 }
@@ -302,15 +306,18 @@ fn Controller.open_next_job(edit self, now: Duration) {
   claim identical(@catalog, old @catalog)
   claim if (old @waiting_jobs).first() is some(job) { @has_opened(job) }
   claim if not (old @waiting_jobs).is_empty() and not @limits.is_empty() {
-    @current is some(opened) and opened.needs.are_for(opened.journal.job.steps)
+    @current is some(opened) and opened.is_ready_to_roll_off()
   }
 
   job = @waiting_jobs.pop_front() else return @enter(:stopped(:finished))
   journal = Journal(@generations.pin(job), @catalog)
 
-  // Needs take a while to work out for a long job, and only matter if something can roll off.
-  needs = if @limits.is_empty() { Needs([]) } else { Needs(journal.job.steps) }
-  @current = Assignment { journal, pins: @generations.pins(job), needs }
+  // These take a while to work out for a long job, and only matter if something can roll off.
+  steps: [Step<File>] = if @limits.is_empty() { [] } else { journal.job.steps }
+  lasts = repeat_risk.last_to_force(steps)
+  needs = Needs(steps, lasts)
+  safety = Safety(steps, lasts)
+  @current = Assignment { journal, pins: @generations.pins(job), needs, safety }
   @call_roll(until: now + opening_wait)
 }
 
@@ -432,7 +439,7 @@ fn Controller.finish_step(edit self, now: Duration, lengths: Lengths, edit out: 
   edit assignment = @assignment()
   position = assignment.position()
   step = copy assignment.journal.job.steps[position]
-  safe = assignment.needs.safe_after(position)
+  safe = assignment.safety.safe_after(position)
   assignment.journal.finish_step(lengths)
   @limits.finish_step(step, safe)
   removals = assignment.removals(@limits)
@@ -445,14 +452,15 @@ fn Controller.finish_step(edit self, now: Duration, lengths: Lengths, edit out: 
 // A generation that safe ones have displaced only stays while a restart could need it.
 fn Assignment.removals(self, limits: Limits) -> Restores {
   claim every file: File {
-    result.has(file) == (limits.is_displaced(file) and not @needs.hold(file, @journal.reports))
+    result.has(file)
+      == (limits.is_displaced(file) and not @needs.awaits_unfinished_step(file, @journal.reports))
   }
 
   claim every _, length in result { length is none }
 
   var removals: Restores = Map()
   for file in limits.surplus() {
-    if not @needs.include(file, @journal.reports) { removals[file] = none }
+    if not @needs.is_needed(file, @journal.reports) { removals[file] = none }
   }
 
   removals

@@ -133,10 +133,12 @@ spec fn Assignment.has_counted(
 ) -> Bool {
   @journal.has_recorded(before.journal, lengths)
     and identical(@needs, before.needs)
+    and identical(@safety, before.safety)
     and any index, step in before.journal.job.steps {
       before.journal.is_next(index) and counted.has_added(earlier, step) and every file: File {
         counted.is_safe(file)
-          == (earlier.is_safe(file) or (@needs.is_safe_after(file, index) and counted.counts(file)))
+          == (earlier.is_safe(file)
+            or (@safety.is_safe_after(file, index) and counted.counts(file)))
       }
     }
 }
@@ -235,4 +237,11 @@ spec fn Controller.has_opened(self, job: Job<Reference>) -> Bool {
     and generations.lists_pins(opened.pins, job, opened.journal.job)
     and opened.journal.is_fresh(@catalog)
     and opened.holder is none
+}
+
+// Whether it knows how long its own job needs each generation, and when each new one is safe.
+spec fn Assignment.is_ready_to_roll_off(self) -> Bool {
+  steps = @journal.job.steps
+  lasts = repeat_risk.last_to_force(steps)
+  @needs.are_for(steps, lasts) and @safety.is_for(steps, lasts)
 }

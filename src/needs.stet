@@ -1,103 +1,137 @@
-// Works out how long a job needs each of its generations, and when each new one is safe, allowing
-// for any restart.
+// Works out how long a job needs each of its generations, allowing for any restart.
 import ./files { File, Lengths }
-import ./jobs { Step }
+import ./jobs { Access, Step }
 import ./repeat_risk
 import ./restart
+import ./step_index { StepIndex }
 
-// A generation is needed while any of the steps that it awaits is unfinished. A new file is listed
-// in `made` under the last step that could make its own step run, and is safe once that finishes.
-pub type Needs { awaited: Map<File, List<Size>> = Map(), made: Map<Size, Set<File>> = Map() }
+pub type Needs {
+  // These steps read each generation, or append to it.
+  users: StepIndex = StepIndex(),
+  // This is the last step whose failure could make one of them run, without creating it again.
+  last_failure: Map<File, Size> = Map(),
+}
 
-pub fn Needs.new(steps: [Step<File>]) -> Needs {
-  claim result.are_for(steps)
+// `lasts` has the last step that could make each one run.
+pub fn Needs.new(steps: [Step<File>], lasts: [Size]) -> Needs {
+  require lasts.size == steps.size
+  claim result.are_for(steps, lasts)
 
-  lasts = repeat_risk.last_to_force(steps)
-  var needs = Needs {}
+  // `remade` lists, for each new generation, the last step whose failure would create it again.
+  var needs = Needs {}, remade = StepIndex()
   for index, step in steps {
-    invariant needs.cover(steps, lasts, index)
+    invariant needs.are_for_first(index, steps, lasts)
+    invariant every file: File {
+      every last: Size {
+        remade.has(file, last)
+          == (file is :generation(_, _) and is_remade(file, last, steps, lasts, index))
+      }
+    }
 
-    needs.add_inputs(step, index, lasts[index])
-    needs.add_made(step, lasts[index])
+    needs.add_inputs(step, index, lasts[index], remade)
+    add_created(step, lasts[index], edit remade)
   }
 
   needs
 }
 
-fn Needs.add_made(edit self, step: Step<File>, last: Size) {
-  claim identical(@awaited, old @awaited)
-  claim every file: File {
+// If `last` is the same for the step that creates a file, the two only ever repeat together, so the
+// file will be created again in time.
+fn Needs.add_inputs(edit self, step: Step<File>, index: Size, last: Size, remade: StepIndex) {
+  claim @have_added(old self, step.accesses, index, last, remade)
+
+  for at, access in step.accesses {
+    invariant @have_added(old self, step.accesses[..at], index, last, remade)
+
+    file = access.file
+    if file is not :generation(_, _) or access.mode is :create(_) { continue }
+    @users.add(file, index)
+    if not remade.steps_for(file).has(last) {
+      edit latest = @last_failure.get_or_insert(file, last)
+      latest = max(latest, last)
+    }
+  }
+}
+
+spec fn Needs.have_added(
+  self,
+  before: Needs,
+  accesses: [Access<File>],
+  index: Size,
+  last: Size,
+  remade: StepIndex,
+) -> Bool {
+  every file: File {
+    is_used = file is :generation(_, _)
+      and any access in accesses { access.file == file and access.mode is not :create(_) }
     every other: Size {
-      @is_safe_after(file, other)
-        == ((old self).is_safe_after(file, other) or (other == last and step.creates(file)))
+      @users.has(file, other) == (before.users.has(file, other) or (is_used and other == index))
+        and @is_kept_through(file, other)
+          == (before.is_kept_through(file, other)
+            or (is_used and other <= last and not remade.has(file, last)))
+    }
+  }
+}
+
+// Whether a generation is kept in case this step, or a later one, fails.
+spec fn Needs.is_kept_through(self, file: File, step: Size) -> Bool {
+  @last_failure.get(file) is some(last) and step <= last
+}
+
+fn add_created(step: Step<File>, last: Size, edit remade: StepIndex) {
+  claim every file: File {
+    is_created = file is :generation(_, _) and step.creates(file)
+    every other: Size {
+      remade.has(file, other) == ((old remade).has(file, other) or (is_created and other == last))
     }
   }
 
   for at, access in step.accesses {
     invariant every file: File {
-      is_created = any done in step.accesses[..at] { done.file == file and done.mode is :create(_) }
+      is_created = file is :generation(_, _)
+        and any done in step.accesses[..at] { done.file == file and done.mode is :create(_) }
       every other: Size {
-        @is_safe_after(file, other)
-          == ((old self).is_safe_after(file, other) or (other == last and is_created))
+        remade.has(file, other) == ((old remade).has(file, other) or (is_created and other == last))
       }
     }
 
-    if access.mode is :create(_) { @made.get_or_insert(last, Set()).add(access.file) }
-  }
-}
-
-pub fn Needs.is_safe_after(self, file: File, step: Size) -> Bool {
-  @made.get(step) is some(made) and made.has(file)
-}
-
-// Returns the new files that become safe when a step finishes.
-pub fn Needs.safe_after(self, step: Size) -> List<File> {
-  claim every file: File { result.has(file) == @is_safe_after(file, step) }
-
-  @made.get(step)?.keys() else []
-}
-
-// `last` is the last step that could make this one run. If it's the same for the step that creates
-// a file, the two only ever repeat together, so the file will be created again in time.
-fn Needs.add_inputs(edit self, step: Step<File>, index: Size, last: Size) {
-  claim identical(@made, old @made)
-  claim every file: File {
-    every other: Size {
-      is_added = other == index or (other == last and not @is_safe_after(file, last))
-      @awaits(file, other)
-        == ((old self).awaits(file, other) or (is_input(file, step) and is_added))
+    if access.file is :generation(_, _) and access.mode is :create(_) {
+      remade.add(access.file, last)
     }
   }
+}
 
-  for at, access in step.accesses {
-    invariant every file: File {
-      is_used = file is :generation(_, _)
-        and any done in step.accesses[..at] { done.file == file and done.mode is not :create(_) }
-      every other: Size {
-        is_added = other == index or (other == last and not @is_safe_after(file, last))
-        @awaits(file, other) == ((old self).awaits(file, other) or (is_used and is_added))
-      }
-    }
+// Whether a step could yet read or append to this generation, without its being created again
+// first. The steps that have finished are those with a report.
+pub fn Needs.is_needed(self, file: File, reports: [Lengths?]) -> Bool {
+  claim result == @awaits_unfinished_step(file, reports)
 
-    if access.file is not :generation(_, _) or access.mode is :create(_) { continue }
-    @add(access.file, index)
-    if not @is_safe_after(access.file, last) { @add(access.file, last) }
+  if @last_failure.get(file) is some(last) and reports[last] is none { return true }
+  @users.steps_for(file).any(step => reports[step] is none)
+}
+
+pub spec fn Needs.awaits_unfinished_step(self, file: File, reports: [Lengths?]) -> Bool {
+  any step in 0..reports.size {
+    reports[step] is none and (@users.has(file, step) or @last_failure.get(file) == step)
   }
 }
 
-fn Needs.add(edit self, file: File, step: Size) {
-  claim every other: File {
-    every position: Size {
-      @awaits(other, position)
-        == ((old self).awaits(other, position) or (other == file and position == step))
-    }
-  }
-
-  @awaited.get_or_insert(file, []).push(step)
+pub spec fn Needs.are_for(self, steps: [Step<File>], lasts: [Size]) -> Bool {
+  @are_for_first(steps.size, steps, lasts)
 }
 
-spec fn Needs.awaits(self, file: File, step: Int) -> Bool {
-  @awaited.get(file) is some(positions) and any position in positions { position == step }
+// Whether these are just the needs of the first `count` steps.
+spec fn Needs.are_for_first(self, count: Int, steps: [Step<File>], lasts: [Size]) -> Bool {
+  lasts.size == steps.size and count <= steps.size and every file: File {
+    every step: Size {
+      @users.has(file, step) == (step < count and is_input(file, steps[step]))
+        and @is_kept_through(file, step) == any user in 0..count {
+          is_input(file, steps[user])
+            and step <= lasts[user]
+            and not is_remade(file, lasts[user], steps, lasts, user)
+        }
+    }
+  }
 }
 
 // Whether this is a generation that a step reads or appends to.
@@ -107,40 +141,10 @@ spec fn is_input(file: File, step: Step<File>) -> Bool {
 }
 
 // Whether a step before `end` creates a file, and `last` is the last that could make that step run.
-spec fn is_made(file: File, last: Size, steps: [Step<File>], lasts: [Size], end: Int) -> Bool {
+spec fn is_remade(file: File, last: Size, steps: [Step<File>], lasts: [Size], end: Int) -> Bool {
   require lasts.size == steps.size, end <= steps.size
 
   any index in 0..end { lasts[index] == last and steps[index].creates(file) }
-}
-
-pub spec fn Needs.are_for(self, steps: [Step<File>]) -> Bool {
-  @cover(steps, repeat_risk.last_to_force(steps), steps.size)
-}
-
-// Whether these are just the needs of the steps before `end`.
-spec fn Needs.cover(self, steps: [Step<File>], lasts: [Size], end: Int) -> Bool {
-  lasts.size == steps.size and end <= steps.size and every file: File {
-    every other: Size {
-      @is_safe_after(file, other) == is_made(file, other, steps, lasts, end)
-        and @awaits(file, other) == any index in 0..end {
-          is_input(file, steps[index])
-            and (other == index
-              or (other == lasts[index] and not is_made(file, other, steps, lasts, index)))
-        }
-    }
-  }
-}
-
-// Whether a step could yet read or append to this generation, without its being created again
-// first. The steps that have finished are those with a report.
-pub fn Needs.include(self, file: File, reports: [Lengths?]) -> Bool {
-  claim result == @hold(file, reports)
-
-  @awaited.get(file) is some(positions) and positions.any(step => reports[step] is none)
-}
-
-pub spec fn Needs.hold(self, file: File, reports: [Lengths?]) -> Bool {
-  any step in 0..reports.size { @awaits(file, step) and reports[step] is none }
 }
 
 // A generation that a step is still to use is needed, and none is once the job is complete.
@@ -150,12 +154,14 @@ pub proof fn lasts_just_for_the_job(
   reports: [Lengths?],
   file: File,
 ) {
-  require needs.are_for(steps), reports.size == steps.size
+  require needs.are_for(steps, repeat_risk.last_to_force(steps)), reports.size == steps.size
   claim every index, step in steps {
-    if reports[index] is none and is_input(file, step) { needs.hold(file, reports) }
+    if reports[index] is none and is_input(file, step) {
+      needs.awaits_unfinished_step(file, reports)
+    }
   }
 
-  claim if not reports.has(none) { not needs.hold(file, reports) }
+  claim if not reports.has(none) { not needs.awaits_unfinished_step(file, reports) }
 }
 
 // If a generation isn't needed now, no crash from here on makes a step use it, unless an earlier
@@ -168,7 +174,9 @@ pub proof fn is_never_missed(
   finished_at_crash: [Bool],
   furthest: Int,
 ) {
-  require needs.are_for(steps), reports.size == steps.size, not needs.hold(file, reports)
+  require needs.are_for(steps, repeat_risk.last_to_force(steps)),
+    reports.size == steps.size,
+    not needs.awaits_unfinished_step(file, reports)
   require repeat_risk.has_reached(steps, finished_at_crash, furthest)
   require every index, report in reports { report is none or index < furthest }
   claim every index, step in steps {
@@ -181,28 +189,14 @@ pub proof fn is_never_missed(
   }
 
   repeat_risk.runs_after_crash(steps, finished_at_crash, furthest)
-}
-
-// A new file becomes safe after one of the job's steps. Until the job is past that one, a crash
-// makes the file's own step run, and from then on no crash does.
-pub proof fn is_safe_just_in_time(
-  needs: Needs,
-  steps: [Step<File>],
-  file: File,
-  creator: Size,
-  finished_at_crash: [Bool],
-  furthest: Int,
-) {
-  require needs.are_for(steps), repeat_risk.has_reached(steps, finished_at_crash, furthest)
-  require creator < steps.size
-  require every index, step in steps { step.creates(file) == (index == creator) }
-  claim any last in creator..steps.size { needs.is_safe_after(file, last) }
-  claim every last: Size {
-    if needs.is_safe_after(file, last) {
-      (restart.plan(steps, finished_at_crash, true)[creator] is none) == (last < furthest)
-    }
+  lasts = repeat_risk.last_to_force(steps)
+  prove if needs.last_failure.get(file) is some(last) {
+    needs.is_kept_through(file, last) and last < steps.size and last < furthest
   }
 
-  repeat_risk.runs_after_crash(steps, finished_at_crash, furthest)
-  prove needs.is_safe_after(file, repeat_risk.last_to_force(steps)[creator])
+  prove every index, step in steps {
+    if is_input(file, step) and not is_remade(file, lasts[index], steps, lasts, index) {
+      needs.is_kept_through(file, lasts[index])
+    }
+  }
 }

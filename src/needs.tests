@@ -6,7 +6,8 @@ fn needed(text: Str, finished: Str) -> List<Int> {
   steps = job_of(text).steps
   reports: List<Lengths?> =
     steps.map(step => if finished.contains(step.name) { Map<File, Size>() } else { none })
-  [1, 2, 3].filter(number => Needs(steps).include(:generation("DAY", number), reports))
+  needs = Needs(steps, repeat_risk.last_to_force(steps))
+  [1, 2, 3].filter(number => needs.is_needed(:generation("DAY", number), reports))
 }
 
 test "a generation is needed until the steps that read or append to it have finished" {
@@ -43,18 +44,4 @@ test "but it's still needed if a later restart would repeat only its reader" {
     """
   expect needed(steps, each("AB", "ABC")) == [3]
   expect needed(steps, "ABCD") == []
-}
-
-test "a new generation is safe once no crash could make its step repeat" {
-  needs = Needs(
-    job_of("""
-      step A 1m; create &&T 1; append LOG 1
-      step B 1m; read LOG; create DAY(+1) 1
-      step C 1m; create DAY(+2) 1
-      step D 1m; read &&T
-      step E 1m; read DAY(+1)
-      """).steps
-  )
-  safe = List.filled_by(5, step => needs.safe_after(step).filter(file => file is :generation(_, _)))
-  expect safe == [[], [], [:generation("DAY", 4)], [:generation("DAY", 3)], []]
 }

@@ -33,6 +33,9 @@ pub fn StepIndex.add(edit self, file: File, step: Size) {
   }
 
   edit positions = @positions.get_or_insert(file, [])
+
+  // Steps mostly come in their order, and then there's no need to search.
+  if positions.last() is some(last) and last < step { return positions.push(step) }
   at = positions.partition_point(position => position < step)
   if positions.get(at) != step { positions.insert(at, step) }
 }
