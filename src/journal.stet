@@ -72,6 +72,14 @@ pub spec fn Journal.is_fresh(self, catalog: Lengths) -> Bool {
     }
 }
 
+// Returns, for each step, whether it counts as finished.
+pub fn Journal.finished_steps(self) -> List<Bool> {
+  claim result.size == @reports.size
+    and every index, report in @reports { result[index] == (report is not none) }
+
+  @reports.map(report => report is not none)
+}
+
 // Steps run in order, so this is also the only unfinished step that can have written anything.
 pub fn Journal.next_step(self) -> Size? {
   claim (result is none) == every report in @reports { report is not none }
@@ -244,7 +252,7 @@ pub spec fn Journal.outlives_job(self, file: File) -> Bool {
 pub fn Journal.needs_its_temporaries(self) -> Bool {
   claim result == (@counts_on_temporaries() or @has_checkpoint_on_server())
 
-  written = restart.temporaries_written(@job.steps, @reports.map(report => report is not none))
+  written = restart.temporaries_written(@job.steps, @finished_steps())
   for index, step in @job.steps {
     if @reports[index] is none and step.accesses.any(access => written.has(access.file)) {
       return true
@@ -282,17 +290,17 @@ pub spec fn Journal.has_checkpoint_on_server(self) -> Bool {
 
 fn Journal.reasons(self, temporaries_lost: Bool) -> List<Reason?> {
   claim result.size == @reports.size
-  claim restart.are_true(result, @job.steps, @reports.map(report => report is not none))
+  claim restart.are_true(result, @job.steps, @finished_steps())
   claim (temporaries_lost and @counts_on_temporaries())
     == any index in 0..@reports.size { @reports[index] is not none and result[index] is not none }
 
-  spec finished = @reports.map(report => report is not none)
+  finished = @finished_steps()
   spec unfinished = @reports.map(report => report is none)
   prove if not (temporaries_lost and @counts_on_temporaries()) {
     restart.is_enough(@job.steps, finished, temporaries_lost, unfinished)
   }
 
-  restart.plan(@job.steps, @reports.map(report => report is not none), temporaries_lost)
+  restart.plan(@job.steps, finished, temporaries_lost)
 }
 
 // Whether a plan says just what a restart did to the journal, and gives true reasons.
@@ -347,7 +355,7 @@ pub fn Journal.restart(edit self, temporaries_lost: Bool) -> Plan {
 
   // No choice of steps that's enough leaves out one that's left to run.
   claim every chosen: List<Bool> {
-    finished = (old @reports).map(report => report is not none)
+    finished = (old self).finished_steps()
     if restart.is_enough(@job.steps, finished, temporaries_lost, chosen) {
       every index in 0..@reports.size {
         if @reports[index] is none { chosen[index] }
@@ -364,36 +372,37 @@ pub fn Journal.restart(edit self, temporaries_lost: Bool) -> Plan {
 
   // A checkpoint is kept as it was unless a file makes it fall, and then the plan names the first.
   claim every index, checkpoint in old @held {
-    cause: File? = if result.verdicts[index] is :start_over(file) { file } else { none }
+    named: File? = if result.verdicts[index] is :start_over(file) { file } else { none }
     runs = @reports.map(report => report is none)
-    @held[index] == (if cause is none { checkpoint } else { none })
+    @held[index] == (if named is none { checkpoint } else { none })
       and (checkpoint is none
-        or checkpoints.is_first_undermining(cause, @job.steps, runs, index, temporaries_lost))
+        or checkpoints.is_first_undermining(named, @job.steps, runs, index, temporaries_lost))
   }
 
   // No step will resume without a temporary file, and no checkpoint falls unless they're lost.
   claim if temporaries_lost { not @has_checkpoint_on_server() } else { @held == old @held }
 
-  claim is_cleanup(result.restores, old self, self)
+  claim undoes_lost_work(result.restores, old self, self)
   claim @spares_checkpoints(result.restores)
   claim result.describes(old self, self)
 
   spec before = self
   reasons = @reasons(temporaries_lost)
   runs = reasons.map(reason => reason is not none)
-  causes = @undermining_files(runs, temporaries_lost)
+  undermining = @undermining_files(runs, temporaries_lost)
   interrupted = @next_step()
-  verdicts = @verdicts(reasons, causes)
-  @forget(runs, causes)
+  verdicts = @verdicts(reasons, undermining)
+  @forget(runs, undermining)
   prove runs == @reports.map(report => report is none)
   prove every index in 0..runs.size { (@reports[index] is none) == (reasons[index] is not none) }
   prove if not temporaries_lost {
-    every cause in causes { cause is none }
+    every file in undermining { file is none }
   }
 
-  restores = @cleanup_for(verdicts, interrupted)
-  proof is_the_cleanup(restores, verdicts, interrupted, before, self)
-  proof spares(restores, before, self)
+  undone = verdicts.map(verdict => verdict is :repeat(_) | :start_over(_))
+  restores = @cleanup_for(undone, interrupted)
+  proof lost_work_was_chosen(restores, undone, interrupted, before, self)
+  proof checkpoints_are_spared(restores, before, self)
   Plan { verdicts, restores }
 }
 
@@ -414,15 +423,15 @@ fn Journal.undermining_files(self, runs: [Bool], temporaries_lost: Bool) -> List
   })
 }
 
-fn Journal.verdicts(self, reasons: [Reason?], causes: [File?]) -> List<Verdict> {
-  require reasons.size == @held.size, causes.size == @held.size
+fn Journal.verdicts(self, reasons: [Reason?], undermining: [File?]) -> List<Verdict> {
+  require reasons.size == @held.size, undermining.size == @held.size
   claim result.size == @held.size and every index, verdict in result {
     (verdict is :keep) == (reasons[index] is none) and match verdict {
       :keep => true
       :run => not has_run(self, index)
       :repeat(why) => reasons[index] == why and @held[index] is none and has_run(self, index)
-      :resume(number, _) => causes[index] is none and @held[index]?.number == number
-      :start_over(file) => causes[index] == file and @held[index] is not none
+      :resume(number, _) => undermining[index] is none and @held[index]?.number == number
+      :start_over(file) => undermining[index] == file and @held[index] is not none
     }
   }
 
@@ -430,7 +439,7 @@ fn Journal.verdicts(self, reasons: [Reason?], causes: [File?]) -> List<Verdict> 
   List.filled_by(reasons.size, index => {
     why = reasons[index] else return :keep
     if @held[index] is some(checkpoint) {
-      if causes[index] is some(file) { return :start_over(file) }
+      if undermining[index] is some(file) { return :start_over(file) }
       step = @job.steps[index]
       return :resume(checkpoint.number, checkpoints.last_within(step, step.takes))
     }
@@ -439,32 +448,32 @@ fn Journal.verdicts(self, reasons: [Reason?], causes: [File?]) -> List<Verdict> 
   })
 }
 
-// Forgets the reports of the steps that have to run, and the checkpoints that have a cause to fall.
-fn Journal.forget(edit self, runs: [Bool], causes: [File?]) {
-  require runs.size == @held.size, causes.size == @held.size
+// Forgets the reports of the steps that have to run, and the checkpoints that a file undermines.
+fn Journal.forget(edit self, runs: [Bool], undermining: [File?]) {
+  require runs.size == @held.size, undermining.size == @held.size
   proved require every index in 0..runs.size { runs[index] or @reports[index] is not none }
   proved require every running in 0..runs.size {
     every later in running + 1..runs.size {
       if runs[running] and forcing.forces(@job.steps, running, later, false) {
-        runs[later] and (@held[later] is none or causes[later] is not none)
+        runs[later] and (@held[later] is none or undermining[later] is not none)
       }
     }
   }
 
   claim every index in 0..runs.size {
     @reports[index] == (if runs[index] { none } else { (old @reports)[index] })
-      and @held[index] == (if causes[index] is none { (old @held)[index] } else { none })
+      and @held[index] == (if undermining[index] is none { (old @held)[index] } else { none })
   }
 
   for index in 0..runs.size {
     if runs[index] { @reports[index] = none }
-    if causes[index] is not none { @held[index] = none }
+    if undermining[index] is not none { @held[index] = none }
   }
 }
 
 // A step that's to resume shares no changed file with one that's undone or cut back.
-proof fn spares(restores: Restores, before: Journal, after: Journal) {
-  require after.job == before.job, is_cleanup(restores, before, after)
+proof fn checkpoints_are_spared(restores: Restores, before: Journal, after: Journal) {
+  require after.job == before.job, undoes_lost_work(restores, before, after)
   require every index in 0..after.held.size {
     after.held[index] is none or before.held[index] is not none
   }
@@ -472,15 +481,15 @@ proof fn spares(restores: Restores, before: Journal, after: Journal) {
   claim after.spares_checkpoints(restores)
 }
 
-// A step that was already waiting to resume hasn't written anything since its files were cut.
-fn Journal.cleanup_for(self, verdicts: [Verdict], interrupted: Size?) -> Restores {
-  require verdicts.size == @held.size, (interrupted else -1) < @held.size
-  claim @is_cleanup_for(result, verdicts, interrupted)
+// Says how to undo the chosen steps, and to cut the interrupted one back to any checkpoint that it
+// holds. A step that was already waiting to resume hasn't written anything since its files were
+// cut.
+fn Journal.cleanup_for(self, chosen: [Bool], interrupted: Size?) -> Restores {
+  require chosen.size == @held.size, (interrupted else -1) < @held.size
+  claim @undoes_chosen_steps(result, chosen, interrupted)
 
-  var restores = @restores_for(List.filled_by(verdicts.size, index => {
-    index == interrupted or verdicts[index] is :repeat(_) | :start_over(_)
-  }))
-
+  var restores =
+    @restores_for(List.filled_by(chosen.size, index => index == interrupted or chosen[index]))
   if interrupted is some(index) and @held[index] is some(checkpoint) {
     cut_to(checkpoint, @job.steps[index], edit restores)
   }
@@ -488,18 +497,18 @@ fn Journal.cleanup_for(self, verdicts: [Verdict], interrupted: Size?) -> Restore
   restores
 }
 
-spec fn Journal.is_cleanup_for(
+// Whether a cleanup has just the shared files that the chosen steps and the interrupted one write,
+// each at its length in the interrupted step's checkpoint, or else at its recorded length.
+spec fn Journal.undoes_chosen_steps(
   self,
   restores: Restores,
-  verdicts: [Verdict],
+  chosen: [Bool],
   interrupted: Size?,
 ) -> Bool {
-  require verdicts.size == @held.size
+  require chosen.size == @held.size
 
   (every index, step in @job.steps {
-    if index == interrupted or verdicts[index] is :repeat(_) | :start_over(_) {
-      is_covered(step, restores)
-    }
+    if index == interrupted or chosen[index] { lists_outputs(restores, step) }
   })
     and every file, length in restores {
       file is not :temporary(_) and any index, step in @job.steps {
@@ -507,29 +516,29 @@ spec fn Journal.is_cleanup_for(
           and if index == interrupted and @held[index] is some(checkpoint) {
             length is some(kept) and checkpoint.lengths.get(file) == kept
           } else {
-            (index == interrupted or verdicts[index] is :repeat(_) | :start_over(_))
-              and is_recorded(self, file, length)
+            (index == interrupted or chosen[index]) and is_recorded(self, file, length)
           }
       }
     }
 }
 
-proof fn is_the_cleanup(
+// If the chosen steps are those whose work a restart has lost, undoing them undoes just that work.
+proof fn lost_work_was_chosen(
   restores: Restores,
-  verdicts: [Verdict],
+  chosen: [Bool],
   interrupted: Size?,
   before: Journal,
   after: Journal,
 ) {
-  require after.job == before.job, verdicts.size == after.held.size
-  require after.is_cleanup_for(restores, verdicts, interrupted)
-  require every index in 0..verdicts.size {
+  require after.job == before.job, chosen.size == after.held.size
+  require after.undoes_chosen_steps(restores, chosen, interrupted)
+  require every index in 0..chosen.size {
     before.is_next(index) == (index == interrupted)
-      and is_undone(index, before, after) == (verdicts[index] is :repeat(_) | :start_over(_))
+      and is_undone(index, before, after) == chosen[index]
       and (index != interrupted or is_undone(index, before, after) or after.held[index] is not none)
   }
 
-  claim is_cleanup(restores, before, after)
+  claim undoes_lost_work(restores, before, after)
 }
 
 fn cut_to(checkpoint: Checkpoint, step: Step<File>, edit restores: Restores) {
@@ -551,7 +560,7 @@ fn cut_to(checkpoint: Checkpoint, step: Step<File>, edit restores: Restores) {
 // Gives up every checkpoint, and says how to leave just the finished steps' output.
 pub fn Journal.abandon(edit self) -> Restores {
   claim @reports == old @reports and every checkpoint in @held { checkpoint is none }
-  claim is_cleanup(result, old self, self)
+  claim undoes_lost_work(result, old self, self)
 
   interrupted = @next_step()
   begun = List.filled_by(@held.size, index => index == interrupted or @held[index] is not none)
@@ -561,13 +570,13 @@ pub fn Journal.abandon(edit self) -> Restores {
 
 // Whether a cleanup undoes just the steps that have run, and afterward neither count as finished
 // nor hold a checkpoint, and cuts the interrupted step back to any that it holds.
-pub spec fn is_cleanup(restores: Restores, before: Journal, after: Journal) -> Bool {
+pub spec fn undoes_lost_work(restores: Restores, before: Journal, after: Journal) -> Bool {
   steps = before.job.steps
 
   // It has each shared file that those steps write.
   has_enough = every index, step in steps {
     if is_undone(index, before, after) or cut_point(index, before, after) is not none {
-      is_covered(step, restores)
+      lists_outputs(restores, step)
     }
   }
 
@@ -610,7 +619,7 @@ spec fn is_undone(index: Int, before: Journal, after: Journal) -> Bool {
     and after.held[index] is none
 }
 
-spec fn is_covered(step: Step<File>, restores: Restores) -> Bool {
+spec fn lists_outputs(restores: Restores, step: Step<File>) -> Bool {
   every access in step.accesses {
     access.mode is :read or access.file is :temporary(_) or restores.has(access.file)
   }
@@ -629,7 +638,7 @@ fn Journal.restores_for(self, chosen: [Bool]) -> Restores {
   claim every file, length in result { is_recorded(self, file, length) }
   claim every file, _ in result { is_output(file, @job.steps, chosen) }
   claim every index, step in @job.steps {
-    if chosen[index] { is_covered(step, result) }
+    if chosen[index] { lists_outputs(result, step) }
   }
 
   var restores: Restores = Map()
@@ -645,7 +654,7 @@ fn Journal.add_restores(self, step: Step<File>, edit restores: Restores) {
   proved require every file, length in restores { is_recorded(self, file, length) }
   claim every file, length in restores { is_recorded(self, file, length) }
   claim every file, _ in old restores { restores.has(file) }
-  claim is_covered(step, restores)
+  claim lists_outputs(restores, step)
   claim every file, _ in restores {
     (old restores).has(file) or (file is not :temporary(_) and step.writes(file))
   }
