@@ -7,6 +7,7 @@ part controller_rules
 
 import ./batch { Batch }
 import ./checkpoints { Checkpoint }
+import ./cleanups
 import ./events { Fate, Pins, Recovery }
 import ./files { File, Lengths, Restores }
 import ./generations { Generations }
@@ -396,7 +397,7 @@ fn Controller.close_window(edit self, edit out: Outbox) {
   claim @has_closed(old self, out)
 
   edit journal = @assignment().journal
-  restores = journal.abandon()
+  restores = cleanups.abandon(edit journal)
   var unfinished = List<Text>()
   for index, step in journal.job.steps {
     if journal.reports[index] is none { unfinished.push(step.name) }

@@ -210,8 +210,8 @@ spec fn Controller.has_recovered(
   latest_boot(roll, answer, chosen.server) == chosen.boot
     and (not is_holder_present or keeps_finished_steps(before.journal, after.journal))
     and (not is_holder_present or after.journal.held == before.journal.held)
-    and journal.undoes_lost_work(restores, before.journal, after.journal)
-    and after.journal.spares_checkpoints(restores)
+    and cleanups.undoes_lost_work(restores, before.journal, after.journal)
+    and cleanups.spares_checkpoints(restores, after.journal)
     and reported.plan.describes(before.journal, after.journal)
     and identical(reported.plan.restores, restores)
     and identical(reported.pins, before.pins)
@@ -226,7 +226,7 @@ spec fn Controller.has_closed(self, earlier: Controller, out: Outbox) -> Bool {
   some(:window_closed(_, _, reported)) = out.events.last() else return false
   after.journal.reports == before.journal.reports
     and (every checkpoint in after.journal.held { checkpoint is none })
-    and journal.undoes_lost_work(restores, before.journal, after.journal)
+    and cleanups.undoes_lost_work(restores, before.journal, after.journal)
     and identical(reported, restores)
 }
 

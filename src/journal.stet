@@ -1,6 +1,7 @@
 // The controller's record of one job: its pinned files, which steps have finished, how long
 // each of those left the files that it wrote, and the checkpoints that others can resume from.
 import ./checkpoints { Checkpoint }
+import ./cleanups
 import ./files { File, Lengths, Restores }
 import ./forcing { Reason }
 import ./jobs { Job, Step }
@@ -109,6 +110,31 @@ pub fn Journal.hold(edit self, take checkpoint: Checkpoint) {
   @held[step] = checkpoint
 }
 
+// Forgets the reports of the steps that have to run, and the checkpoints that a file undermines.
+fn Journal.forget(edit self, runs: [Bool], undermining: [File?]) {
+  require runs.size == @held.size, undermining.size == @held.size
+  proved require every index in 0..runs.size { runs[index] or @reports[index] is not none }
+  proved require every running in 0..runs.size {
+    every later in running + 1..runs.size {
+      if runs[running] and forcing.forces(@job.steps, running, later, false) {
+        runs[later] and (@held[later] is none or undermining[later] is not none)
+      }
+    }
+  }
+
+  claim every index in 0..runs.size {
+    @reports[index] == (if runs[index] { none } else { (old @reports)[index] })
+      and @held[index] == (if undermining[index] is none { (old @held)[index] } else { none })
+  }
+
+  for index in 0..runs.size {
+    if runs[index] { @reports[index] = none }
+    if undermining[index] is not none { @held[index] = none }
+  }
+}
+
+pub fn Journal.drop_checkpoints(edit self) { @held = List.filled(@held.size, none) }
+
 // Whether the step that was running now holds this checkpoint, if there is one, and every other
 // holds what it did.
 pub spec fn Journal.has_held(self, before: Journal, checkpoint: Checkpoint?) -> Bool {
@@ -139,6 +165,13 @@ pub spec fn Journal.is_next(self, index: Int) -> Bool {
   0 <= index < @reports.size
     and @reports[index] is none
     and every earlier in 0..index { @reports[earlier] is not none }
+}
+
+// Whether a step has finished, holds a checkpoint, or is the one that was interrupted.
+pub spec fn Journal.has_run(self, index: Int) -> Bool {
+  require 0 <= index < @reports.size
+
+  @reports[index] is not none or @held[index] is not none or @is_next(index)
 }
 
 // Returns the length that the finished steps left a file at, or none if it shouldn't exist yet.
@@ -314,9 +347,9 @@ pub spec fn Plan.describes(self, before: Journal, after: Journal) -> Bool {
         :keep => after.reports[index] is not none
         :resume(number, _) => after.held[index] is some(checkpoint) and checkpoint.number == number
         :start_over(_) => after.reports[index] is none and after.held[index] is none
-        :run => after.reports[index] is none and not has_run(before, index)
+        :run => after.reports[index] is none and not before.has_run(index)
         :repeat(why) => after.reports[index] is none
-          and has_run(before, index)
+          and before.has_run(index)
           and forcing.explains(why, steps, index)
           and match forcing.forced_by(why) {
             none => before.reports[index] is none
@@ -326,13 +359,6 @@ pub spec fn Plan.describes(self, before: Journal, after: Journal) -> Bool {
           }
       }
     }
-}
-
-// Whether a step has finished, holds a checkpoint, or is the one that was interrupted.
-spec fn has_run(journal: Journal, index: Int) -> Bool {
-  require 0 <= index < journal.reports.size
-
-  journal.reports[index] is not none or journal.held[index] is not none or journal.is_next(index)
 }
 
 // Forgets the steps that have to repeat and the checkpoints that fall, and says how to undo the
@@ -382,8 +408,8 @@ pub fn Journal.restart(edit self, temporaries_lost: Bool) -> Plan {
   // No step will resume without a temporary file, and no checkpoint falls unless they're lost.
   claim if temporaries_lost { not @has_checkpoint_on_server() } else { @held == old @held }
 
-  claim undoes_lost_work(result.restores, old self, self)
-  claim @spares_checkpoints(result.restores)
+  claim cleanups.undoes_lost_work(result.restores, old self, self)
+  claim cleanups.spares_checkpoints(result.restores, self)
   claim result.describes(old self, self)
 
   spec before = self
@@ -400,9 +426,9 @@ pub fn Journal.restart(edit self, temporaries_lost: Bool) -> Plan {
   }
 
   undone = verdicts.map(verdict => verdict is :repeat(_) | :start_over(_))
-  restores = @cleanup_for(undone, interrupted)
-  proof lost_work_was_chosen(restores, undone, interrupted, before, self)
-  proof checkpoints_are_spared(restores, before, self)
+  restores = cleanups.for_restart(self, undone, interrupted)
+  proof cleanups.lost_work_was_chosen(restores, undone, interrupted, before, self)
+  proof cleanups.checkpoints_are_spared(restores, before, self)
   Plan { verdicts, restores }
 }
 
@@ -428,8 +454,8 @@ fn Journal.verdicts(self, reasons: [Reason?], undermining: [File?]) -> List<Verd
   claim result.size == @held.size and every index, verdict in result {
     (verdict is :keep) == (reasons[index] is none) and match verdict {
       :keep => true
-      :run => not has_run(self, index)
-      :repeat(why) => reasons[index] == why and @held[index] is none and has_run(self, index)
+      :run => not @has_run(index)
+      :repeat(why) => reasons[index] == why and @held[index] is none and @has_run(index)
       :resume(number, _) => undermining[index] is none and @held[index]?.number == number
       :start_over(file) => undermining[index] == file and @held[index] is not none
     }
@@ -446,224 +472,4 @@ fn Journal.verdicts(self, reasons: [Reason?], undermining: [File?]) -> List<Verd
 
     if @reports[index] is not none or index == interrupted { :repeat(why) } else { :run }
   })
-}
-
-// Forgets the reports of the steps that have to run, and the checkpoints that a file undermines.
-fn Journal.forget(edit self, runs: [Bool], undermining: [File?]) {
-  require runs.size == @held.size, undermining.size == @held.size
-  proved require every index in 0..runs.size { runs[index] or @reports[index] is not none }
-  proved require every running in 0..runs.size {
-    every later in running + 1..runs.size {
-      if runs[running] and forcing.forces(@job.steps, running, later, false) {
-        runs[later] and (@held[later] is none or undermining[later] is not none)
-      }
-    }
-  }
-
-  claim every index in 0..runs.size {
-    @reports[index] == (if runs[index] { none } else { (old @reports)[index] })
-      and @held[index] == (if undermining[index] is none { (old @held)[index] } else { none })
-  }
-
-  for index in 0..runs.size {
-    if runs[index] { @reports[index] = none }
-    if undermining[index] is not none { @held[index] = none }
-  }
-}
-
-// A step that's to resume shares no changed file with one that's undone or cut back.
-proof fn checkpoints_are_spared(restores: Restores, before: Journal, after: Journal) {
-  require after.job == before.job, undoes_lost_work(restores, before, after)
-  require every index in 0..after.held.size {
-    after.held[index] is none or before.held[index] is not none
-  }
-
-  claim after.spares_checkpoints(restores)
-}
-
-// Says how to undo the chosen steps, and to cut the interrupted one back to any checkpoint that it
-// holds. A step that was already waiting to resume hasn't written anything since its files were
-// cut.
-fn Journal.cleanup_for(self, chosen: [Bool], interrupted: Size?) -> Restores {
-  require chosen.size == @held.size, (interrupted else -1) < @held.size
-  claim @undoes_chosen_steps(result, chosen, interrupted)
-
-  var restores =
-    @restores_for(List.filled_by(chosen.size, index => index == interrupted or chosen[index]))
-  if interrupted is some(index) and @held[index] is some(checkpoint) {
-    cut_to(checkpoint, @job.steps[index], edit restores)
-  }
-
-  restores
-}
-
-// Whether a cleanup has just the shared files that the chosen steps and the interrupted one write,
-// each at its length in the interrupted step's checkpoint, or else at its recorded length.
-spec fn Journal.undoes_chosen_steps(
-  self,
-  restores: Restores,
-  chosen: [Bool],
-  interrupted: Size?,
-) -> Bool {
-  require chosen.size == @held.size
-
-  (every index, step in @job.steps {
-    if index == interrupted or chosen[index] { lists_outputs(restores, step) }
-  })
-    and every file, length in restores {
-      file is not :temporary(_) and any index, step in @job.steps {
-        step.writes(file)
-          and if index == interrupted and @held[index] is some(checkpoint) {
-            length is some(kept) and checkpoint.lengths.get(file) == kept
-          } else {
-            (index == interrupted or chosen[index]) and is_recorded(self, file, length)
-          }
-      }
-    }
-}
-
-// If the chosen steps are those whose work a restart has lost, undoing them undoes just that work.
-proof fn lost_work_was_chosen(
-  restores: Restores,
-  chosen: [Bool],
-  interrupted: Size?,
-  before: Journal,
-  after: Journal,
-) {
-  require after.job == before.job, chosen.size == after.held.size
-  require after.undoes_chosen_steps(restores, chosen, interrupted)
-  require every index in 0..chosen.size {
-    before.is_next(index) == (index == interrupted)
-      and is_undone(index, before, after) == chosen[index]
-      and (index != interrupted or is_undone(index, before, after) or after.held[index] is not none)
-  }
-
-  claim undoes_lost_work(restores, before, after)
-}
-
-fn cut_to(checkpoint: Checkpoint, step: Step<File>, edit restores: Restores) {
-  claim every file: File {
-    if file is not :temporary(_) and step.writes(file) {
-      restores.get(file) is some(some(kept)) and checkpoint.lengths.get(file) == kept
-    } else {
-      restores.get(file) == (old restores).get(file)
-    }
-  }
-
-  for access in step.accesses {
-    if access.mode.changes_file() and access.file is not :temporary(_) {
-      restores[access.file] = checkpoint.lengths[access.file]
-    }
-  }
-}
-
-// Gives up every checkpoint, and says how to leave just the finished steps' output.
-pub fn Journal.abandon(edit self) -> Restores {
-  claim @reports == old @reports and every checkpoint in @held { checkpoint is none }
-  claim undoes_lost_work(result, old self, self)
-
-  interrupted = @next_step()
-  begun = List.filled_by(@held.size, index => index == interrupted or @held[index] is not none)
-  @held = List.filled(@held.size, none)
-  @restores_for(begun)
-}
-
-// Whether a cleanup undoes just the steps that have run, and afterward neither count as finished
-// nor hold a checkpoint, and cuts the interrupted step back to any that it holds.
-pub spec fn undoes_lost_work(restores: Restores, before: Journal, after: Journal) -> Bool {
-  steps = before.job.steps
-
-  // It has each shared file that those steps write.
-  has_enough = every index, step in steps {
-    if is_undone(index, before, after) or cut_point(index, before, after) is not none {
-      lists_outputs(restores, step)
-    }
-  }
-
-  // It has no other, and each goes back to its length at that checkpoint, or else to the length
-  // that the kept steps left it at.
-  has_enough and every file, length in restores {
-    file is not :temporary(_) and any index, step in steps {
-      step.writes(file) and match cut_point(index, before, after) {
-        some(checkpoint) => length is some(kept) and checkpoint.lengths.get(file) == kept
-        none => is_undone(index, before, after) and is_recorded(after, file, length)
-      }
-    }
-  }
-}
-
-// The checkpoint that a step is cut back to, if it's the one that was interrupted.
-spec fn cut_point(index: Int, before: Journal, after: Journal) -> Checkpoint? {
-  if before.is_next(index) and index < after.held.size { after.held[index] } else { none }
-}
-
-// Whether a cleanup leaves alone each file of a step that's to resume, except to cut an output to
-// just its length at the checkpoint.
-pub spec fn Journal.spares_checkpoints(self, restores: Restores) -> Bool {
-  every index, step in @job.steps {
-    if @held[index] is some(checkpoint) {
-      every file, length in restores {
-        if step.uses_file(file) {
-          step.writes(file) and length is some(kept) and checkpoint.lengths.get(file) == kept
-        }
-      }
-    }
-  }
-}
-
-spec fn is_undone(index: Int, before: Journal, after: Journal) -> Bool {
-  0 <= index < before.reports.size
-    and index < after.reports.size
-    and has_run(before, index)
-    and after.reports[index] is none
-    and after.held[index] is none
-}
-
-spec fn lists_outputs(restores: Restores, step: Step<File>) -> Bool {
-  every access in step.accesses {
-    access.mode is :read or access.file is :temporary(_) or restores.has(access.file)
-  }
-}
-
-// Whether this is a shared file that one of the chosen steps writes.
-spec fn is_output(file: File, steps: [Step<File>], chosen: [Bool]) -> Bool {
-  file is not :temporary(_) and any index in 0..steps.size {
-    index < chosen.size and chosen[index] and steps[index].writes(file)
-  }
-}
-
-// Says how to wholly undo what the chosen steps did to the shared files.
-fn Journal.restores_for(self, chosen: [Bool]) -> Restores {
-  require chosen.size == @job.steps.size
-  claim every file, length in result { is_recorded(self, file, length) }
-  claim every file, _ in result { is_output(file, @job.steps, chosen) }
-  claim every index, step in @job.steps {
-    if chosen[index] { lists_outputs(result, step) }
-  }
-
-  var restores: Restores = Map()
-  for index, step in @job.steps {
-    if chosen[index] { @add_restores(step, edit restores) }
-  }
-
-  restores
-}
-
-// A temporary file is left out, since its server cuts it back or replaces it when it's next used.
-fn Journal.add_restores(self, step: Step<File>, edit restores: Restores) {
-  proved require every file, length in restores { is_recorded(self, file, length) }
-  claim every file, length in restores { is_recorded(self, file, length) }
-  claim every file, _ in old restores { restores.has(file) }
-  claim lists_outputs(restores, step)
-  claim every file, _ in restores {
-    (old restores).has(file) or (file is not :temporary(_) and step.writes(file))
-  }
-
-  for access in step.accesses {
-    if access.mode.changes_file()
-        and access.file is not :temporary(_)
-        and not restores.has(access.file) {
-      restores[access.file] = @recorded_length(access.file)
-    }
-  }
 }

@@ -121,5 +121,5 @@ test "giving up wholly undoes the interrupted step and each that's waiting, in t
     expected.insert(0, (:plain("OUT"), none))
   }
 
-  expect journal.abandon().map((file, length) => (file, length)) == expected
+  expect cleanups.abandon(edit journal).map((file, length) => (file, length)) == expected
 }
