@@ -16,6 +16,7 @@ import ./journal { Journal }
 import ./limits { Limits }
 import ./messages { Letter, Life, Message, Order, Outbox, Stamp, Ticket }
 import ./needs { Needs }
+import ./plans
 import ./repeat_risk
 import ./safety { Safety }
 
@@ -358,7 +359,7 @@ fn Controller.recover(edit self, holder: Life, roll: RollCall, edit out: Outbox)
   fate = roll.fate_of(holder)
   stays = fate is :alive and assignment.journal.needs_its_temporaries()
   chosen = if stays { holder } else { roll.next_after(holder.server) }
-  plan = assignment.journal.restart(temporaries_lost: chosen != holder)
+  plan = plans.restart_job(edit assignment.journal, temporaries_lost: chosen != holder)
   assignment.holder = chosen
   assignment.attempt += 1
   out.note(:recovery(Recovery {

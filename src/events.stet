@@ -1,7 +1,7 @@
 // What happened during the night, for the report. No node's rules depend on these.
 import ./files { File, Restores }
 import ./jobs { Reference }
-import ./journal { Plan }
+import ./plans { Plan }
 
 pub data Entry { time: Duration, event: Event }
 

@@ -1,9 +1,8 @@
 // The controller's record of one job: its pinned files, which steps have finished, how long
 // each of those left the files that it wrote, and the checkpoints that others can resume from.
 import ./checkpoints { Checkpoint }
-import ./cleanups
-import ./files { File, Lengths, Restores }
-import ./forcing { Reason }
+import ./files { File, Lengths }
+import ./forcing
 import ./jobs { Job, Step }
 import ./restart
 import ./step_index { StepIndex }
@@ -39,16 +38,6 @@ pub type Journal {
   }
   // The job's generations, and the lengths that it found, are the same in every attempt.
   claim every method { @job == old @job and @opening == old @opening }
-
-// What a restart does with one step.
-pub type Verdict =
-  | keep
-  | run
-  | repeat(Reason)
-  | resume(checkpoint: Int, total: Int)
-  | start_over(File)  // Its checkpoint has fallen, because of this file.
-
-pub data Plan { verdicts: List<Verdict>, restores: Restores }
 
 pub fn Journal.new(job: Job<File>, catalog: Lengths) -> Journal {
   claim result.job == job and result.is_fresh(catalog)
@@ -111,7 +100,7 @@ pub fn Journal.hold(edit self, take checkpoint: Checkpoint) {
 }
 
 // Forgets the reports of the steps that have to run, and the checkpoints that a file undermines.
-fn Journal.forget(edit self, runs: [Bool], undermining: [File?]) {
+pub fn Journal.forget(edit self, runs: [Bool], undermining: [File?]) {
   require runs.size == @held.size, undermining.size == @held.size
   proved require every index in 0..runs.size { runs[index] or @reports[index] is not none }
   proved require every running in 0..runs.size {
@@ -319,157 +308,4 @@ pub spec fn Journal.has_checkpoint_on_server(self) -> Bool {
     @held[index] is not none
       and any access in step.accesses { access.file is :temporary(_) and access.mode is not :read }
   }
-}
-
-fn Journal.reasons(self, temporaries_lost: Bool) -> List<Reason?> {
-  claim result.size == @reports.size
-  claim restart.are_true(result, @job.steps, @finished_steps())
-  claim (temporaries_lost and @counts_on_temporaries())
-    == any index in 0..@reports.size { @reports[index] is not none and result[index] is not none }
-
-  finished = @finished_steps()
-  spec unfinished = @reports.map(report => report is none)
-  prove if not (temporaries_lost and @counts_on_temporaries()) {
-    restart.is_enough(@job.steps, finished, temporaries_lost, unfinished)
-  }
-
-  restart.plan(@job.steps, finished, temporaries_lost)
-}
-
-// Whether a plan says just what a restart did to the journal, and gives true reasons.
-pub spec fn Plan.describes(self, before: Journal, after: Journal) -> Bool {
-  steps = before.job.steps
-  @verdicts.size == steps.size
-    and after.reports.size == steps.size
-    and every index, verdict in @verdicts {
-      had_checkpoint = before.held[index] is not none
-      had_checkpoint == (verdict is :resume(_, _) | :start_over(_)) and match verdict {
-        :keep => after.reports[index] is not none
-        :resume(number, _) => after.held[index] is some(checkpoint) and checkpoint.number == number
-        :start_over(_) => after.reports[index] is none and after.held[index] is none
-        :run => after.reports[index] is none and not before.has_run(index)
-        :repeat(why) => after.reports[index] is none
-          and before.has_run(index)
-          and forcing.explains(why, steps, index)
-          and match forcing.forced_by(why) {
-            none => before.reports[index] is none
-            some(other) => before.reports[index] is not none
-              and other < steps.size
-              and after.reports[other] is none
-          }
-      }
-    }
-}
-
-// Forgets the steps that have to repeat and the checkpoints that fall, and says how to undo the
-// work that's lost.
-pub fn Journal.restart(edit self, temporaries_lost: Bool) -> Plan {
-  // A step is either kept just as it was, or counts as unfinished.
-  claim every index in 0..@reports.size {
-    @reports[index] is none or @reports[index] == (old @reports)[index]
-  }
-
-  // No step is kept if one that's left to run forces it to repeat.
-  claim every running in 0..@reports.size {
-    every other in 0..@reports.size {
-      if @reports[running] is none
-          and forcing.forces(@job.steps, running, other, temporaries_lost) {
-        @reports[other] is none
-      }
-    }
-  }
-
-  // No choice of steps that's enough leaves out one that's left to run.
-  claim every chosen: List<Bool> {
-    finished = (old self).finished_steps()
-    if restart.is_enough(@job.steps, finished, temporaries_lost, chosen) {
-      every index in 0..@reports.size {
-        if @reports[index] is none { chosen[index] }
-      }
-    }
-  }
-
-  // No step will look for a temporary file that's gone, and no finished work is thrown away unless
-  // one would have.
-  claim if temporaries_lost { not @counts_on_temporaries() }
-  claim if not (temporaries_lost and (old self).counts_on_temporaries()) {
-    @reports == old @reports
-  }
-
-  // A checkpoint is kept as it was unless a file makes it fall, and then the plan names the first.
-  claim every index, checkpoint in old @held {
-    named: File? = if result.verdicts[index] is :start_over(file) { file } else { none }
-    runs = @reports.map(report => report is none)
-    @held[index] == (if named is none { checkpoint } else { none })
-      and (checkpoint is none
-        or checkpoints.is_first_undermining(named, @job.steps, runs, index, temporaries_lost))
-  }
-
-  // No step will resume without a temporary file, and no checkpoint falls unless they're lost.
-  claim if temporaries_lost { not @has_checkpoint_on_server() } else { @held == old @held }
-
-  claim cleanups.undoes_lost_work(result.restores, old self, self)
-  claim cleanups.spares_checkpoints(result.restores, self)
-  claim result.describes(old self, self)
-
-  spec before = self
-  reasons = @reasons(temporaries_lost)
-  runs = reasons.map(reason => reason is not none)
-  undermining = @undermining_files(runs, temporaries_lost)
-  interrupted = @next_step()
-  verdicts = @verdicts(reasons, undermining)
-  @forget(runs, undermining)
-  prove runs == @reports.map(report => report is none)
-  prove every index in 0..runs.size { (@reports[index] is none) == (reasons[index] is not none) }
-  prove if not temporaries_lost {
-    every file in undermining { file is none }
-  }
-
-  undone = verdicts.map(verdict => verdict is :repeat(_) | :start_over(_))
-  restores = cleanups.for_restart(self, undone, interrupted)
-  proof cleanups.lost_work_was_chosen(restores, undone, interrupted, before, self)
-  proof cleanups.checkpoints_are_spared(restores, before, self)
-  Plan { verdicts, restores }
-}
-
-// Returns, for each step whose checkpoint falls, the file that makes it.
-fn Journal.undermining_files(self, runs: [Bool], temporaries_lost: Bool) -> List<File?> {
-  require runs.size == @held.size
-  claim result.size == @held.size and every index in 0..@held.size {
-    if @held[index] is none {
-      result[index] is none
-    } else {
-      checkpoints.is_first_undermining(result[index], @job.steps, runs, index, temporaries_lost)
-    }
-  }
-
-  List.filled_by(@held.size, index => {
-    if @held[index] is none { return none }
-    checkpoints.undermining_file(@job.steps, runs, index, temporaries_lost)
-  })
-}
-
-fn Journal.verdicts(self, reasons: [Reason?], undermining: [File?]) -> List<Verdict> {
-  require reasons.size == @held.size, undermining.size == @held.size
-  claim result.size == @held.size and every index, verdict in result {
-    (verdict is :keep) == (reasons[index] is none) and match verdict {
-      :keep => true
-      :run => not @has_run(index)
-      :repeat(why) => reasons[index] == why and @held[index] is none and @has_run(index)
-      :resume(number, _) => undermining[index] is none and @held[index]?.number == number
-      :start_over(file) => undermining[index] == file and @held[index] is not none
-    }
-  }
-
-  interrupted = @next_step()
-  List.filled_by(reasons.size, index => {
-    why = reasons[index] else return :keep
-    if @held[index] is some(checkpoint) {
-      if undermining[index] is some(file) { return :start_over(file) }
-      step = @job.steps[index]
-      return :resume(checkpoint.number, checkpoints.last_within(step, step.takes))
-    }
-
-    if @reports[index] is not none or index == interrupted { :repeat(why) } else { :run }
-  })
 }

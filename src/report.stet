@@ -2,8 +2,8 @@
 import unicode
 import ./events { Event, Fate, Pins, Recovery }
 import ./files { Disk, File, Restores }
-import ./journal { Verdict }
 import ./night { Night }
+import ./plans { Verdict }
 
 // This lines up with the text after a time.
 const margin = "          "

@@ -1,3 +1,4 @@
+import ./checkpoints { Checkpoint }
 import ./helpers { job_of }
 
 const log = File.plain("LOG")
@@ -23,7 +24,7 @@ fn journal_in_d() -> Journal {
 
 test "with its temporary files intact, only the interrupted step is undone" {
   var journal = journal_in_d()
-  expect journal.restart(temporaries_lost: false) == Plan {
+  expect restart_job(edit journal, temporaries_lost: false) == Plan {
     verdicts: [:keep, :keep, :keep, :repeat(:unfinished), :run],
     restores: Map.of_pairs([(log, 15), (new_day, none)]),
   }
@@ -34,7 +35,7 @@ test "with its temporary files intact, only the interrupted step is undone" {
 test "going back cuts a file to the length that the last kept step left" {
   var journal = journal_in_d()
   expect journal.needs_its_temporaries()
-  expect journal.restart(temporaries_lost: true) == Plan {
+  expect restart_job(edit journal, temporaries_lost: true) == Plan {
     verdicts: [:keep, :repeat(:recreates(3, scratch)), :keep, :repeat(:unfinished), :run],
     restores: Map.of_pairs([(log, 12), (new_day, none)]),
   }
@@ -49,7 +50,7 @@ test "going back cuts a file to the length that the last kept step left" {
 
 test "if the first step fails, a file goes back to its length before the job" {
   var journal = Journal(job_of("step A 1m; append LOG 2"), Map.of_pairs([(log, 10)]))
-  expect journal.restart(temporaries_lost: true).restores == Map.of_pairs([(log, 10)])
+  expect restart_job(edit journal, temporaries_lost: true).restores == Map.of_pairs([(log, 10)])
 }
 
 fn checkpoint_with(lengths: List<(File, Size)>) -> Checkpoint {
@@ -73,7 +74,7 @@ fn journal_in_b(a_uses: Str, b_uses: Str) -> Journal {
 test "a step's outputs are cut back to its checkpoint, each time that it's interrupted" {
   var journal = journal_in_b("", "append LOG 3")
   for _ in 0..2 {
-    plan = journal.restart(temporaries_lost: false)
+    plan = restart_job(edit journal, temporaries_lost: false)
     expect plan.verdicts == [:keep, :resume(2, 5), :run]
     expect plan.restores.map((file, length) => (file, length)) == [(log, 11), (new_day, 2)]
   }
@@ -90,8 +91,8 @@ test "a checkpoint falls for the first file that's lost, or shared with a step t
   )
 
   var journal = journal_in_b(a_uses, b_uses)
-  expect journal.restart(temporaries_lost: false).verdicts[1] == :resume(2, 5)
-  plan = journal.restart(temporaries_lost: true)
+  expect restart_job(edit journal, temporaries_lost: false).verdicts[1] == :resume(2, 5)
+  plan = restart_job(edit journal, temporaries_lost: true)
   expect plan.verdicts[1] == expected
   expect plan.restores[new_day] == if expected is :resume(_, _) { 2 } else { none }
   expect (journal.held[1] is not none) == (expected is :resume(_, _))
@@ -99,8 +100,8 @@ test "a checkpoint falls for the first file that's lost, or shared with a step t
 
 test "a waiting step keeps its checkpoint, and its files aren't listed again" {
   var journal = journal_in_b("create OUT 1", "append LOG 3")
-  _ = journal.restart(temporaries_lost: true)
-  expect journal.restart(temporaries_lost: true) == Plan {
+  _ = restart_job(edit journal, temporaries_lost: true)
+  expect restart_job(edit journal, temporaries_lost: true) == Plan {
     verdicts: [:repeat(:unfinished), :resume(2, 5), :run],
     restores: Map.of_pairs([(:plain("OUT"), none)]),
   }
@@ -109,7 +110,7 @@ test "a waiting step keeps its checkpoint, and its files aren't listed again" {
 test "a step that has finished has no checkpoint to go back to" {
   var journal = journal_in_b("read LOG", "append LOG 3")
   journal.finish_step(Map.of_pairs([(log, 13), (new_day, 6)]))
-  expect journal.restart(temporaries_lost: true).verdicts[1] == :repeat(:follows(0, log))
+  expect restart_job(edit journal, temporaries_lost: true).verdicts[1] == :repeat(:follows(0, log))
   expect journal.held == [none, none, none]
 }
 
@@ -117,7 +118,7 @@ test "giving up wholly undoes the interrupted step and each that's waiting, in t
   var journal = journal_in_b("create OUT 1", "append LOG 3")
   var expected: List<(File, Size?)> = [(log, 10), (new_day, none)]
   if each(false, true) {
-    _ = journal.restart(temporaries_lost: true)
+    _ = restart_job(edit journal, temporaries_lost: true)
     expected.insert(0, (:plain("OUT"), none))
   }
 
