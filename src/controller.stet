@@ -86,11 +86,12 @@ type Assignment {
 
 type Phase =
   | calling_roll(RollCall)
-  | cleaning_up(Restores)
   | running(Watch)
-  | rolling_off(Restores)
-  | closing(Restores)
+  | awaiting_store(Purpose, Restores)
   | stopped(Ending)
+
+// Why the store has been asked to cut files back or remove them.
+type Purpose = recovery | rolling_off | closing
 
 // `boots` has the latest life that each server has answered from.
 type RollCall { ends: Duration, boots: Map<Size, Int> = Map() }
@@ -136,10 +137,10 @@ pub fn Controller.receive(edit self, now: Duration, message: Message, edit out: 
   claim @ticket == old @ticket or @may_follow(old self, now)
 
   // Only a tick closes the window.
-  claim @phase is not :closing(_) or old @phase is :closing(_)
+  claim @phase is not :awaiting_store(:closing, _) or old @phase is :awaiting_store(:closing, _)
 
   // A cleanup or a rolling off ends when the store answers it, and no sooner.
-  claim if old @phase is :cleaning_up(_) | :rolling_off(_) | :closing(_) {
+  claim if old @phase is :awaiting_store(_, _) {
     (@ticket != old @ticket) == (message is :answer(stamp, _) and stamp.ticket == old @ticket)
   }
 
@@ -187,7 +188,7 @@ pub fn Controller.receive(edit self, now: Duration, message: Message, edit out: 
       if message is :checkpoint(_, taken) { watch.note_checkpoint(taken) }
     }
     :finished(ended, lengths) => if ended == ticket { @finish_step(now, lengths, edit out) }
-    :answer(stamp, _) => if stamp.ticket == ticket { @finish_cleanup(now, edit out) }
+    :answer(stamp, _) => if stamp.ticket == ticket { @stop_awaiting_store(now, edit out) }
     :refusal(_) => {}  // That was a late copy of a cleanup that's already done.
     :roll_call(_) | :order(_, _) | :request(_, _) => panic("not for the controller")
   }
@@ -207,12 +208,11 @@ pub fn Controller.tick(edit self, now: Duration, edit out: Outbox) {
 
   // Time alone never ends a cleanup or a rolling off, or lets a step that was running be ordered
   // again.
-  claim if old @phase is :cleaning_up(_) | :rolling_off(_) | :closing(_) {
-    identical(self, old self)
-  }
+  claim if old @phase is :awaiting_store(_, _) { identical(self, old self) }
 
   claim if old @phase is :running(_) and @ticket != old @ticket {
-    @phase is :calling_roll(_) | :closing(_) and identical(@waiting_jobs, old @waiting_jobs)
+    @phase is :calling_roll(_) | :awaiting_store(:closing, _)
+      and identical(@waiting_jobs, old @waiting_jobs)
   }
 
   claim old @phase is :calling_roll(_) or @has_same_holder(old self)
@@ -246,7 +246,7 @@ pub fn Controller.tick(edit self, now: Duration, edit out: Outbox) {
       if watch.highest is some(checkpoint) { assignment.journal.hold(checkpoint) }
       @call_roll(until: now + recovery_wait)
     }
-    :cleaning_up(_) | :rolling_off(_) | :closing(_) | :stopped(_) => {}
+    :awaiting_store(_, _) | :stopped(_) => {}
   }
 
   @send_unanswered(edit out)
@@ -272,7 +272,7 @@ fn Controller.send_unanswered(self, edit out: Outbox) {
       assignment = @assignment()
       out.send(:server(assignment.life().server), :order(@ticket, assignment.order()))
     }
-    :cleaning_up(restores) | :rolling_off(restores) | :closing(restores) => {
+    :awaiting_store(_, restores) => {
       out.send(:store, :request(Stamp { ticket: @ticket, sequence: 0 }, :restore(restores)))
     }
     :stopped(_) => {}
@@ -335,7 +335,7 @@ fn Controller.note_present(edit self, now: Duration, life: Life, edit out: Outbo
 
 fn Controller.assign(edit self, now: Duration, roll: RollCall, edit out: Outbox) {
   claim if old @phase is :calling_roll(_) { @may_follow(old self, now) }
-  claim @phase is not :closing(_) and @holds_no_new_checkpoint(old self)
+  claim @phase is not :awaiting_store(:closing, _) and @holds_no_new_checkpoint(old self)
 
   if @assignment().holder is some(holder) { return @recover(holder, roll, edit out) }
   chosen = roll.next_after(@last_server)
@@ -353,7 +353,8 @@ fn Controller.recover(edit self, holder: Life, roll: RollCall, edit out: Outbox)
   claim @holds_no_new_checkpoint(old self)
 
   // A generation that the cleanup removes no longer counts toward a limit.
-  claim @phase is :cleaning_up(restores) and @limits.has_dropped(old @limits, restores)
+  claim @phase is :awaiting_store(:recovery, restores)
+    and @limits.has_dropped(old @limits, restores)
 
   edit assignment = @assignment()
   fate = roll.fate_of(holder)
@@ -376,7 +377,7 @@ fn Controller.recover(edit self, holder: Life, roll: RollCall, edit out: Outbox)
   @limits.drop_removed(plan.restores)
 
   // This goes to the store even if there's nothing to undo, since it shuts out the old order.
-  @enter(:cleaning_up(plan.restores))
+  @enter(:awaiting_store(:recovery, plan.restores))
   @last_server = chosen.server
 }
 
@@ -405,17 +406,18 @@ fn Controller.close_window(edit self, edit out: Outbox) {
   }
 
   out.note(:window_closed(journal.job.name, unfinished, restores))
-  @enter(:closing(restores))
+  @enter(:awaiting_store(:closing, restores))
 }
 
-fn Controller.finish_cleanup(edit self, now: Duration, edit out: Outbox) {
-  claim @may_follow(old self, now) and @phase is not :closing(_)
+fn Controller.stop_awaiting_store(edit self, now: Duration, edit out: Outbox) {
+  claim @may_follow(old self, now) and @phase is not :awaiting_store(:closing, _)
   claim @holds_no_new_checkpoint(old self) and @has_same_holder(old self)
 
-  match @phase {
-    :cleaning_up(_) | :rolling_off(_) => @run_next_step(now, edit out)
-    :closing(_) => @enter(:stopped(:out_of_time))
-    else => panic("the store's answer has the ticket of something other than a cleanup")
+  :awaiting_store(purpose, _) =
+    @phase else panic("the store's answer has the ticket of something other than a request")
+  match purpose {
+    :recovery | :rolling_off => @run_next_step(now, edit out)
+    :closing => @enter(:stopped(:out_of_time))
   }
 }
 
@@ -425,7 +427,7 @@ fn Controller.run_next_step(edit self, now: Duration, edit out: Outbox) {
 }
 
 fn Controller.finish_step(edit self, now: Duration, lengths: Lengths, edit out: Outbox) {
-  claim @may_follow(old self, now) and @phase is not :closing(_)
+  claim @may_follow(old self, now) and @phase is not :awaiting_store(:closing, _)
   claim @holds_no_new_checkpoint(old self) and @has_same_holder(old self)
 
   // What rolls off is worked out with this step finished, and its new generations counted.
@@ -448,7 +450,7 @@ fn Controller.finish_step(edit self, now: Duration, lengths: Lengths, edit out: 
   @limits.drop_removed(removals)
   out.note(:step_finished(assignment.journal.job.name, step.name, removals))
   if removals.is_empty() { return @run_next_step(now, edit out) }
-  @enter(:rolling_off(removals))
+  @enter(:awaiting_store(:rolling_off, removals))
 }
 
 // A generation that safe ones have displaced only stays while a restart could need it.

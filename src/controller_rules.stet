@@ -13,11 +13,8 @@ spec fn Controller.may_send(self, letter: Letter) -> Bool {
       and @current is some(assignment)
       and assignment.holder == Life { server, boot: order.boot }
       and assignment.is_next_order(order)
-    (
-      :cleaning_up(planned) | :rolling_off(planned) | :closing(planned),
-      :store,
-      :request(stamp, :restore(restores)),
-    ) => stamp.ticket == @ticket and restores == planned
+    (:awaiting_store(_, planned), :store, :request(stamp, :restore(restores))) =>
+      stamp.ticket == @ticket and restores == planned
     else => false
   }
 }
@@ -52,7 +49,7 @@ spec fn Controller.is_still_waiting(self, before: Controller) -> Bool {
   @ticket == before.ticket and identical(@current, before.current) and match before.phase {
     :calling_roll(_) => @phase is :calling_roll(_)
     :running(_) => @phase is :running(_)
-    :cleaning_up(_) | :rolling_off(_) | :closing(_) | :stopped(_) => identical(@phase, before.phase)
+    :awaiting_store(_, _) | :stopped(_) => identical(@phase, before.phase)
   }
 }
 
@@ -61,15 +58,15 @@ spec fn Controller.is_still_waiting(self, before: Controller) -> Bool {
 // off after a step, and the night ends the way that it really went.
 spec fn Controller.may_follow(self, before: Controller, now: Duration) -> Bool {
   match (before.phase, @phase) {
-    (:closing(_), :stopped(:out_of_time)) => true
-    (:closing(_) | :stopped(_), _) | (_, :stopped(:out_of_time)) => false
+    (:awaiting_store(:closing, _), :stopped(:out_of_time)) => true
+    (:awaiting_store(:closing, _) | :stopped(_), _) | (_, :stopped(:out_of_time)) => false
     (_, :stopped(:finished)) => @current is none and @waiting_jobs.is_empty()
     (_, :calling_roll(roll)) => roll.boots.is_empty()
     (_, :running(watch)) => watch.highest is none
-    (:calling_roll(_), :cleaning_up(_)) => before.current?.holder is not none
-    (:running(_), :rolling_off(_)) => true
-    (_, :cleaning_up(_) | :rolling_off(_)) => false
-    (_, :closing(_)) => now >= @window
+    (:calling_roll(_), :awaiting_store(:recovery, _)) => before.current?.holder is not none
+    (:running(_), :awaiting_store(:rolling_off, _)) => true
+    (_, :awaiting_store(:recovery | :rolling_off, _)) => false
+    (_, :awaiting_store(:closing, _)) => now >= @window
   }
 }
 
@@ -147,7 +144,7 @@ spec fn Assignment.has_counted(
 // remove.
 spec fn Controller.is_rolling_off(self, removals: Restores, counted: Limits, out: Outbox) -> Bool {
   @limits.has_dropped(counted, removals)
-    and if @phase is :rolling_off(sent) {
+    and if @phase is :awaiting_store(:rolling_off, sent) {
       identical(sent, removals)
         and out.events.last() is some(:step_finished(_, _, reported))
         and identical(reported, removals)
@@ -204,7 +201,7 @@ spec fn Controller.has_recovered(
   after = @current else return false
   holder = before.holder else return false
   chosen = after.holder else return false
-  :cleaning_up(restores) = @phase else return false
+  :awaiting_store(:recovery, restores) = @phase else return false
   some(:recovery(reported)) = out.events.last() else return false
   is_holder_present = latest_boot(roll, answer, holder.server) == holder.boot
   latest_boot(roll, answer, chosen.server) == chosen.boot
@@ -222,7 +219,7 @@ spec fn Controller.has_recovered(
 spec fn Controller.has_closed(self, earlier: Controller, out: Outbox) -> Bool {
   before = earlier.current else return false
   after = @current else return false
-  :closing(restores) = @phase else return false
+  :awaiting_store(:closing, restores) = @phase else return false
   some(:window_closed(_, _, reported)) = out.events.last() else return false
   after.journal.reports == before.journal.reports
     and (every checkpoint in after.journal.held { checkpoint is none })
