@@ -181,11 +181,12 @@ pub fn Controller.receive(edit self, now: Duration, message: Message, edit out: 
   ticket = @ticket
   match message {
     :present(answered, life) => if answered == ticket { @note_present(now, life, edit out) }
-    :heartbeat(running) | :checkpoint(running, _) => if running == ticket
-        and edit @phase is :running(watch) {
-      watch.is_acknowledged = true
-      watch.last_heard = now
-      if message is :checkpoint(_, taken) { watch.note_checkpoint(taken) }
+    :heartbeat(running) => if running == ticket and edit @phase is :running(watch) {
+      watch.note_alive(now)
+    }
+    :checkpoint(running, taken) => if running == ticket and edit @phase is :running(watch) {
+      watch.note_alive(now)
+      watch.note_checkpoint(taken)
     }
     :finished(ended, lengths) => if ended == ticket { @finish_step(now, lengths, edit out) }
     :answer(stamp, _) => if stamp.ticket == ticket { @stop_awaiting_store(now, edit out) }
@@ -250,6 +251,11 @@ pub fn Controller.tick(edit self, now: Duration, edit out: Outbox) {
   }
 
   @send_unanswered(edit out)
+}
+
+fn Watch.note_alive(edit self, now: Duration) {
+  @is_acknowledged = true
+  @last_heard = now
 }
 
 fn Watch.note_checkpoint(edit self, taken: Checkpoint) {
