@@ -437,12 +437,12 @@ fn Controller.finish_step(edit self, now: Duration, lengths: Lengths, edit out: 
   claim @holds_no_new_checkpoint(old self) and @has_same_holder(old self)
 
   // What rolls off is worked out with this step finished, and its new generations counted.
-  claim before Assignment.removals(after, counted) {
+  claim before Assignment.to_roll_off(after, counted) {
     old @current is some(before) and after.has_counted(before, lengths, old @limits, counted)
   }
 
-  claim any Assignment.removals(_, counted) returned removed {
-    @is_rolling_off(removed, counted, out)
+  claim any Assignment.to_roll_off(_, counted) returned going {
+    @is_rolling_off(going, counted, out)
   }
 
   :running(_) = @phase else panic("a notice has the ticket of something other than an order")
@@ -452,26 +452,29 @@ fn Controller.finish_step(edit self, now: Duration, lengths: Lengths, edit out: 
   safe = assignment.safety.safe_after(position)
   assignment.journal.finish_step(lengths)
   @limits.finish_step(step, safe)
-  removals = assignment.removals(@limits)
+  rolled_off = assignment.to_roll_off(@limits)
+  removals = removals_of(rolled_off)
   @limits.drop_removed(removals)
-  out.note(:step_finished(assignment.journal.job.name, step.name, removals))
+  out.note(:step_finished(assignment.journal.job.name, step.name, rolled_off))
   if removals.is_empty() { return @run_next_step(now, edit out) }
   @enter(:awaiting_store(:rolling_off, removals))
 }
 
 // A generation that safe ones have displaced only stays while a restart could need it.
-fn Assignment.removals(self, limits: Limits) -> Restores {
+fn Assignment.to_roll_off(self, limits: Limits) -> List<File> {
   claim every file: File {
     result.has(file)
       == (limits.is_displaced(file) and not @needs.awaits_unfinished_step(file, @journal.reports))
   }
 
-  claim every _, length in result { length is none }
+  limits.surplus().filter(file => not @needs.is_needed(file, @journal.reports))
+}
+
+fn removals_of(going: [File]) -> Restores {
+  claim removes_just(result, going)
 
   var removals: Restores = Map()
-  for file in limits.surplus() {
-    if not @needs.is_needed(file, @journal.reports) { removals[file] = none }
-  }
+  for file in going { removals[file] = none }
 
   removals
 }

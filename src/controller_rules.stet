@@ -142,15 +142,20 @@ spec fn Assignment.has_counted(
 
 // Whether just these generations have stopped counting, are reported, and are for the store to
 // remove.
-spec fn Controller.is_rolling_off(self, removals: Restores, counted: Limits, out: Outbox) -> Bool {
-  @limits.has_dropped(counted, removals)
-    and if @phase is :awaiting_store(:rolling_off, sent) {
-      identical(sent, removals)
-        and out.events.last() is some(:step_finished(_, _, reported))
-        and identical(reported, removals)
-    } else {
-      removals.is_empty()
-    }
+spec fn Controller.is_rolling_off(self, going: [File], counted: Limits, out: Outbox) -> Bool {
+  if @phase is :awaiting_store(:rolling_off, sent) {
+    removes_just(sent, going)
+      and @limits.has_dropped(counted, sent)
+      and out.events.last() is some(:step_finished(_, _, reported))
+      and reported == going
+  } else {
+    going.is_empty() and @limits.has_dropped(counted, Map())
+  }
+}
+
+spec fn removes_just(restores: Restores, going: [File]) -> Bool {
+  (every file: File { restores.has(file) == going.has(file) })
+    and every _, length in restores { length is none }
 }
 
 spec fn is_notice(message: Message, ticket: Ticket) -> Bool {

@@ -7,7 +7,7 @@ pub data Entry { time: Duration, event: Event }
 
 pub type Event =
   | job_started(job: Text, server: Size, pins: Pins)
-  | step_finished(job: Text, step: Text, rolled_off: Restores)
+  | step_finished(job: Text, step: Text, rolled_off: List<File>)
   | job_finished(job: Text)
   | silence(job: Text, step: Text, server: Size)
   | recovery(Recovery)

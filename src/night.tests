@@ -263,7 +263,7 @@ test "the made-up nights reach each way for a generation to roll off" {
 
       :step_finished(_, _, rolled_off) = entry.event else continue
       if rolled_off.size > 3 { seen.add("late") }  // No step creates more than three.
-      for file, _ in rolled_off {
+      for file in rolled_off {
         if gone.has("{file}") { seen.add("again") }
         gone.add("{file}")
       }

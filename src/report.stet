@@ -28,7 +28,7 @@ pub fn describe(event: Event, servers: [Text]) -> Text {
     :job_started(job, server, pins) =>
       "{job} starts on {servers[server]}" + details(pin_lines(pins, "is"))
     :step_finished(job, step, rolled_off) => {
-      lines = rolled_off.keys().sorted_by(catalog_order).map(file => "roll off {file}")
+      lines = rolled_off.sorted_by(catalog_order).map(file => "roll off {file}")
       "{job}.{step} finished" + details(lines)
     }
     :job_finished(job) => "{job} is complete"
