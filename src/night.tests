@@ -150,6 +150,12 @@ test "a long chain of temporary files gets through on a very bad network" {
   expect checked_night(text.utf8_lossy(), faults).ending == :finished
 }
 
+test "a step with no checkpoints makes every write, however far behind the store is" {
+  outputs = List.filled_by(1000, index => "create F{index} 10").join("; ")
+  night = run(batch_of("servers a; job J; step S 1m; {outputs}"))
+  expect night.log[1].time.round_down(1s) == 4m + 12s
+}
+
 // The store needs two or three seconds to write to each of these files once.
 test "checkpoints cost no time, even if the store can't keep up with them" (seed: u8) {
   outputs = List.filled_by(50, index => "create F{index} 1000").join("; ")

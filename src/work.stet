@@ -14,12 +14,21 @@ type Task { due: Duration, file: File, action: Action }
 pub type Work {
   tasks: Deque<Task>,
   seed: u64,
-  pace: Pace?,
+  schedule: Schedule,
   sent: Lengths = Map(),  // This is how many of each output's records have gone to its disk.
   pub readonly lengths: Lengths = Map(),  // These are of the files that it has written.
 }
 
-// A step with checkpoints plans its writes as it goes, so that it can catch up if a disk is slow.
+// How a step's writes come to be among its tasks.
+type Schedule =
+  // A step with no checkpoints has just `parts` writes to each output. They're all laid out when it
+  // begins, and it makes each one, however slow the store is. Pacing would merge the late ones, and
+  // so change the messages that are sent, and the times that a seed prints.
+  | laid_out
+  // A step with checkpoints has that many for each checkpoint, which can be more than the store has
+  // time for. So it plans them as they come due, and merges them to catch up.
+  | paced(Pace)
+
 type Pace {
   step: Step<File>,
   began: Duration,         // For a resumed step, this is as if it hadn't been interrupted.
@@ -28,8 +37,38 @@ type Pace {
 }
 
 pub fn Work.new(job: Str, step: Step<File>, now: Duration, resumes_from: Checkpoint?) -> Work {
-  if resumes_from is some(checkpoint) { return resume(step, now, checkpoint) }
+  match resumes_from {
+    none => begin(job, step, now)
+    some(checkpoint) => resume(step, now, checkpoint)
+  }
+}
 
+fn begin(job: Str, step: Step<File>, now: Duration) -> Work {
+  var tasks = opening_tasks(step, now)
+  schedule: Schedule = if step.checkpoint_every is none {
+    lay_out_writes(step, now, edit tasks)
+    :laid_out
+  } else {
+    :paced(Pace { step, began: now })
+  }
+
+  Work { tasks, seed: fnv.hash_64("{job}.{step.name}"), schedule }
+}
+
+// It doesn't read its inputs again, since one of them may now end with its own records.
+fn resume(step: Step<File>, now: Duration, checkpoint: Checkpoint) -> Work {
+  worked = checkpoints.work_at(step, checkpoint.number)
+  pace = Pace { step, began: now - worked, planned: worked, reported: checkpoint.number }
+  Work {
+    tasks: Deque(),
+    seed: checkpoint.seed,
+    schedule: :paced(pace),
+    sent: records_by(step, worked),
+  }
+}
+
+// A step begins by reading its inputs, and then creating its new files.
+fn opening_tasks(step: Step<File>, now: Duration) -> Deque<Task> {
   var tasks = Deque<Task>()
   for access in step.accesses {
     if access.mode is :read {
@@ -43,11 +82,10 @@ pub fn Work.new(job: Str, step: Step<File>, now: Duration, resumes_from: Checkpo
     }
   }
 
-  seed = fnv.hash_64("{job}.{step.name}")
-  if step.checkpoint_every is not none {
-    return Work { tasks, seed, pace: Pace { step, began: now } }
-  }
+  tasks
+}
 
+fn lay_out_writes(step: Step<File>, now: Duration, edit tasks: Deque<Task>) {
   for part in 1..=parts {
     due = now + step.takes / parts * part
     for access in step.accesses {
@@ -56,29 +94,16 @@ pub fn Work.new(job: Str, step: Step<File>, now: Duration, resumes_from: Checkpo
       }
     }
   }
-
-  Work { tasks, seed, pace: none }
-}
-
-// It doesn't read its inputs again, since one of them may now end with its own records.
-fn resume(step: Step<File>, now: Duration, checkpoint: Checkpoint) -> Work {
-  worked = checkpoints.work_at(step, checkpoint.number)
-  Work {
-    tasks: Deque(),
-    seed: checkpoint.seed,
-    pace: Pace { step, began: now - worked, planned: worked, reported: checkpoint.number },
-    sent: records_by(step, worked),
-  }
 }
 
 pub fn Work.is_done(self) -> Bool {
-  @tasks.is_empty() and not (@pace is some(pace) and pace.planned < pace.step.takes)
+  @tasks.is_empty() and not (@schedule is :paced(pace) and pace.planned < pace.step.takes)
 }
 
 // Plans the writes that have come due. It waits for the last ones and their checkpoint, except at
 // the step's end, where one write to each output takes the place of any that are left.
 pub fn Work.keep_pace(edit self, now: Duration) {
-  edit pace = @pace else return
+  :paced(pace) = edit @schedule else return
   due = pace.work_due(now)
   is_behind = not @tasks.is_empty() or pace.checkpoint_due() is not none
   if due == pace.planned or (is_behind and due < pace.step.takes) { return }
@@ -122,7 +147,7 @@ fn records_by(step: Step<File>, worked: Duration) -> Lengths {
 // Returns the latest checkpoint whose records are all written, if it's new. Call `complete` for the
 // last operation first.
 pub fn Work.take_checkpoint(edit self) -> Checkpoint? {
-  edit pace = @pace else return none
+  :paced(pace) = edit @schedule else return none
   if not @tasks.is_empty() { return none }
   number = try pace.checkpoint_due()
   pace.reported = number
