@@ -78,6 +78,14 @@ pub fn restart_job(edit journal: Journal, temporaries_lost: Bool) -> Plan {
   spec before = journal
   reasons = reasons_to_run(journal, temporaries_lost)
   runs = reasons.map(reason => reason is not none)
+  prove restart.is_enough(journal.job.steps, journal.finished_steps(), temporaries_lost, runs)
+  prove every running in 0..runs.size {
+    every later in running + 1..runs.size {
+      forcing.forces(journal.job.steps, running, later, false)
+        == forcing.forces(journal.job.steps, running, later, temporaries_lost)
+    }
+  }
+
   undermining = undermining_files(journal, runs, temporaries_lost)
   interrupted = journal.next_step()
   verdicts = verdicts_for(journal, reasons, undermining)
