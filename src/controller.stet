@@ -452,10 +452,9 @@ fn Controller.finish_step(edit self, now: Duration, lengths: Lengths, edit out: 
   safe = assignment.safety.safe_after(position)
   assignment.journal.finish_step(lengths)
   @limits.finish_step(step, safe)
-  rolled_off = assignment.to_roll_off(@limits)
-  removals = removals_of(rolled_off)
+  removals = removals_of(assignment.to_roll_off(@limits))
   @limits.drop_removed(removals)
-  out.note(:step_finished(assignment.journal.job.name, step.name, rolled_off))
+  out.note(:step_finished(assignment.journal.job.name, step.name, removals.keys()))
   if removals.is_empty() { return @run_next_step(now, edit out) }
   @enter(:awaiting_store(:rolling_off, removals))
 }

@@ -140,14 +140,14 @@ spec fn Assignment.has_counted(
     }
 }
 
-// Whether just these generations have stopped counting, are reported, and are for the store to
-// remove.
+// Whether just these generations have stopped counting, are reported once each, and are for the
+// store to remove.
 spec fn Controller.is_rolling_off(self, going: [File], counted: Limits, out: Outbox) -> Bool {
   if @phase is :awaiting_store(:rolling_off, sent) {
     removes_just(sent, going)
       and @limits.has_dropped(counted, sent)
       and out.events.last() is some(:step_finished(_, _, reported))
-      and reported == going
+      and reported == sent.keys()
   } else {
     going.is_empty() and @limits.has_dropped(counted, Map())
   }
