@@ -28,11 +28,9 @@ None.
 - The controller and the store never crash, though any message to or from them may be lost.
 - Jobs run one at a time, in order, and nothing else writes to the files that night.
 - Jobs go to the servers in turn, passing over any that doesn't answer within ten seconds.
-- A step's messages add to its time: about a second, and more if it has many permanent files.
 
 ### Recovery
 - A step without a completion notice is undone and repeated, or resumed from its checkpoint, even if it did finish. A notice or word of a checkpoint that comes after the controller has given up is ignored.
-- A server that doesn't answer a recovery's roll call within a minute counts as having lost its temporary files.
 - If no server answers a roll call, it goes on until one does or the window closes.
 - A restart is on another server whenever one answers, unless the old one is still up and moving would repeat a finished step or cost a checkpoint.
 - A plan lists all of the interrupted step's permanent outputs, whether or not it got as far as writing them.

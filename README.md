@@ -1,43 +1,80 @@
 # overnight
 
-Simulates a bank's overnight chain of jobs on servers that fail. When a server crashes or a completion notice is lost, the controller works out which steps must repeat or can resume from a checkpoint, removes partial output and reassigns the job. The command prints each recovery plan, and then the final file catalog.
+This program simulates a bank's overnight chain of jobs, on servers that sometimes fail. You describe the jobs in a batch file, and say what should go wrong. It works out which steps have to repeat, removes their partial output and restarts the job. It prints each recovery plan, and then a catalog of the files that are left in the morning. The servers, the files and the clock are all simulated, so a night takes a moment.
 
-## Running it
-Build it with `stet build`, and then:
+## A first night
+This is the whole of [examples/posting.batch](examples/posting.batch):
 
-    tmp/main examples/bank.batch
-    tmp/main examples/bank.batch crash:POSTING.UPDATE
-    tmp/main examples/bank.batch lose-notice:POSTING.CHECK cut-off:POSTING.UPDATE
-    tmp/main examples/bank.batch --crash-every 1h --loss 30 --duplicates 20 --late 10 --seed 1
+    servers alpha beta
+    file AUDIT 50
+    group MASTER 90 95
 
-All four end with the same catalog, checksums included. The second prints this on the way, where `*` marks what the simulation did:
+    job POSTING
+      step SORT 10m
+        create &&SORTED 24
+      step UPDATE 40m
+        read &&SORTED
+        read MASTER(0)
+        create MASTER(+1) 100
+        append AUDIT 24
 
-    00:44:03  * alpha crashes
-    00:45:00  no word of POSTING.UPDATE from alpha
-    00:46:00  Recovery plan for POSTING, attempt 2
+It has two servers, and one job whose two steps take 10 and 40 minutes. The number after a file counts its records. There are three kinds of file:
+- `AUDIT` is a plain file. It's *permanent*, which means that it's kept in a store that all the servers share.
+- `MASTER` is a *group* of permanent files, called its *generations*, and it starts with two. `MASTER(0)` is the newest when the job first starts, `MASTER(-1)` is the one before that, and `MASTER(+1)` is a new one.
+- `&&SORTED` is *temporary*. It's kept on one server's own disk, and lasts for one job.
+
+Build the program, and run that batch with a crash in its second step:
+
+    stet build
+    tmp/main examples/posting.batch crash:POSTING.UPDATE
+
+It prints this, where `*` shows what the simulation did:
+
+    00:00:00  POSTING starts on alpha
+                MASTER(0) is MASTER.G0002
+                MASTER(+1) is MASTER.G0003
+    00:10:01  POSTING.SORT finished
+    00:34:01  * alpha crashes
+    00:34:58  no word of POSTING.UPDATE from alpha
+    00:35:58  Recovery plan for POSTING, attempt 2
                 alpha doesn't answer, so its temporary files count as lost
                 restart at SORT on beta
                 repeat SORT: UPDATE needs &&SORTED
-                keep   FEES
-                repeat CHECK: it used &&SORTED after SORT
                 repeat UPDATE: no completion notice came
-                cut    AUDIT back to 5,000 records
-                remove MASTER.G0004
-                TRANS(0) is still TRANS.G0002
-                MASTER(-1) is still MASTER.G0002
-                MASTER(0) is still MASTER.G0003
-                MASTER(+1) is still MASTER.G0004
+                remove MASTER.G0003
+                cut    AUDIT back to 50 records
+                MASTER(0) is still MASTER.G0002
+                MASTER(+1) is still MASTER.G0003
+    00:39:01  * alpha is back, with an empty disk
+    00:45:59  POSTING.SORT finished
+    01:26:00  POSTING.UPDATE finished
+    01:26:00  POSTING is complete
 
+    Final catalog
+    FILE          RECORDS  CHECKSUM
+    AUDIT              74  9426420efec7ea0d
+    MASTER.G0001       90  4584a68429ec82ff
+    MASTER.G0002       95  1d613392654df11a
+    MASTER.G0003      100  e73192b75f5fc3af
+
+The crash lost `&&SORTED`, so the job went back to SORT, on the other server. Before that, the half-written master was removed, and AUDIT was cut back so that no record was posted twice. The catalog is the same as on a night with no crash, checksums included.
+
+## Faults
 | Fault | What happens |
 |-|-|
 | `crash:JOB.STEP` | The server crashes three fifths of the way through the time that the step has left, and reboots with an empty disk after `--reboot` (5m). |
 | `lose-notice:JOB.STEP` | The step finishes, but the controller never hears so. |
 | `cut-off:JOB.STEP` | At that same point, the server's messages are held up for 3 minutes, while it carries on. |
 
-Name a step again to strike its next run too. `--help` lists the random faults. The exit code is 0 if the chain finished, 1 if its window closed first, 2 for a mistake in the command or the batch file, and 3 if output was lost. A closed pipe, as with `| head`, ends it quietly with 141.
+You can give several faults, and name a step again to strike its next run too. There are also random faults, which `--help` lists. A seed always gives the same night. These commands run a larger batch, [examples/bank.batch](examples/bank.batch):
+
+    tmp/main examples/bank.batch lose-notice:POSTING.CHECK cut-off:POSTING.UPDATE
+    tmp/main examples/bank.batch --crash-every 1h --loss 30 --duplicates 20 --late 10 --seed 1
+
+The exit code is 0 if the chain finished, 1 if its [window](#the-window) closed first, 2 for a mistake in the command or the batch file, 3 if output was lost, and 102 if the system refused the memory. A closed pipe, as with `| head`, ends it quietly with 141.
 
 ## The batch file
-It has one statement on each line, and `#` starts a comment. A line must end with LF or CR LF, though the last needs no ending. Any other CR is a mistake, even in a comment, and is reported with its line, counted by LF. See [examples/bank.batch](examples/bank.batch).
+A batch file has one statement on each line, and `#` starts a comment. A line must end with LF or CR LF, though the last needs no ending. Any other CR is a mistake, even in a comment, and is reported with its line, counted by LF.
 
 | Statement | Meaning |
 |-|-|
@@ -51,11 +88,14 @@ It has one statement on each line, and `#` starts a comment. A line must end wit
 | `read FILE`, `create FILE RECORDS`, `append FILE RECORDS` | What that step does. |
 | `checkpoint DURATION` | How often that step takes a [checkpoint](#checkpoints). A step may have one such line, anywhere among its lines. It's at least 1s, and shorter than the step. |
 
-FILE is a plain name, a temporary file such as `&&SORTED`, or a generation. `MASTER(0)` is the newest when the job first starts, `MASTER(-1)` is the one before, and `MASTER(+1)` is a new one. A temporary file is on its server's own disk, and lasts for one job.
+FILE is a plain name, a generation such as `MASTER(0)`, or a temporary file such as `&&SORTED`.
 
-Records are held in memory, at 8 bytes each, and a server holds a job's temporary files until it starts another. The report is held there too, until the night ends. If the system refuses the memory, the exit code is 102.
+## The window
+The *window* is the time that the night is allowed. When it closes, the chain stops, and each step that hasn't finished is wholly undone, even if it has a checkpoint. Besides a crash, two things can cost you the window.
 
-A night with 10,000 jobs, or with files of 100 million records, takes a few seconds, and so does a simulated year on three servers. A large file costs little to read again. The time for one job grows with the square of its steps: 12,000 take about a second, even if each uses 40 files, and 48,000 take several. A limit adds little to that, and a crash adds about the time of the steps that repeat. A million checkpoints take about a second.
+**A step takes longer than its duration.** Its messages add about a second, and more if it has many permanent files. A `1m` step that creates 1,000 files takes over four minutes.
+
+**A cut-off can cost a job its temporary files, although its server never crashed.** After a minute with no word from a server, there's a *roll call*, which gives each server one more minute to answer. A cut-off lasts for three. So if another server has answered, the job moves there, and repeats the steps that made the temporary files that it still needs. In the first example, `cut-off:POSTING.UPDATE` costs just as much time as the crash does.
 
 ## Checkpoints
 An interrupted step starts again from nothing, unless it has taken a checkpoint. In [examples/checkpoints.batch](examples/checkpoints.batch), a four-hour step takes one every half hour:
@@ -86,8 +126,6 @@ A step takes none at its very end, so this one has 7. By each, it has written th
 
 **A step that relies on temporary files loses its checkpoint with its server.** If the example used `&&SORTED`, the plan would say `repeat UPDATE: its checkpoint depends on &&SORTED`, and UPDATE would start from its beginning. So give a long step permanent files. A checkpoint also falls if an earlier step has to repeat, and the two share a file that either changes. Otherwise it's kept while earlier steps repeat. A job stays on a server that's still up if moving would cost it a checkpoint.
 
-When the window closes, a step that hasn't finished is wholly undone, whatever checkpoint it has.
-
 ## Limits
 A group keeps everything, unless it has a limit. A generation rolls off when its group has enough newer, safe ones to fill the limit, and no restart could need it. Its line goes under the first `finished` line at which both are true, and the others keep their numbers. A batch is refused before it starts if it would use a generation after the step that creates the last of those newer ones. [examples/limits.batch](examples/limits.batch) has these groups:
 
@@ -111,77 +149,35 @@ SORT creates `TRANS(+1)`, and UPDATE creates `MASTER(+1)`:
 
 So if the window closes, the unfinished job's groups may have more generations than their limits, but never fewer than they had when it began.
 
-## The nodes
-They share nothing but [messages](src/messages.stet), which [night](src/night.stet) carries over a simulated [network](src/network.stet).
-- The [controller](src/controller.stet) pins a job's generations, orders one step at a time, and records lengths and checkpoints in a [journal](src/journal.stet). After a minute's silence it calls the roll, [plans a restart](src/restart.stet), has the store clean up, and reassigns the job. After each step, it has the store remove the generations that are over their [limits](src/limits.stet) and that the job no longer [needs](src/needs.stet).
-- Each [server](src/server.stet) runs a step, sends heartbeats and word of its [checkpoints](src/checkpoints.stet), and then sends one completion notice.
-- The [store](src/store.stet) holds the permanent files. Once it has done a cleanup, it refuses every older order's requests.
+## Time and memory
+Records are held in memory, at 8 bytes each, and a server holds a job's temporary files until it starts another. The report is held there too, until the night ends.
 
-## What's proved
-Each proof is about one node, for any message that it could get, and for calls that return. None says that the nodes add up to a correct night.
+A night with 10,000 jobs, or with files of 100 million records, takes a few seconds, and so does a simulated year on three servers. A large file costs little to read again. The time for one job grows with the square of its steps: 12,000 take about a second, even if each uses 40 files, and 48,000 take several. A limit adds little to that, and a crash adds about the time of the steps that repeat. A million checkpoints take about a second.
 
-An *order* tells a server to run one step. A server's *life* lasts from a start to the next crash. A *ticket* is the rising number that the controller puts on each roll call, order and cleanup, and that the replies carry. The *controller's catalog* is its own record of the files, whereas the final catalog is printed from the store.
+## What's proved, and what's only tested
+The program has three kinds of node: a *controller* that orders the steps, the servers that run them, and the store. Each proof is about one node, for any message that it could get, and for calls that return. **That the nodes add up to a correct night is only tested.** [SPEC.md](SPEC.md) makes three promises.
 
-**Generations**
-- When a job opens, all of its relative names are counted from the highest-numbered generations in the controller's catalog. It then stays pinned to those files until the next job opens.
-- Every order has the job's first unfinished step, just as it was pinned, and is for the life of the server that holds the job. A server only begins a step on a new order for its present life.
-- The names that a plan reports as "is still" are the job's relative names, each with the file that it was pinned to.
-- A disk answers a read with the checksum of just the file that was named, as it is now, though it reuses the work of earlier reads. How a record is mixed into a checksum is only tested.
+1. **A restarted job reads the same generations as its first attempt.** It's proved that a job's generations are chosen once, counting from the newest that the controller knows of, and that every order for a step names those same files. It's also proved that a server begins the step that it was given, and that a disk reads the file that it's asked for. That a running step asks for just the files in its order is only tested.
+2. **Partial appends are cut back to their recorded length before repeating.** It's proved that the controller records the lengths in each completion notice, asks for exactly the right cuts and removals, and orders nothing until the store has answered. It's also proved that the store does as it's asked, and that a server cuts its temporary files back before a step begins. That a notice has the true lengths is only tested. So is that the old server can't write afterward, though each node's part in shutting it out is proved.
+3. **If a temporary file died with its server, the restart goes back far enough to recreate it.** It's proved that once a job has moved, or the controller has learned of a reboot, no step that's left to run counts on a temporary file from before. It's also proved that a restart repeats each later step that shares a changed file with one that runs, and no more steps than it must. That a crash is noticed, and that the job then goes on to finish, is only tested.
 
-**Lengths**
-- A disk creates, appends, cuts back and removes exactly as it's asked, changes no other file, and answers a write with the length that it left.
-- The controller's catalog starts with the batch's lengths, and a job opens with the catalog's. A step only finishes on its own notice, whose lengths are recorded. A job only ends once all have, and then the last length recorded for each permanent file goes in the catalog.
-- A recovery's cleanup lists just the permanent files that the interrupted step or a repeated one writes, each with the length that the kept steps recorded, or for removal if there's none. If the interrupted step is to resume, its files have their lengths in its checkpoint instead. The controller asks nothing else of the store but the closing cleanup and rolling off, and orders nothing until the store has answered.
-- An order has the recorded length of each temporary file that its step reads or appends to, or the length in its checkpoint for one that a resumed step writes. The server cuts them back before the step touches any file.
+These are proved too:
+- **A plan is true.** It has the server, the steps and the cleanup that are then used, and a true reason for each step that repeats. Putting it into words is only tested, as is which reason it gives if there are several.
+- **A late reply or request changes nothing** in the controller or the store.
+- **A step only resumes from a checkpoint that still stands,** which is the highest that was heard of, and no checkpoint is dropped in a restart without cause. That its records were really written by then, and that the step goes on to write the same as an uninterrupted one, is only tested.
+- **A generation rolls off just when it has enough newer, safe ones and the job no longer needs it.** No restart then misses it, or removes a safe one. That assumes that steps first finish in their order, that they're only undone for lost temporary files, and that one step creates each generation. Those assumptions are only tested. So are that the controller follows the batch's limits and counts the generations that the store has, and that no night leaves a group short.
+- **No step is ordered once the window has closed,** and the closing undoes just the unfinished steps. That the controller's window is the batch's is only tested.
 
-**Which steps repeat**
-- A restart never keeps a step that wrote a lost temporary file which is still needed. Nor does it keep one that comes after a step that has to run, if they share a file that either changes. It picks the fewest steps that meet those two rules.
-- A roll call starts with no answers. A recovery gives the job to the latest life in which a server answered that roll call. If that isn't where it was running, no step that's left to run counts on a temporary file from before.
-- A finished step is only undone if the job's server didn't answer from the same life, and a step that's left to run counted on a temporary file. Closing the window undoes none.
-- The plan that's reported has the cleanup that's sent, and the server that's chosen. It says "keep" for just the steps that still count as finished, "resume" for just those that still hold a checkpoint, with its number, and "repeat" for just the others that have run. Each reason for repeating a finished step names a file that it really shares with another step that runs.
+Reading the batch file, running every job in order, the servers' turns, the waits, the simulated network, the exit codes and the program's speed are only tested. It's checked on every call that a file exists when it's read or appended to, and is long enough when it's cut back. `stet prove --list-claims` prints exactly what's proved.
 
-**Checkpoints**
-- A step only comes to hold a checkpoint to resume from when the controller gives up on its run. It's the highest that came under that run's ticket. A step that finishes no longer holds one.
-- A step never holds a checkpoint while an earlier step is left to run, if they share a file that either changes.
-- A restart drops a checkpoint for just that reason, or because its step writes a temporary file and those are lost. The plan names the first such file that the step lists. Every other checkpoint is kept as it was, and all are if the job's server answered from the same life.
-- A recovery's cleanup touches no file of a step that's to resume, except to cut an output to its length in the checkpoint.
-- An order has the checkpoint that its step holds, and the server begins the step with that one.
-- The arithmetic for which checkpoint is due, and for how many records are written by then, is exact. That a running step follows them is only tested.
+The main tests run made-up batches through crashes, cut-offs and lost, repeated and late messages. An [audit](src/audit.tests) follows each night, and works out each plan for itself by [trying every choice](src/keeping.tests) of steps to keep. After each step and each cleanup, it compares every record in the store with a [model](src/model.tests) of one machine that never fails.
 
-**Limits**
-- When a step finishes, the generations that it created start to count toward their limits. One stops counting when it rolls off, or a recovery's cleanup removes it.
-- When a step finishes, the generations that count and were waiting for that step become safe, and no others do.
-- When a step finishes, a generation that counts rolls off if there are enough newer, safe ones to fill the limit, and the job no longer needs it. Nothing else does. If any roll off, just those are reported, and the store is asked to remove no others.
-- A group that rolls a generation off is left with enough safe ones to fill its limit. A file with no limit never rolls off.
-- A job needs a generation while an unfinished step reads or appends to it, and needs none once all of its steps have finished.
-- Once a job no longer needs a generation, no restart uses it without creating it again first. Until the step that a new generation waits for has finished, a crash makes the generation's own step run, and after that none does. Both assume that steps first finish in their order, and are only undone for lost temporary files, and the second that just one step creates the generation. That a night keeps to this is only tested.
+## Finding your way in the code
+The nodes share nothing but [messages](src/messages.stet), which [night](src/night.stet) carries over a simulated [network](src/network.stet).
+- The [controller](src/controller.stet) pins a job's [generations](src/generations.stet), orders one step at a time, and records lengths and checkpoints in a [journal](src/journal.stet).
+  - After a silence, it makes a [plan](src/plans.stet). That [finds the steps](src/restart.stet) that are [forced](src/forcing.stet) to run, the [checkpoints](src/checkpoints.stet) that fall, and the [cleanup](src/cleanups.stet) for the store.
+  - After each step, it rolls off the generations that [safe](src/safety.stet) ones have put over their [limits](src/limits.stet), unless the job still [needs](src/needs.stet) them. Both depend on how long each step is [at risk of repeating](src/repeat_risk.stet).
+- Each [server](src/server.stet) does a step's [work](src/work.stet), sends heartbeats and word of its checkpoints, and then sends one completion notice.
+- The [store](src/store.stet) holds the permanent [files](src/files.stet). Once it has done a cleanup, it refuses every older order's requests.
 
-**The window**
-- The controller orders no step once the window has closed, and doesn't close it early.
-- The closing cleanup wholly undoes the interrupted step and each one that holds a checkpoint. The order of its lines is only tested.
-- It only ends the night as finished if no job is open or waiting, and as out of time after the closing cleanup.
-
-**Late messages**
-- The controller ignores a reply to any roll call, order or cleanup but the current one.
-- A server's requests, heartbeats, checkpoints and notices carry the ticket of the last order that it began, which only a newer order changes. It answers a roll call with its present life.
-- The store carries out a new request exactly. A repeated one, or one that's older than one it has served, changes nothing.
-
-## What's only tested
-- That the nodes add up to a correct night. Made-up batches, with and without checkpoints, run through crashes, cut-offs and lost, repeated and late messages, some until their window closes. An [audit](src/audit.tests) follows each night letter by letter:
-  - It works out each plan for itself, by [trying every choice](src/keeping.tests) of steps to keep, and compares that with the printed lines.
-  - It checks that the orders and the cleanup that follow are what was printed.
-  - After each step and each cleanup, it compares every record in the store with a [model](src/model.tests) of one machine that never fails.
-- How long the program takes, and which reason a plan gives for a step that has several true ones.
-- That a running step uses just the files in its order, and that its notice has the lengths that the disks gave.
-- That word of a checkpoint is only sent once its records are in the files, and has their lengths. That a resumed step takes the time that's left, and writes what an uninterrupted one would.
-- That a batch with no `checkpoint` line prints what it did before there were checkpoints, and likewise for `limit`.
-- That a finished night leaves each limited group just its newest generations, and that no night leaves a group with fewer than when its last job began. Those depend on each limit being the batch's, and on the generations that count being those in the store, from the start of the night.
-- That the controller notices that a batch has limits. Only then does it work out what each job needs, and which step each new generation waits for, which the proved rules about those rely on.
-- That a generation with enough newer, safe ones stays no longer than a restart could need it, which the audit works out by trying a crash in each step that's left.
-- That a step which rolls nothing off has no `roll off` line, and that a batch is refused if it would use a generation that has rolled off.
-- That a server which was given up on is shut out. Each node's part is proved: the server keeps its old ticket, the cleanup has a newer one, and the store then refuses the old.
-- That the controller's window is the batch's, and that all of the batch's jobs open, in order. Also which server's turn it is, and how long the controller waits.
-- Reading the batch file, the simulated network, the exit code, and putting the report into words, including how many checkpoints a step has, and what it says of the old server and of the steps that a closed window left unfinished.
-- That the nodes keep sending what they should, so that the chain finishes. With enough faults, its window closes first.
-
-It's checked on every call that a file exists when it's read or appended to, and is long enough when it's cut back. That includes cutting it back to a checkpoint. It's also checked that a notice with the current ticket comes during a step, and a store's answer during a cleanup or a rolling off.
+A module's tests are beside it, the whole command's are in [src/command](src/command), and the scripts in [test](test) try the built program. To check everything, run `stet prove --thorough`, and then `stet test --thorough --scripts`.

@@ -3,6 +3,8 @@ import server/scenarios { CommandResult, run_command }
 import ../helpers { with_line_breaks }
 import ../main { expect_night, final_catalog, first_plan, story, with_bank, with_batch }
 
+const posting: [u8] = embed "../../examples/posting.batch"
+
 test "the catalog is sorted by name and generation" with scenarios {
   with_batch("servers a\nfile LOG 0\ngroup DAY 0 0", () => {
     expect run_command("batch").stdout == """
@@ -39,6 +41,38 @@ test "a night with no failures" with scenarios {
       01:35:06  REPORTS is complete
       """
   })
+}
+
+test "the README's first night goes as it's shown" with scenarios {
+  expect_night(posting.utf8_lossy(), "crash:POSTING.UPDATE", exit_code: 0, """
+    00:00:00  POSTING starts on alpha
+                MASTER(0) is MASTER.G0002
+                MASTER(+1) is MASTER.G0003
+    00:10:01  POSTING.SORT finished
+    00:34:01  * alpha crashes
+    00:34:58  no word of POSTING.UPDATE from alpha
+    00:35:58  Recovery plan for POSTING, attempt 2
+                alpha doesn't answer, so its temporary files count as lost
+                restart at SORT on beta
+                repeat SORT: UPDATE needs &&SORTED
+                repeat UPDATE: no completion notice came
+                remove MASTER.G0003
+                cut    AUDIT back to 50 records
+                MASTER(0) is still MASTER.G0002
+                MASTER(+1) is still MASTER.G0003
+    00:39:01  * alpha is back, with an empty disk
+    00:45:59  POSTING.SORT finished
+    01:26:00  POSTING.UPDATE finished
+    01:26:00  POSTING is complete
+
+    Final catalog
+    FILE          RECORDS  CHECKSUM
+    AUDIT              74  9426420efec7ea0d
+    MASTER.G0001       90  4584a68429ec82ff
+    MASTER.G0002       95  1d613392654df11a
+    MASTER.G0003      100  e73192b75f5fc3af
+
+    """)
 }
 
 test "after a crash, the plan goes back for the temporary file and keeps what it can"
@@ -199,6 +233,13 @@ test "after a lost notice, only that step repeats" with scenarios {
       """)
     expect first_plan("batch lose-notice:POSTING.SORT")
       .starts_with("alpha is still up\nrestart at SORT on beta")
+  })
+}
+
+test "a cut-off outlasts the roll call, and costs as much as a crash" with scenarios {
+  with_batch(posting.utf8_lossy(), () => {
+    expect first_plan("batch cut-off:POSTING.UPDATE") == first_plan("batch crash:POSTING.UPDATE")
+    expect story("batch cut-off:POSTING.UPDATE").ends_with("01:26:00  POSTING is complete")
   })
 }
 
