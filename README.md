@@ -163,7 +163,7 @@ The program has three kinds of node: a *controller* that orders the steps, the s
 
 These are proved too:
 - **A plan is true.** It has the server, the steps and the cleanup that are then used, and a true reason for each step that repeats. Putting it into words is only tested, as is which reason it gives if there are several.
-- **A late reply or request changes nothing** in the controller or the store.
+- **A message that's out of date changes nothing.** The controller ignores replies to anything but what it last asked for, and the store refuses a request that's older than one it has served.
 - **A step only resumes from a checkpoint that still stands,** which is the highest that was heard of, and no checkpoint is dropped in a restart without cause. That its records were really written by then, and that the step goes on to write the same as an uninterrupted one, is only tested.
 - **A generation rolls off just when it has enough newer, safe ones and the job no longer needs it.** No restart then misses it, or removes a safe one. That assumes that steps first finish in their order, that they're only undone for lost temporary files, and that one step creates each generation. Those assumptions are only tested. So are that the controller follows the batch's limits and counts the generations that the store has, and that no night leaves a group short.
 - **No step is ordered once the window has closed,** and the closing undoes just the unfinished steps. That the controller's window is the batch's is only tested.
