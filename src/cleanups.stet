@@ -5,16 +5,13 @@ import ./jobs { Step }
 import ./journal { Journal, is_recorded }
 
 // Says how to undo the chosen steps, and to cut the interrupted one back to any checkpoint that it
-// holds. A step that was already waiting to resume hasn't written anything since its files were
-// cut.
+// holds. A step that was already waiting to resume has written nothing since its files were cut.
 pub fn for_restart(journal: Journal, chosen: [Bool], interrupted: Size?) -> Restores {
   require chosen.size == journal.held.size, (interrupted else -1) < journal.held.size
   claim undoes_chosen_steps(result, journal, chosen, interrupted)
 
-  var restores = restores_for(
-    journal,
-    List.filled_by(chosen.size, index => index == interrupted or chosen[index]),
-  )
+  listed = List.filled_by(chosen.size, index => index == interrupted or chosen[index])
+  var restores = restores_for(journal, listed)
   if interrupted is some(index) and journal.held[index] is some(checkpoint) {
     cut_to(checkpoint, journal.job.steps[index], edit restores)
   }

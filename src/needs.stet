@@ -86,15 +86,7 @@ fn add_created(step: Step<File>, last: Size, edit remade: StepIndex) {
     }
   }
 
-  for at, access in step.accesses {
-    invariant every file: File {
-      is_created = file is :generation(_, _)
-        and any done in step.accesses[..at] { done.file == file and done.mode is :create(_) }
-      every other: Size {
-        remade.has(file, other) == ((old remade).has(file, other) or (is_created and other == last))
-      }
-    }
-
+  for access in step.accesses {
     if access.file is :generation(_, _) and access.mode is :create(_) {
       remade.add(access.file, last)
     }

@@ -99,7 +99,6 @@ fn search(steps: [Step<File>], finished: [Bool], temporaries_lost: Bool) -> List
   while to_visit.pop() is some(running) {
     invariant are_true(reasons, steps, finished)
     invariant are_unavoidable(steps, finished, temporaries_lost, reasons)
-    invariant ties.are_true_of(steps)
     invariant every at in 0..steps.size {
       reasons[at] is not none or (finished[at] and ties.can_find(steps, at))
     }

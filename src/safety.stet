@@ -1,5 +1,4 @@
-// Works out when each of a job's new generations is safe, which means that no restart can remove
-// it.
+// Works out when each of a job's new generations is safe, so that no restart can remove it.
 import ./files { File }
 import ./jobs { Step }
 import ./repeat_risk
@@ -14,11 +13,7 @@ pub fn Safety.new(steps: [Step<File>], lasts: [Size]) -> Safety {
   claim result.is_for(steps, lasts)
 
   var safety = Safety {}
-  for index, step in steps {
-    invariant safety.is_for_first(index, steps, lasts)
-
-    safety.add_created(step, lasts[index])
-  }
+  for index, step in steps { safety.add_created(step, lasts[index]) }
 
   safety
 }
@@ -55,16 +50,12 @@ pub fn Safety.safe_after(self, step: Size) -> List<File> {
   @waiting_for.get(step)?.keys() else []
 }
 
+// Whether it lists just the files that the steps create, each under its step's entry in `lasts`.
 pub spec fn Safety.is_for(self, steps: [Step<File>], lasts: [Size]) -> Bool {
-  @is_for_first(steps.size, steps, lasts)
-}
-
-// Whether it lists just the files that the first `count` steps create.
-spec fn Safety.is_for_first(self, count: Int, steps: [Step<File>], lasts: [Size]) -> Bool {
-  lasts.size == steps.size and count <= steps.size and every file: File {
+  lasts.size == steps.size and every file: File {
     every last: Size {
       @is_safe_after(file, last)
-        == any index in 0..count { lasts[index] == last and steps[index].creates(file) }
+        == any index in 0..steps.size { lasts[index] == last and steps[index].creates(file) }
     }
   }
 }
