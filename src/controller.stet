@@ -428,6 +428,9 @@ fn Controller.stop_awaiting_store(edit self, now: Duration, edit out: Outbox) {
 }
 
 fn Controller.run_next_step(edit self, now: Duration, edit out: Outbox) {
+  claim old @phase is :awaiting_store(:closing, _) | :stopped(_) or @may_follow(old self, now)
+  claim @phase is not :awaiting_store(_, _)
+
   if @assignment().journal.next_step() is none { return @finish_job(now, edit out) }
   @enter(:running(Watch { last_heard: now }))
 }
